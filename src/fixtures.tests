@@ -1,0 +1,36 @@
+// A small line, and a short way to write its records.
+import ./clock
+import ./layout { Layout }
+import ./records { Log }
+
+pub const layout_text = """
+  main,side,place,seconds
+  A1,A2,Aby,60
+  AB,,,240
+  B1,B2,Bruck,60
+  BC,,,240
+  C1,C2,Carr,60
+  CD,,,240
+  D1,D2,Dale,60
+  """
+
+pub fn line() -> Layout { layout.read(layout_text) }
+
+// Takes spells such as "A1 0-70, AB 60-310", in seconds after midnight on the first day of 1970.
+// A start or an end that's left out has no record.
+pub fn records_text(spells: Str) -> Text {
+  var text = "time,section,state\n"
+  for spell in spells.split(',') {
+    (section, some(times)) = spell.trim().cut(' ') else panic("a spell has a section and times")
+    (start, some(end)) = times.cut('-') else panic("a spell has a dash")
+    for (seconds, state) in [(start, "occupied"), (end, "clear")] {
+      if seconds.to_int() is some(time) {
+        text.add("{clock.date_and_time(time)},{section},{state}\n")
+      }
+    }
+  }
+
+  text
+}
+
+pub fn log(spells: Str) -> Log { records.read(records_text(spells), line()) }
