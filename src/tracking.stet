@@ -6,21 +6,35 @@
 import ./moves { Move, Path }
 import ./records { Id, Occupation }
 
-// How badly some moves explain the records. An earlier field outweighs any amount of a later one.
+// How badly some moves explain the records.
 data Doubt {
   loose_ends: Int = 0,  // a train appears or vanishes
   turns: Int = 0,       // a train reverses
   misfit: i128 = 0,
 }
 
-fn Doubt.is_less_than(self, other: Doubt) -> Bool {
-  (@loose_ends, @turns, @misfit) < (other.loose_ends, other.turns, other.misfit)
+fn Doubt.plus(self, other: Doubt, times: Int = 1) -> Doubt {
+  Doubt {
+    loose_ends: @loose_ends + times * other.loose_ends,
+    turns: @turns + times * other.turns,
+    misfit: @misfit + times * other.misfit,
+  }
 }
+
+// A move joins two loose ends and makes at most two turns, so by these weights it's always worth
+// making. But trains that follow each other closely aren't all turned around to join two more.
+// The misfit only settles ties.
+fn Doubt.is_negative(self) -> Bool { (3 * @loose_ends + 2 * @turns, @misfit) < (0, 0) }
+
+// A train that's in neither section is stranger than one that takes this long to cross between
+// them.
+const long_overlap = 120
 
 // A section clears soon after its train enters the next. The time between is squared so that, of
 // two trains that move together, the first to enter is taken to be the first to clear.
 fn misfit(from: Occupation, to: Occupation) -> i128 {
-  seconds = i128((from.cleared() else from.start) - to.start)
+  overlap = (from.cleared() else from.start) - to.start
+  seconds = i128(if overlap >= 0 { overlap } else { long_overlap - overlap })
   seconds * seconds
 }
 
@@ -49,62 +63,102 @@ pub fn follow(occupations: [Occupation]) -> List<Path> {
   loop {
     var has_changed = false
     for move in possible {
-      if tracker.try_move(move) { has_changed = true }
+      if tracker.try_move(move, Doubt {}, may_go_on: true) { has_changed = true }
     }
 
     if not has_changed { return tracker.paths() }
   }
 }
 
-// Adopts the move if that lessens the doubt. It displaces up to two others, whose far ends may each
-// take another free partner, or one another.
-fn Tracker.try_move(edit self, move: Move) -> Bool {
+// Adopts the move if that lessens the doubt, which some changes on trial have added `so_far` to.
+//
+// A train that's put on the other track of a loop has to leave by that track too. Half of that
+// change looks like a turn, so with `may_go_on`, the other half is tried before giving up.
+fn Tracker.try_move(edit self, move: Move, so_far: Doubt, may_go_on: Bool) -> Bool {
+  for exchange in @exchanges_for(move) {
+    change = so_far.plus(@apply(exchange))
+    if change.is_negative() { return true }
+    if may_go_on and change.loose_ends == 0 {
+      for next in @moves_that_undo_turns(move) {
+        if @try_move(next, change, may_go_on: false) { return true }
+      }
+    }
+
+    @rewire(exchange.added, exchange.removed)
+  }
+
+  false
+}
+
+data Exchange { removed: List<Move>, added: List<Move> }
+
+// Lists the ways to adopt a move. It displaces up to two others, whose far ends may each take
+// another free partner, or one another.
+fn Tracker.exchanges_for(self, move: Move) -> List<Exchange> {
   old_target = @nodes[move.from].after
   old_source = @nodes[move.to].before
-  if old_target == move.to { return false }
+  if old_target == move.to { return [] }
 
-  var displaced = List<Move>(), onward: List<Move?> = [none], inward: List<Move?> = [none]
+  var removed = List<Move>(), onward: List<Move?> = [none], inward: List<Move?> = [none]
   if old_source is some(from) {
-    displaced.push(Move { from, to: move.to })
+    removed.push(Move { from, to: move.to })
     for to in @nodes[from].targets {
       if @nodes[to].before is none or old_target == to { onward.push(Move { from, to }) }
     }
   }
 
   if old_target is some(to) {
-    displaced.push(Move { from: move.from, to })
+    removed.push(Move { from: move.from, to })
     for from in @nodes[to].sources {
       if @nodes[from].after is none { inward.push(Move { from, to }) }
     }
   }
 
+  var exchanges = List<Exchange>()
   for first in onward {
     for second in inward {
       if first is some(a) and second is some(b) and a.to == b.to { continue }
-      if @exchange_if_better(displaced, [move] + [first, second].filter_map(each => each)) {
-        return true
-      }
+      exchanges.push(Exchange { removed, added: [move] + [first, second].filter_map(each => each) })
     }
   }
 
-  false
+  exchanges
 }
 
-fn Tracker.exchange_if_better(edit self, removed: [Move], added: [Move]) -> Bool {
+// If a train turns at either end of this chosen move, lists the rivals of its move on the far side.
+fn Tracker.moves_that_undo_turns(self, move: Move) -> List<Move> {
+  var rivals = List<Move>()
+  if @is_turn(move.from) and @nodes[move.from].before is some(from) {
+    rivals.append(@rivals(Move { from, to: move.from }))
+  }
+
+  if @is_turn(move.to) and @nodes[move.to].after is some(to) {
+    rivals.append(@rivals(Move { from: move.to, to }))
+  }
+
+  rivals
+}
+
+// Lists the moves that share an end with this one.
+fn Tracker.rivals(self, move: Move) -> List<Move> {
+  @nodes[move.from].targets.map(to => Move { from: move.from, to })
+    + @nodes[move.to].sources.map(from => Move { from, to: move.to })
+}
+
+// Makes the exchange, and returns the doubt that it adds.
+fn Tracker.apply(edit self, exchange: Exchange) -> Doubt {
   var touched = List<Id>()
-  for move in removed + added {
+  for move in exchange.removed + exchange.added {
     touched.push_unique(move.from)
     touched.push_unique(move.to)
   }
 
   before = @doubt_about(touched)
-  @exchange(removed, added)
-  if @doubt_about(touched).is_less_than(before) { return true }
-  @exchange(added, removed)
-  false
+  @rewire(exchange.removed, exchange.added)
+  @doubt_about(touched).plus(before, times: -1)
 }
 
-fn Tracker.exchange(edit self, removed: [Move], added: [Move]) {
+fn Tracker.rewire(edit self, removed: [Move], added: [Move]) {
   for move in removed {
     @nodes[move.from].after = none
     @nodes[move.to].before = none
@@ -127,7 +181,7 @@ fn Tracker.doubt_about(self, ids: [Id]) -> Doubt {
     if node.after is none { doubt.loose_ends += 1 }
     if node.before is some(before) {
       doubt.misfit += misfit(@occupations[before], @occupations[id])
-      if node.after is some(after) and @block(before) == @block(after) { doubt.turns += 1 }
+      if @is_turn(id) { doubt.turns += 1 }
     } else {
       doubt.loose_ends += 1
     }
@@ -136,7 +190,10 @@ fn Tracker.doubt_about(self, ids: [Id]) -> Doubt {
   doubt
 }
 
-fn Tracker.block(self, id: Id) -> Size { @occupations[id].section.block }
+fn Tracker.is_turn(self, id: Id) -> Bool {
+  (some(before), some(after)) = (@nodes[id].before, @nodes[id].after) else return false
+  @occupations[before].section.block == @occupations[after].section.block
+}
 
 fn Tracker.paths(self) -> List<Path> {
   var paths = List<Path>()

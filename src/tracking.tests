@@ -1,4 +1,6 @@
 import ./fixtures
+import ./layout
+import ./railway { Railway, Visit }
 
 fn followed(spells: Str) -> Text {
   line = fixtures.line()
@@ -37,6 +39,25 @@ test "a stuck section beside a train's way doesn't capture it" {
 
 test "a train that was already in the platform is told from one that arrives" {
   expect followed("A2 -415, AB 0-255, A1 240-420, AB 400-650") == "A2 AB, AB A1"
+}
+
+// The simulation found the next three.
+test "a train that leaves as soon as another has arrived isn't taken for it" {
+  expect followed("AB 0-284, A2 148-316, A1 239-294, AB 285-498") == "AB A1, A2 AB"
+}
+
+test "trains that follow each other closely aren't turned around" {
+  first = "AB 93-309, B1 299-1012, BC 1002-1575"
+  second = "A1 766-862, AB 828-1588, B1 1554-1810, BC 1776-1826"
+  third = "A1 1206-1843, AB 1827-2057, B1 2041-2239"
+  expect followed("{first}, {second}, {third}") == "AB B1 BC, A1 AB B1 BC, A1 AB B1"
+}
+
+test "three trains in a row keep going the same way" {
+  first = "A1 705-1017, AB 986-1491, B2 1460-1512"
+  second = "A2 1166-1520, AB 1492-1657, B1 1629-1683"
+  expect followed("{first}, {second}, A1 1640-1724, AB 1706-1856, B1 1838-1888")
+    == "A1 AB B2, A2 AB B1, A1 AB B1"
 }
 
 type Spell { section: Int, gap: u8, length: u8 } where 0 <= section < 6
@@ -84,4 +105,34 @@ test "whatever the records, no train gets past another on one track" (spells: Li
       }
     }
   }
+}
+
+test "simulated trains are followed to where they really went" (seed: Int) {
+  day = railway.simulate_day(seed)
+  log = records.read(day.records_text(), layout.read(day.layout_text()))
+  found = follow(log.occupations).map(path => path.stays.map(stay => Visit {
+    block: stay.section.block,
+    track: Int(stay.section.track),
+    entered: stay.start,
+    cleared: stay.cleared(),
+  }))
+
+  truth = day.trains.map(train => train.visits).filter(visits => not visits.is_empty())
+  expect knowable(day, found) == knowable(day, truth)
+}
+
+// If two trains enter a loop together and leave it together, nothing says which took which track.
+// So this leaves out such visits, and no others.
+fn knowable(day: Railway, paths: [List<Visit>]) -> List<List<Visit>> {
+  all = day.trains.flat_map(train => train.visits)
+  kept = paths.map(visits => visits.filter(visit => not all.any(other => are_twins(visit, other))))
+  kept.sorted_by(visits => visits.first()?.entered else 0)
+}
+
+fn are_twins(a: Visit, b: Visit) -> Bool {
+  together = 75  // the longest tail, and the longest gap
+  a.block == b.block
+    and a.track != b.track
+    and (a.entered - b.entered).abs() <= together
+    and ((a.cleared else 0) - (b.cleared else 0)).abs() <= together
 }
