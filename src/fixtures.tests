@@ -34,3 +34,16 @@ pub fn records_text(spells: Str) -> Text {
 }
 
 pub fn log(spells: Str) -> Log { records.read(records_text(spells), line()) }
+
+// Takes rows such as "101 Aby Dale 60", with a departure in seconds, and an arrival if need be.
+pub fn timetable_text(rows: Str) -> Text {
+  var text = "train,from,to,departs,arrives\n"
+  for row in rows.split(',') {
+    if row.is_blank() { continue }
+    cells = row.words().list()
+    times = cells[3..].map(cell => clock.date_and_time(cell.to_int() else panic("it's a time")))
+    text.add("{cells[..3].join(",")},{times[0]},{times.get(1) else ""}\n")
+  }
+
+  text
+}

@@ -1,0 +1,44 @@
+import ./fixtures
+
+fn planned(rows: Str) -> Text {
+  services = read(fixtures.timetable_text(rows), fixtures.line()) catch e {
+    return "{e.line}: {e.message}"
+  }
+
+  services.map(each => "{each.name} {each.origin}>{each.destination} {each.due}").join(", ")
+}
+
+test "a train is due by the layout's running times, in either direction" {
+  expect planned("2 Dale Bruck 500, 1 Aby Carr 100")
+    == "1 0>4 [100, 340, 400, 640], 2 6>2 [500, 740, 800, 1040]"
+}
+
+test "an arrival stretches or shrinks the running times" {
+  expect planned("1 Aby Carr 0 1080") == "1 0>4 [0, 480, 600, 1080]"
+  expect planned("1 Aby Carr 0 270") == "1 0>4 [0, 120, 150, 270]"
+}
+
+test "a later departure of the same train is a booked stop" {
+  expect planned("1 Aby Bruck 0, 2 Dale Carr 50, 1 Bruck Carr 600")
+    == "1 0>4 [0, 240, 600, 840], 2 6>4 [50, 290]"
+}
+
+test "a name can be used again, for the way back or another day" {
+  expect planned("1 Aby Bruck 0, 1 Bruck Aby 600, 1 Aby Bruck 86400")
+    == "1 0>2 [0, 240], 1 2>0 [600, 840], 1 0>2 [86400, 86640]"
+}
+
+test planned {
+  ""                                => ""
+  "1 Aby Eke 0"                     => "2: the layout has no place called Eke"
+  "1 Aby Aby 0"                     => "2: from and to are the same place"
+  "1 Aby Bruck 60 59"               => "2: the train arrives before it departs"
+  "1 Aby Bruck 253402300799"        => "2: the train would arrive after the year 9999"
+  "1 Aby Bruck 0, 1 Bruck Carr 239" => "3: 1 departs before it's due to arrive there, at 1970-01-01 00:04:00"
+}
+
+test "a train arrives at the very next block as it departs" {
+  line = layout.read("main,side,place,seconds\nA,,Aby,60\nB,,Bruck,60\n")
+  expect read(fixtures.timetable_text("1 Aby Bruck 5 5"), line)[0].due == [5]
+  expect read(fixtures.timetable_text("1 Aby Bruck 5 65"), line) fails sheet.Mistake { line: 2, .. }
+}
