@@ -1,7 +1,10 @@
 // A small line, and a short way to write its records.
 import ./clock
+import ./journeys { Traffic }
 import ./layout { Layout }
 import ./records { Log }
+import ./timetable
+import ./tracking
 
 pub const layout_text = """
   main,side,place,seconds
@@ -46,4 +49,9 @@ pub fn timetable_text(rows: Str) -> Text {
   }
 
   text
+}
+
+pub fn traffic(spells: Str, rows: Str) -> Traffic {
+  services = timetable.read(timetable_text(rows), line())
+  journeys.identify(tracking.follow(log(spells).occupations), services, line(), 7200)
 }

@@ -1,0 +1,59 @@
+// Pairs the departures that were seen at one place with those that were due there.
+//
+// The nearest time isn't enough, since a late train is often nearer to the next one's. So trains
+// are taken to leave in the timetable's order, and the pairing that fits best as a whole wins.
+import ./clock { Seconds, Time }
+
+const max_early = 300
+const max_punctual = 180
+const least_worth = 3600
+
+// How much a pair is worth, or none if the train can't be that one. Even the latest is worth an
+// hour, so that a day of long delays isn't read as cancellations and extra trains. A punctual one
+// counts double, so that one cancellation and one extra don't shift all the names between them.
+fn fit(lateness: Int, max_delay: Seconds) -> Int? {
+  if not -max_early <= lateness <= max_delay { return none }
+  worth = least_worth + max_delay - lateness.abs()
+  if -60 <= lateness <= max_punctual { 2 * worth } else { worth }
+}
+
+// Positions in the two lists of times.
+pub data Pair { seen: Size, due: Size }
+
+// The last pair of a pairing, with the worth of all of it.
+data Link { pair: Pair, total: Int, earlier: Size? }
+
+// Both lists have to be in order of time, and so are the pairs.
+pub fn pair_up(seen: [Time], due: [Time], max_delay: Seconds) -> List<Pair> {
+  require seen.is_sorted() and due.is_sorted()
+
+  // best[n] ends the best pairing so far that uses only the first n due times.
+  var links = List<Link>(), best: List<Size?> = [none]
+  for i, time in seen {
+    first = due.partition_point(each => each < time - max_delay)
+    end = due.partition_point(each => each <= time + max_early)
+    best.grow_to(end + 1, best[best.size - 1])
+    for j in reverse first..end {
+      worth = fit(time - due[j], max_delay) else panic("it's within the limits")
+      total = total_of(links, best[j]) + worth
+      if total > total_of(links, best[j + 1]) {
+        links.push(Link { pair: Pair { seen: i, due: j }, total, earlier: best[j] })
+        best[j + 1] = links.size - 1
+      }
+    }
+
+    for j in first..end {
+      if total_of(links, best[j]) >= total_of(links, best[j + 1]) { best[j + 1] = best[j] }
+    }
+  }
+
+  var pairs = List<Pair>(), at = best[best.size - 1]
+  while at is some(index) {
+    pairs.push(links[index].pair)
+    at = links[index].earlier
+  }
+
+  pairs.reversed()
+}
+
+fn total_of(links: [Link], last: Size?) -> Int { last.map(index => links[index].total) else 0 }
