@@ -1,0 +1,111 @@
+// Words the findings for the analyst.
+import unicode
+import ./clock
+import ./journeys { Journey, Traffic }
+import ./layout { Layout }
+import ./records { Occupation, Record }
+import ./timetable { Service }
+
+type Report {
+  line: read Layout,
+  journeys: [Journey],
+  names: List<Text>,  // for each journey
+}
+
+pub fn text(line: Layout, traffic: Traffic, repeats: [Record]) -> Text {
+  report = Report { line, journeys: traffic.journeys, names: names(traffic.journeys) }
+  parts = [
+    part("JOURNEYS", List.filled_by(traffic.journeys.size, i => report.journey(i)).join("\n")),
+    part("DEPARTURES NOT SEEN", table_of(traffic.unseen.map(each => report.unseen(each)))),
+    part(
+      "UNEXPLAINED OCCUPANCY",
+      table_of(traffic.unexplained.map(each => report.unexplained(each))),
+    ),
+    part("MISSING RECORDS", table_of(repeats.map(each => report.repeat(each)))),
+  ]
+  parts.join("\n")
+}
+
+fn names(all: [Journey]) -> List<Text> {
+  var unlisted = 0
+  all.map(journey => {
+    if journey.service is some(service) { return service.name }
+    unlisted += 1
+    "unlisted #{unlisted}"
+  })
+}
+
+fn part(title: Str, body: Str) -> Text {
+  "{title}\n{if body.is_empty() { "none\n" } else { body }}"
+}
+
+fn table_of(rows: [List<Text>]) -> Text { unicode.format_table(rows, []) }
+
+fn indented(lines: Str) -> Text { lines.lines().map(each => "  {each}\n").join("") }
+
+// The block's place, or else its main section.
+fn Report.place(self, block: Size) -> Str {
+  @line.blocks[block].place else @line.blocks[block].main
+}
+
+fn Report.section(self, stay: Occupation) -> Text { @line.name(stay.section) }
+
+fn Report.journey(self, index: Size) -> Text {
+  journey = @journeys[index]
+  destination = journey.service?.destination else journey.last_stay().section.block
+  route = "{@place(journey.origin())} to {@place(destination)}"
+  var rows: List<List<Text>> = [["section", "place", "in", "out"]]
+  for k, stay in journey.stays {
+    rows.push([
+      @section(stay),
+      @describe_place(stay),
+      if k == 0 { "" } else { clock.time_of_day(stay.start) },
+      journey.stays.get(k + 1).map(next => clock.time_of_day(next.start)) else "",
+    ])
+  }
+
+  heading = "{@names[index]}, {route}, {clock.date(journey.departure())}\n"
+  heading + indented(table_of(rows) + @ending(journey))
+}
+
+fn Report.describe_place(self, stay: Occupation) -> Text {
+  place = @line.blocks[stay.section.block].place else ""
+  if stay.section.track is :side { "{place} (side)".trim() } else { place }
+}
+
+// Says why a journey from the timetable stops short of its destination.
+fn Report.ending(self, journey: Journey) -> Text {
+  if journey.service is none or journey.has_arrived() { return "" }
+  last = journey.last_stay()
+  if last.end is :still_occupied { return "Still in {@section(last)} when the records end.\n" }
+  "Not followed beyond {@section(last)}.\n"
+}
+
+fn Report.unseen(self, service: Service) -> List<Text> {
+  route = "{@place(service.origin)} to {@place(service.destination)}"
+  [clock.date_and_time(service.departure()), service.name, route]
+}
+
+fn Report.unexplained(self, stay: Occupation) -> List<Text> {
+  since = if stay.is_initial { "from before the records " } else { "" }
+  until = match stay.end {
+    :cleared(time) => "until {clock.date_and_time(time)}"
+    :unrecorded => "until a clear that's missing"
+    :still_occupied => "until the records end"
+  }
+
+  [clock.date_and_time(stay.start), @section(stay), "occupied {since}{until}"]
+}
+
+fn Report.repeat(self, record: Record) -> List<Text> {
+  missing = match record.state {
+    :occupied => "clear"
+    :clear => "occupied"
+  }
+
+  [
+    clock.date_and_time(record.time),
+    @line.name(record.section),
+    "{record.state.name} again on line {record.line}, with no \"{missing}\" between",
+  ]
+}
