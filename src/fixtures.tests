@@ -55,3 +55,9 @@ pub fn traffic(spells: Str, rows: Str) -> Traffic {
   services = timetable.read(timetable_text(rows), line())
   journeys.identify(tracking.follow(log(spells).occupations), services, line(), 7200)
 }
+
+// Train 1 goes down and stands in B2 from 300 to 930. Train 2 comes up, and clears BC at 915.
+pub const crossing = """
+  A1 0-75, AB 60-315, B2 300-945, BC 930-1185, C1 1170-,
+  C2 500-675, BC 660-915, B1 900-975, AB 960-1215, A2 1200-
+  """
