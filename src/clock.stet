@@ -28,3 +28,17 @@ pub fn time_of_day(at: Time) -> Text {
 }
 
 pub fn date_and_time(at: Time) -> Text { "{date(at)} {time_of_day(at)}" }
+
+// Writes a length of time to the second, as in 45s, 6m or 1h02m05s, so that printed figures add up.
+pub fn length(seconds: Int) -> Text {
+  require seconds >= 0
+
+  if seconds < 60 { return "{seconds}s" }
+  minutes = if seconds < 3600 {
+    "{seconds / 60}m"
+  } else {
+    "{seconds / 3600}h{(seconds / 60 % 60).zero_pad(2)}m"
+  }
+
+  if seconds % 60 == 0 { minutes } else { "{minutes}{(seconds % 60).zero_pad(2)}s" }
+}

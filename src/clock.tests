@@ -11,3 +11,12 @@ test parse {
 test "a time that's printed reads back the same" (at: Time) {
   expect parse(date_and_time(at)) == at
 }
+
+test length {
+  0    => "0s"
+  59   => "59s"
+  60   => "1m"
+  605  => "10m05s"
+  3600 => "1h00m"
+  3725 => "1h02m05s"
+}

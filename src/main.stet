@@ -41,7 +41,7 @@ fn run(options: Options) {
 
   paths = tracking.follow(log.occupations)
   traffic = journeys.identify(paths, services, line, Seconds(options.max_delay.seconds()))
-  io.with_stdout(print => print(report.text(line, traffic, log.repeats))) catch e {
+  io.with_stdout(print => print(report.text(line, traffic, log))) catch e {
     fail Failure { exit_code: 3, message: "the report is incomplete: {e.text()}" }
   }
 }

@@ -33,6 +33,13 @@ test "a journey that stops short says so" with scenarios {
   })
 }
 
+test "a meeting says who waited where, and for whom" with scenarios {
+  with_files(fixtures.crossing, "1 Aby Carr 60", () => {
+    expect printed("MEETINGS")
+      == "1970-01-01 00:15:00  Bruck  1 waited 9m15s on the side track B2 for unlisted #1 to cross"
+  })
+}
+
 test "what doesn't fit is listed" with scenarios {
   with_files("BC 10-15, BC -30, D1 -5, C2 100-, C2 110-", "1 Aby Carr 60", () => {
     expect printed("JOURNEYS") == "none"

@@ -1,27 +1,32 @@
 // Words the findings for the analyst.
 import unicode
 import ./clock
+import ./holds { Movements }
 import ./journeys { Journey, Traffic }
 import ./layout { Layout }
-import ./records { Occupation, Record }
+import ./meetings { Meeting }
+import ./records { Log, Occupation, Record }
 import ./timetable { Service }
 
 type Report {
   line: read Layout,
-  journeys: [Journey],
+  movements: Movements,
   names: List<Text>,  // for each journey
 }
 
-pub fn text(line: Layout, traffic: Traffic, repeats: [Record]) -> Text {
-  report = Report { line, journeys: traffic.journeys, names: names(traffic.journeys) }
+pub fn text(line: Layout, traffic: Traffic, log: Log) -> Text {
+  movements = Movements(log.occupations, traffic.journeys)
+  met = meetings.find(movements, line)
+  report = Report { line, movements, names: names(traffic.journeys) }
   parts = [
     part("JOURNEYS", List.filled_by(traffic.journeys.size, i => report.journey(i)).join("\n")),
+    part("MEETINGS", table_of(met.map(each => report.meeting(each)))),
     part("DEPARTURES NOT SEEN", table_of(traffic.unseen.map(each => report.unseen(each)))),
     part(
       "UNEXPLAINED OCCUPANCY",
       table_of(traffic.unexplained.map(each => report.unexplained(each))),
     ),
-    part("MISSING RECORDS", table_of(repeats.map(each => report.repeat(each)))),
+    part("MISSING RECORDS", table_of(log.repeats.map(each => report.repeat(each)))),
   ]
   parts.join("\n")
 }
@@ -51,7 +56,7 @@ fn Report.place(self, block: Size) -> Str {
 fn Report.section(self, stay: Occupation) -> Text { @line.name(stay.section) }
 
 fn Report.journey(self, index: Size) -> Text {
-  journey = @journeys[index]
+  journey = @movements.journeys[index]
   destination = journey.service?.destination else journey.last_stay().section.block
   route = "{@place(journey.origin())} to {@place(destination)}"
   var rows: List<List<Text>> = [["section", "place", "in", "out"]]
@@ -79,6 +84,22 @@ fn Report.ending(self, journey: Journey) -> Text {
   last = journey.last_stay()
   if last.end is :still_occupied { return "Still in {@section(last)} when the records end.\n" }
   "Not followed beyond {@section(last)}.\n"
+}
+
+fn Report.meeting(self, meeting: Meeting) -> List<Text> {
+  stay = @movements.stay(meeting.first)
+  first = @names[meeting.first.journey]
+  second = @names[meeting.second.journey]
+  track = "on the {stay.section.track.name} track {@section(stay)}"
+  wait = clock.length(meeting.waited)
+  words = match (meeting.kind, meeting.waited > 0) {
+    (:crossing, true) => "{first} waited {wait} {track} for {second} to cross"
+    (:overtaking, true) => "{first} waited {wait} {track} for {second} to overtake"
+    (:crossing, false) => "{first} {track} crossed {second} without waiting for it"
+    (:overtaking, false) => "{first} {track} was overtaken by {second} without waiting for it"
+  }
+
+  [clock.date_and_time(@movements.stay(meeting.second).start), @place(stay.section.block), words]
 }
 
 fn Report.unseen(self, service: Service) -> List<Text> {

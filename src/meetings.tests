@@ -1,0 +1,79 @@
+import ./fixtures
+import ./journeys
+import ./railway { Train }
+import ./timetable
+import ./tracking
+
+fn met_on(line: Layout, spells: Str, rows: Str) -> Text {
+  log = records.read(fixtures.records_text(spells), line)
+  services = timetable.read(fixtures.timetable_text(rows), line)
+  all = journeys.identify(tracking.follow(log.occupations), services, line, 7200).journeys
+  movements = Movements(log.occupations, all)
+  find(movements, line)
+    .map(each => {
+      names = [each.first, each.second].map(step => all[step.journey].service?.name else "?")
+      "{each.kind.name} {line.name(movements.stay(each.first).section)} {names[0]} {names[1]} {each.waited}"
+    })
+    .join(", ")
+}
+
+fn met(spells: Str, rows: Str) -> Text { met_on(fixtures.line(), spells, rows) }
+
+test "a train waits on the side track for one that comes the other way" {
+  expect met(fixtures.crossing, "1 Aby Carr 60, 2 Carr Aby 660") == "crossing B2 1 2 555"
+  expect met(fixtures.crossing, "") == "crossing B2 ? ? 555"
+}
+
+test "a train is overtaken only if the other leaves first" {
+  arriving = "AB 0-255, AB 300-555, BC 600-850, BC 900-1150"
+  expect met("{arriving}, B2 240-915, B1 540-615", "") == "overtaking B2 ? ? 550"
+  expect met("{arriving}, B2 240-615, B1 540-915", "") == ""
+}
+
+test "a train at its origin meets another only if it's kept past its time" {
+  spells = "A1 0-615, AB 600-, B1 200-315, AB 300-555, A2 540-"
+  expect met(spells, "1 Aby Carr 400") == "crossing A1 1 ? 155"
+  expect met(spells, "1 Aby Carr 600") == ""
+}
+
+test "on double track, trains cross without waiting" {
+  line = layout.read("main,side,place,seconds\nA1,A2,Aby,60\nB1,B2,,60\nC1,C2,Carr,60\n")
+  expect met_on(line, "A1 0-75, B1 60-405, C1 390-, C2 0-105, B2 90-165, A2 150-", "")
+    == "crossing B1 ? ? 0"
+}
+
+// Where a train's front is at a time, or none if it isn't under way.
+fn block_at(train: Train, time: Int) -> Int? {
+  index = try train.visits.find_last_where(visit => visit.entered <= time)
+  if 0 < index < train.visits.size - 1 { train.visits[index].block } else { none }
+}
+
+// Counts the times that two trains under way are in one order, and next in the other.
+fn changes_of_order(a: Train, b: Train) -> Int {
+  var orders = (a.visits + b.visits).map(visit => visit.entered).sorted().filter_map(time => {
+    gap = (try block_at(a, time)) - (try block_at(b, time))
+    if gap == 0 { none } else { gap > 0 }
+  })
+
+  orders.dedup()
+  max(orders.size - 1, 0)
+}
+
+test "simulated trains change order exactly as often as they're found to meet" (seed: Int) {
+  day = railway.simulate_day(seed)
+  line = layout.read(day.layout_text())
+  log = records.read(day.records_text(), line)
+  all = journeys.identify(tracking.follow(log.occupations), [], line, 0).journeys
+  found = find(Movements(log.occupations, all), line)
+  for a, first in all {
+    for b, second in all[..a] {
+      trains = [first, second].map(
+        journey => day.trains.first_where(
+          train => train.visits.get(1)?.entered == journey.departure()
+        ) else panic("each journey is a train's")
+      )
+      meetings = found.count(each => [each.first.journey, each.second.journey].sorted() == [b, a])
+      expect meetings == changes_of_order(trains[0], trains[1])
+    }
+  }
+}
