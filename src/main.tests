@@ -25,11 +25,34 @@ fn printed(title: Str, options: Str = "") -> Text {
 
 fn is_title(line: Str) -> Bool { line.bytes.all(c => c is 'A'..='Z' | ' ') }
 
+test "a journey shows each gain and loss, and they add up" with scenarios {
+  with_files(fixtures.crossing, "1 Aby Carr 30 660", () => {
+    expect printed("JOURNEYS") == """
+      1, Aby to Carr, 1970-01-01
+        section  place         in        out         late  change
+        A1       Aby                     00:01:00    +30s  +30s leaving late
+        AB                     00:01:00  00:05:00    -10s  -40s gained
+        B2       Bruck (side)  00:05:00  00:15:30  +9m10s  +10s using up early running, +8m55s waiting for unlisted #1, +15s lost
+        BC                     00:15:30  00:19:30  +8m30s  -40s gained
+        C1       Carr          00:19:30
+        Left 30s late, lost 9m20s, gained 1m20s, arrived 8m30s late.
+
+      unlisted #1, Carr to Aby, 1970-01-01
+        section  place        in        out
+        C2       Carr (side)            00:11:00
+        BC                    00:11:00  00:15:00
+        B1       Bruck        00:15:00  00:16:00
+        AB                    00:16:00  00:20:00
+        A2       Aby (side)   00:20:00
+      """
+  })
+}
+
 test "a journey that stops short says so" with scenarios {
   spells = "A1 0-75, AB 60-315, D2 100-215, CD 200-"
   with_files(spells, "1 Aby Carr 60, 2 Dale Aby 200", () => {
-    expect printed("JOURNEYS").contains("Not followed beyond AB.")
-    expect printed("JOURNEYS").ends_with("Still in CD when the records end.")
+    expect printed("JOURNEYS").contains("entered AB on time. Not followed any farther.")
+    expect printed("JOURNEYS").ends_with("entered CD on time. Still there when the records end.")
   })
 }
 

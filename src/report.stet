@@ -1,9 +1,10 @@
 // Words the findings for the analyst.
 import unicode
 import ./clock
-import ./holds { Movements }
+import ./holds { Cause, Movements }
 import ./journeys { Journey, Traffic }
 import ./layout { Layout }
+import ./ledger { Entry, Ledger }
 import ./meetings { Meeting }
 import ./records { Log, Occupation, Record }
 import ./timetable { Service }
@@ -11,13 +12,15 @@ import ./timetable { Service }
 type Report {
   line: read Layout,
   movements: Movements,
-  names: List<Text>,  // for each journey
+  names: List<Text>,       // for each journey
+  ledgers: List<Ledger?>,  // the same
 }
 
 pub fn text(line: Layout, traffic: Traffic, log: Log) -> Text {
   movements = Movements(log.occupations, traffic.journeys)
   met = meetings.find(movements, line)
-  report = Report { line, movements, names: names(traffic.journeys) }
+  ledgers = List.filled_by(traffic.journeys.size, i => ledger.of_journey(movements, i))
+  report = Report { line, movements, names: names(traffic.journeys), ledgers }
   parts = [
     part("JOURNEYS", List.filled_by(traffic.journeys.size, i => report.journey(i)).join("\n")),
     part("MEETINGS", table_of(met.map(each => report.meeting(each)))),
@@ -60,17 +63,62 @@ fn Report.journey(self, index: Size) -> Text {
   destination = journey.service?.destination else journey.last_stay().section.block
   route = "{@place(journey.origin())} to {@place(destination)}"
   var rows: List<List<Text>> = [["section", "place", "in", "out"]]
+  if @ledgers[index] is not none { rows[0].append(["late", "change"]) }
   for k, stay in journey.stays {
-    rows.push([
+    var row: List<Text> = [
       @section(stay),
       @describe_place(stay),
       if k == 0 { "" } else { clock.time_of_day(stay.start) },
       journey.stays.get(k + 1).map(next => clock.time_of_day(next.start)) else "",
-    ])
+    ]
+    if @ledgers[index] is some(account) and account.entries.get(k) is some(entry) {
+      row.append([signed(entry.lateness), @changes(entry, is_origin: k == 0)])
+    }
+
+    rows.push(row)
   }
 
   heading = "{@names[index]}, {route}, {clock.date(journey.departure())}\n"
-  heading + indented(table_of(rows) + @ending(journey))
+  ending = @ledgers[index].map(account => @ending(journey, account)) else ""
+  heading + indented(unicode.format_table(rows, [:left, :left, :left, :left, :right]) + ending)
+}
+
+fn signed(seconds: Int) -> Text {
+  if seconds == 0 {
+    "0s"
+  } else {
+    "{if seconds > 0 { "+" } else { "-" }}{clock.length(seconds.abs())}"
+  }
+}
+
+fn lateness(seconds: Int) -> Text {
+  if seconds == 0 { return "on time" }
+  "{clock.length(seconds.abs())} {if seconds > 0 { "late" } else { "early" }}"
+}
+
+fn Report.changes(self, entry: Entry, is_origin: Bool) -> Text {
+  var parts = entry.delays.map(delay => "{signed(delay.seconds)} {@reason(delay.cause)}")
+  if entry.own != 0 {
+    parts.push("{signed(entry.own)} {own_reason(entry.own, is_origin)}")
+  }
+
+  parts.join(", ")
+}
+
+fn Report.reason(self, cause: Cause) -> Text {
+  match cause {
+    :train(step) => "waiting for {@names[step.journey]}"
+    :inbound(step) => "coming in as {@names[step.journey]}"
+    :unexplained(id) => "held by unexplained occupancy of {@section(@movements.occupations[id])}"
+    :booked_time => "using up early running"
+  }
+}
+
+table own_reason(seconds: Int, is_origin: Bool) -> Str {
+  1.. | true  => "leaving late"
+  _   | true  => "leaving early"
+  1.. | false => "lost"
+  _   | false => "gained"
 }
 
 fn Report.describe_place(self, stay: Occupation) -> Text {
@@ -78,12 +126,18 @@ fn Report.describe_place(self, stay: Occupation) -> Text {
   if stay.section.track is :side { "{place} (side)".trim() } else { place }
 }
 
-// Says why a journey from the timetable stops short of its destination.
-fn Report.ending(self, journey: Journey) -> Text {
-  if journey.service is none or journey.has_arrived() { return "" }
-  last = journey.last_stay()
-  if last.end is :still_occupied { return "Still in {@section(last)} when the records end.\n" }
-  "Not followed beyond {@section(last)}.\n"
+fn Report.ending(self, journey: Journey, account: Ledger) -> Text {
+  totals = account.totals()
+  last = @section(journey.last_stay())
+  sums = "Left {lateness(account.entries[0].lateness)}, lost {clock.length(totals.lost)}"
+    + ", gained {clock.length(totals.gained)}"
+  final = lateness(account.final_lateness())
+  if journey.has_arrived() { return "{sums}, arrived {final}.\n" }
+  if journey.last_stay().end is :still_occupied {
+    return "{sums}, entered {last} {final}. Still there when the records end.\n"
+  }
+
+  "{sums}, entered {last} {final}. Not followed any farther.\n"
 }
 
 fn Report.meeting(self, meeting: Meeting) -> List<Text> {

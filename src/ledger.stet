@@ -1,0 +1,122 @@
+// Accounts for each second that a train gained or lost, section by section.
+import ./clock { Time }
+import ./holds { Cause, Hold, Movements, Step }
+
+// Time that was lost to something that held the train.
+pub data Delay { cause: Cause, seconds: Int }
+
+// What happened to a train's lateness in one stay. At its origin, it starts from nothing.
+pub data Entry {
+  delays: List<Delay>,
+  own: Int,       // what it lost with nothing in its way, or gained if this is negative
+  lateness: Int,  // as it left
+}
+
+pub fn Entry.change(self) -> Int { @own + @delays.sum(delay => delay.seconds) }
+
+// When a train left a stay, when it was due to, and what held it there.
+data Passage { left: Time, due: Time, holds: List<Hold> }
+
+// An entry for each stay of a journey but the last.
+pub type Ledger { pub readonly entries: List<Entry> }
+  claim @entries.size > 0
+  claim change_of(@entries[0]) == @entries[0].lateness
+  claim every k in 1..@entries.size {
+    @entries[k - 1].lateness + change_of(@entries[k]) == @entries[k].lateness
+  }
+
+spec fn change_of(entry: Entry) -> Int { entry.own + entry.delays.sum(delay => delay.seconds) }
+
+// Returns none if the train isn't in the timetable.
+pub fn of_journey(movements: Movements, journey: Size) -> Ledger? {
+  spec stays = movements.journeys[journey].stays
+  claim (result is none) == (movements.journeys[journey].service is none)
+  claim if result is some(ledger) and movements.journeys[journey].service is some(service) {
+    ledger.entries.size == stays.size - 1 and every k in 0..ledger.entries.size {
+      ledger.entries[k].lateness == stays[k + 1].start - service.due[k]
+    }
+  }
+
+  each = movements.journeys[journey]
+  service = try each.service
+  var entries = List<Entry>(), lateness = 0
+  for stay in 0..each.stays.size - 1 {
+    invariant entries.size == stay
+      and lateness == if stay == 0 { 0 } else { entries[stay - 1].lateness }
+    invariant if stay > 0 { change_of(entries[0]) == entries[0].lateness }
+    invariant every k in 1..stay {
+      entries[k - 1].lateness + change_of(entries[k]) == entries[k].lateness
+    }
+
+    invariant every k in 0..stay {
+      entries[k].lateness == each.stays[k + 1].start - service.due[k]
+    }
+
+    holds = movements.holds(Step { journey, stay })
+    entry =
+      settle(Passage { left: each.stays[stay + 1].start, due: service.due[stay], holds }, lateness)
+    lateness = entry.lateness
+    entries.push(entry)
+  }
+
+  Ledger { entries }
+}
+
+// On arrival, or where the train was last seen.
+pub fn Ledger.final_lateness(self) -> Int { @entries[@entries.size - 1].lateness }
+
+pub data Totals { lost: Int, gained: Int }
+
+// Adds up the sections after the origin.
+pub fn Ledger.totals(self) -> Totals {
+  claim result.lost >= 0 and result.gained >= 0
+  claim result.lost - result.gained == @final_lateness() - @entries[0].lateness
+
+  var lost = 0, gained = 0
+  for k in 1..@entries.size {
+    change = @entries[k].change()
+    if change > 0 { lost += change } else { gained -= change }
+  }
+
+  Totals { lost, gained }
+}
+
+// A train that came in with some lateness would keep it by leaving that long after it's due. The
+// time from then until it did leave is shared out in order: to the timetable if it was early, then
+// to each hold, and what's left to the train itself.
+fn settle(passage: Passage, lateness_before: Int) -> Entry {
+  spec lost = passage.left - passage.due - lateness_before
+  claim result.lateness == passage.left - passage.due
+  claim result.own + result.delays.sum(delay => delay.seconds) == lost
+
+  // Others are blamed for no more than was lost, and never for a gain.
+  claim result.delays.sum(delay => delay.seconds) <= max(lost, 0)
+  claim every delay in result.delays { delay.seconds > 0 }
+
+  // Nor for time before the train was due, or when they weren't holding it.
+  claim every delay in result.delays {
+    delay.cause is :booked_time or any hold in passage.holds {
+      hold.cause == delay.cause
+        and delay.seconds <= min(hold.until, passage.left) - max(hold.from, passage.due)
+    }
+  }
+
+  on_pace = passage.due + lateness_before
+  var delays = List<Delay>(), settled = on_pace
+  if on_pace < min(passage.due, passage.left) {
+    settled = min(passage.due, passage.left)
+    delays.push(Delay { cause: :booked_time, seconds: settled - on_pace })
+  }
+
+  for hold in passage.holds {
+    from = max(hold.from, settled)
+    until = min(hold.until, passage.left)
+    if from < until {
+      delays.push(Delay { cause: hold.cause, seconds: until - from })
+      settled = until
+    }
+  }
+
+  own = passage.left - on_pace - delays.sum(delay => delay.seconds)
+  Entry { delays, own, lateness: passage.left - passage.due }
+}

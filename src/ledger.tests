@@ -1,0 +1,49 @@
+const other: Cause = :train(Step { journey: 1, stay: 0 })
+
+// A train that's due to leave at 1000, and is held by another from 0.
+fn settled(lateness_before: Int, held_until: Time, left: Time) -> Text {
+  holds: List<Hold> = [Hold { cause: other, from: 0, until: held_until }]
+  entry = settle(Passage { left, due: 1000, holds }, lateness_before)
+  delays = entry.delays.map(
+    each => "{if each.cause == other { "other" } else { "booked" }} {each.seconds}"
+  )
+  (delays + ["own {entry.own}"]).join(", ")
+}
+
+test "a wait is a delay only for as long as it makes the train later" {
+  expect settled(0, 1300, 1320) == "other 300, own 20"
+  expect settled(200, 1300, 1320) == "other 100, own 20"
+  expect settled(0, 900, 1000) == "own 0"
+  expect settled(400, 1300, 1320) == "own -80"
+}
+
+test "an early train waits for its time before it waits for anyone" {
+  expect settled(-120, 1300, 1320) == "booked 120, other 300, own 20"
+  expect settled(-120, 950, 960) == "booked 80, own 0"
+}
+
+type Second = u8 where it < 30
+type Spell { from: Second, until: Second }
+
+test "each second goes to the first thing that held the train then" (
+  due: Second,
+  on_pace: Second,
+  left: Second,
+  spells: List<Spell>,
+) {
+  holds = spells
+    .sorted_by(spell => spell.from)
+    .map(spell => Hold { cause: :unexplained(spell.until), from: spell.from, until: spell.until })
+  entry = settle(Passage { left, due, holds }, Int(on_pace) - due)
+  var expected = Map<Cause, Int>(), found = Map<Cause, Int>()
+  for second in Int(on_pace)..left {
+    if second < due {
+      expected.increment(:booked_time)
+    } else if holds.first_where(hold => hold.from <= second < hold.until) is some(hold) {
+      expected.increment(hold.cause)
+    }
+  }
+
+  for delay in entry.delays { found.get_or_insert(delay.cause, 0) += delay.seconds }
+  expect found == expected
+}
