@@ -65,6 +65,14 @@ pub fn of_journey(movements: Movements, journey: Size) -> Ledger? {
 // On arrival, or where the train was last seen.
 pub fn Ledger.final_lateness(self) -> Int { @entries[@entries.size - 1].lateness }
 
+// Lists where the other trains were that delayed this one in its first `count` stays.
+pub fn Ledger.trains_waited_for(self, count: Size) -> List<Step> {
+  @entries[..count].flat_map(entry => entry.delays).filter_map(delay => match delay.cause {
+    :train(step) | :inbound(step) => step
+    :unexplained(_) | :booked_time => none
+  })
+}
+
 pub data Totals { lost: Int, gained: Int }
 
 // Adds up the sections after the origin.

@@ -18,6 +18,7 @@ data Options {
   layout: cli.File,       // CSV with the columns main, side, place, seconds and maybe crossover
   timetable: cli.File,    // CSV with the columns train, from, to, departs and maybe arrives
   records: cli.File,      // CSV with the columns time, section and state
+  late: Limit = 1m,       // how late an arrival has to be for it to be traced
   max_delay: Limit = 2h,  // how late a train can leave its origin and still be named
 }
 
@@ -41,7 +42,8 @@ fn run(options: Options) {
 
   paths = tracking.follow(log.occupations)
   traffic = journeys.identify(paths, services, line, Seconds(options.max_delay.seconds()))
-  io.with_stdout(print => print(report.text(line, traffic, log))) catch e {
+  late = max(options.late.seconds(), 1)  // With --late 0s, a train that's on time still isn't late.
+  io.with_stdout(print => print(report.text(line, traffic, log, late))) catch e {
     fail Failure { exit_code: 3, message: "the report is incomplete: {e.text()}" }
   }
 }

@@ -63,6 +63,29 @@ test "a meeting says who waited where, and for whom" with scenarios {
   })
 }
 
+test "a late arrival is traced to the train that started it" with scenarios {
+  with_files(fixtures.crossing, "1 Aby Carr 60, 2 Carr Aby 360", () => {
+    expect printed("LATE ARRIVALS") == """
+      1 reached Carr 9m30s late, at 1970-01-01 00:19:30
+        +9m15s  at Bruck, waiting for 2
+          +15s  lost on the way, on balance
+        2 reached Bruck 5m late, at 1970-01-01 00:15:00
+          +5m  at Carr, leaving late
+
+      2 reached Aby 5m late, at 1970-01-01 00:20:00
+        +5m  at Carr, leaving late
+      """
+  })
+}
+
+test "--late says which arrivals are traced, and where a trace stops" with scenarios {
+  with_files(fixtures.crossing, "1 Aby Carr 60, 2 Carr Aby 360", () => {
+    expect printed("LATE ARRIVALS", "--late 570s")
+      .ends_with("on balance\n  2 reached Bruck 5m late, at 1970-01-01 00:15:00")
+    expect printed("LATE ARRIVALS", "--late 571s") == "none"
+  })
+}
+
 test "what doesn't fit is listed" with scenarios {
   with_files("BC 10-15, BC -30, D1 -5, C2 100-, C2 110-", "1 Aby Carr 60", () => {
     expect printed("JOURNEYS") == "none"

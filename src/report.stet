@@ -8,6 +8,7 @@ import ./ledger { Entry, Ledger }
 import ./meetings { Meeting }
 import ./records { Log, Occupation, Record }
 import ./timetable { Service }
+import ./traces { Link, Trace }
 
 type Report {
   line: read Layout,
@@ -16,14 +17,16 @@ type Report {
   ledgers: List<Ledger?>,  // the same
 }
 
-pub fn text(line: Layout, traffic: Traffic, log: Log) -> Text {
+pub fn text(line: Layout, traffic: Traffic, log: Log, late: Int) -> Text {
   movements = Movements(log.occupations, traffic.journeys)
   met = meetings.find(movements, line)
   ledgers = List.filled_by(traffic.journeys.size, i => ledger.of_journey(movements, i))
+  late_arrivals = traces.late_arrivals(traffic.journeys, ledgers, late)
   report = Report { line, movements, names: names(traffic.journeys), ledgers }
   parts = [
     part("JOURNEYS", List.filled_by(traffic.journeys.size, i => report.journey(i)).join("\n")),
     part("MEETINGS", table_of(met.map(each => report.meeting(each)))),
+    part("LATE ARRIVALS", late_arrivals.map(each => report.late_arrival(each)).join("\n")),
     part("DEPARTURES NOT SEEN", table_of(traffic.unseen.map(each => report.unseen(each)))),
     part(
       "UNEXPLAINED OCCUPANCY",
@@ -154,6 +157,45 @@ fn Report.meeting(self, meeting: Meeting) -> List<Text> {
   }
 
   [clock.date_and_time(@movements.stay(meeting.second).start), @place(stay.section.block), words]
+}
+
+fn Report.late_arrival(self, chain: Trace) -> Text {
+  @link(chain.links[0]) + indented(chain.links[1..].map(link => @link(link)).join(""))
+}
+
+// Says how late a train was by some point, with the gains and losses that add up to that.
+fn Report.link(self, link: Link) -> Text {
+  journey = @movements.journeys[link.journey]
+  account = @ledgers[link.journey] else panic("a trace has only trains from the timetable")
+  entries = account.entries[..link.entries]
+  reached = journey.stays[link.entries]
+  heading = "{@names[link.journey]} reached {@place(reached.section.block)} "
+    + "{lateness(entries[link.entries - 1].lateness)}, at {clock.date_and_time(reached.start)}\n"
+  if not link.is_late { return heading }
+
+  var rows = List<List<Text>>()
+  for k, entry in entries {
+    place = @place(journey.stays[k].section.block)
+    for delay in entry.delays {
+      rows.push([signed(delay.seconds), "at {place}, {@reason(delay.cause)}"])
+    }
+
+    if k == 0 and entry.own != 0 {
+      rows.push([signed(entry.own), "at {place}, {own_reason(entry.own, is_origin: true)}"])
+    }
+  }
+
+  running = entries[1..].sum(entry => entry.own)
+  if running != 0 {
+    rows.push([signed(running), "{own_reason(running, is_origin: false)} on the way, on balance"])
+  }
+
+  if link.continued_in is some(other) {
+    arrived = clock.date_and_time(@movements.journeys[other].last_stay().start)
+    rows.push(["", "traced farther above, under {@names[other]} at {arrived}"])
+  }
+
+  heading + indented(unicode.format_table(rows, [:right]))
 }
 
 fn Report.unseen(self, service: Service) -> List<Text> {

@@ -1,0 +1,68 @@
+// Traces each late arrival back through the trains that held it, and those that held them.
+import ./holds { Step }
+import ./journeys { Journey }
+import ./ledger { Ledger }
+
+// On a line that never recovers, every trace would repeat all of those before it. So once one has
+// this many links, it refers to an earlier trace wherever it can.
+const max_repeated_links = 10
+
+// A journey as far as it matters to a trace.
+pub data Link {
+  journey: Size,
+  entries: Size,               // how many of its ledger's entries came by then
+  is_late: Bool,               // if not, the trace goes no farther this way
+  continued_in: Size? = none,  // the late arrival whose trace goes on from here
+}
+
+// The first link is the late arrival itself.
+pub data Trace { links: List<Link> }
+
+// How much of a journey has been followed back, and for which late arrival.
+data Traced { entries: Size, arrival: Size }
+
+// Returns a trace for each train that arrived at least `late` seconds late, in order of arrival.
+pub fn late_arrivals(all: [Journey], ledgers: [Ledger?], late: Int) -> List<Trace> {
+  arrivals = List
+    .filled_by(all.size, i => i)
+    .filter(
+      i => all[i].has_arrived() and ledgers[i] is some(each) and each.final_lateness() >= late
+    )
+    .sorted_by(i => all[i].last_stay().id)
+  var traced = Map<Size, Traced>()
+  arrivals.map(
+    i => follow_back(Step { journey: i, stay: all[i].stays.size - 1 }, ledgers, late, edit traced)
+  )
+}
+
+fn follow_back(
+  arrival: Step,
+  ledgers: [Ledger?],
+  late: Int,
+  edit traced: Map<Size, Traced>,
+) -> Trace {
+  var links = List<Link>(), shown = Map<Size, Size>(), pending: List<Step> = [arrival]
+  while pending.pop() is some(step) {
+    account = ledgers[step.journey] else continue  // An unlisted train has no lateness to trace.
+    entries = min(step.stay + 1, account.entries.size)
+    if entries <= (shown.get(step.journey) else 0) { continue }
+
+    is_late = account.entries[entries - 1].lateness >= late
+    if is_late { shown[step.journey] = entries }
+    var link = Link { journey: step.journey, entries, is_late }
+    causes = if is_late { account.trains_waited_for(entries) } else { [] }
+    if traced.get(step.journey) is some(earlier) and earlier.entries >= entries {
+      if links.size >= max_repeated_links and not causes.is_empty() {
+        link.continued_in = earlier.arrival
+      }
+    } else if is_late {
+      traced[step.journey] = Traced { entries, arrival: arrival.journey }
+    }
+
+    // The latest cause is taken first, and so stands for earlier waits for the same train.
+    if link.continued_in is none { pending.append(causes) }
+    links.push(link)
+  }
+
+  Trace { links }
+}
