@@ -1,7 +1,7 @@
 // The trains that were meant to run, and when each was due at every block.
 import ./clock { Time }
 import ./layout { Direction, Layout }
-import ./sheet { Row }
+import ./sheet { Mistake, Row }
 
 // A train leaves a block when its front enters the next. So `due[0]` is its departure from its
 // origin, each later item is its leaving of the next block, and the last is its arrival.
@@ -13,17 +13,27 @@ pub fn Service.departure(self) -> Time { @due[0] }
 
 pub fn Service.arrival(self) -> Time { @due[@due.size - 1] }
 
-// Reads a row for each departure. A row that takes a train onward from where its last row left it
-// is part of the same service, and any other begins a new one, as on the next day.
+// Reads a row for each departure, in any order. One that takes a train onward from where its last
+// left it is part of the same service, and any other begins a new one, as on the next day. Returns
+// the services in order of departure.
 pub fn read(text: Str, line: Layout) -> List<Service> {
+  var legs = List<(Service, Int)>()
+  sheet.each_row(
+    text,
+    ["train", "from", "to", "departs"],
+    ["arrives"],
+    row => legs.push((read_leg(row, line), row.line())),
+  )
+  legs.sort_by_int(((leg, _)) => leg.departure())
+
   var services = List<Service>(), latest = Map<Text, Size>()
-  sheet.each_row(text, ["train", "from", "to", "departs"], ["arrives"], row => {
-    leg = read_leg(row, line)
+  for (leg, line_number) in take legs {
     if latest.get(leg.name) is some(index) and continues(services[index], leg) {
       edit service = services[index]
       if leg.departure() < service.arrival() {
         arrival = clock.date_and_time(service.arrival())
-        fail row.mistake("{leg.name} departs before it's due to arrive there, at {arrival}")
+        message = "{leg.name} departs before it's due to arrive there, at {arrival}"
+        fail Mistake { line: line_number, message }
       }
 
       service.destination = leg.destination
@@ -32,9 +42,9 @@ pub fn read(text: Str, line: Layout) -> List<Service> {
       latest[leg.name] = services.size
       services.push(leg)
     }
-  })
+  }
 
-  services.sorted_by(service => service.departure())
+  services
 }
 
 fn continues(service: Service, leg: Service) -> Bool {

@@ -28,6 +28,11 @@ test "a name can be used again, for the way back or another day" {
     == "1 0>2 [0, 240], 1 2>0 [600, 840], 1 0>2 [86400, 86640]"
 }
 
+test "the departures can be listed a station at a time" {
+  expect planned("1 Bruck Carr 600, 1 Bruck Carr 9600, 1 Aby Bruck 0, 1 Aby Bruck 9000")
+    == "1 0>4 [0, 240, 600, 840], 1 0>4 [9000, 9240, 9600, 9840]"
+}
+
 test planned {
   ""                                => ""
   "1 Aby Eke 0"                     => "2: the layout has no place called Eke"
