@@ -134,3 +134,14 @@ pub fn Railway.records_text(self) -> Text {
 
   text
 }
+
+// Lists two trains in three, under their positions in `trains`.
+pub fn Railway.timetable_text(self) -> Text {
+  var text = "train,from,to,departs\n"
+  for i, train in @trains {
+    route = if train.step > 0 { "P0,P{@blocks.size - 1}" } else { "P{@blocks.size - 1},P0" }
+    if i % 3 != 2 { text.add("{i},{route},{stamp(train.due)}\n") }
+  }
+
+  text
+}

@@ -1,0 +1,143 @@
+// These tests check the rules in NOTES.md on whole simulated days, some of whose records are lost.
+import ./holds { Step }
+import ./railway
+import ./tracking
+
+type Day { line: Layout, services: List<Service>, log: Log, traffic: Traffic }
+
+fn analyze(seed: Int, lost_rows: [u8]) -> Day {
+  simulated = railway.simulate_day(seed)
+  var rows = simulated.records_text().lines().map(row => "{row}\n")
+  for row in lost_rows {
+    if rows.size > 1 { rows.remove(1 + Int(row) % (rows.size - 1)) }
+  }
+
+  line = layout.read(simulated.layout_text())
+  services = timetable.read(simulated.timetable_text(), line)
+  log = records.read(rows.join(""), line)
+  traffic = journeys.identify(tracking.follow(log.occupations), services, line, 7200)
+  Day { line, services, log, traffic }
+}
+
+test "no occupancy is dropped, and none without an approaching train is passed over" (
+  seed: Int,
+  lost: List<u8>,
+) {
+  day = analyze(seed, lost)
+  all = day.log.occupations
+  for each in all {
+    is_reported = day.traffic.unexplained.has(each)
+    expect is_reported or day.traffic.journeys.any(journey => journey.stays.has(each))
+
+    // Every train in the simulation starts at an end of the line.
+    has_neighbor = all.any(
+      other => (other.section.block - each.section.block).abs() == 1
+        and other.start <= each.start <= (other.cleared() else each.start) + 30
+    )
+    expect is_reported or has_neighbor or each.is_initial or day.line.is_end(each.section.block)
+  }
+}
+
+test "with all its records, a day has nothing unexplained" (seed: Int) {
+  day = analyze(seed, [])
+
+  // A train may be stuck at its origin when the day ends.
+  expect day.traffic.unexplained.all(each => each.end is :still_occupied)
+  expect day.log.repeats == []
+}
+
+test "each departure names one journey from its origin, or is listed as not seen" (
+  seed: Int,
+  lost: List<u8>,
+) {
+  day = analyze(seed, lost)
+  named = day.traffic.journeys.filter_map(journey => journey.service)
+  expect (named + day.traffic.unseen).sorted_by(service => service.departure()) == day.services
+  for journey in day.traffic.journeys {
+    service = journey.service else continue
+    expect journey.origin() == service.origin and journey.direction() == service.direction()
+  }
+}
+
+test "a train holds another only until it has cleared the section ahead" (
+  seed: Int,
+  lost: List<u8>,
+) {
+  day = analyze(seed, lost)
+  movements = Movements(day.log.occupations, day.traffic.journeys)
+  for journey, each in day.traffic.journeys {
+    for stay in 0..each.stays.size - 1 {
+      for hold in movements.holds(Step { journey, stay }) {
+        :train(other) = hold.cause else continue
+        ahead = movements.stay(other)
+        expect ahead.section == each.stays[stay + 1].section
+        expect each.stays[stay].start
+          <= hold.from
+          <= hold.until
+          <= (ahead.cleared() else each.stays[stay + 1].start)
+      }
+    }
+  }
+}
+
+// Reads a word such as "+1h02m05s" or "40s,", or returns none for any other.
+fn seconds_in(word: Str) -> Int? {
+  var total = 0, digits = ""
+  for c in word.trim_chars(ascii_set("+-,")).bytes {
+    if c.is_digit() {
+      digits.push(c)
+    } else {
+      unit = match c {
+        'h' => 3600
+        'm' => 60
+        's' => 1
+        else => return none
+      }
+
+      total += unit * try digits.to_int()
+      digits.clear()
+    }
+  }
+
+  if not digits.is_empty() { return none }
+  if word.starts_with("-") { -total } else { total }
+}
+
+// The lengths of time on a line, with "early" as a minus and "on time" as 0.
+fn figures(line: Str) -> List<Int> {
+  words = line.replace("on time", "0s").words().map(word => "{word}")
+  List.filled_by(words.size, i => i).filter_map(i => {
+    seconds = try seconds_in(words[i])
+    is_early = not words[i].starts_with("-") and (words.get(i + 1) else "").starts_with("early")
+    if is_early { -seconds } else { seconds }
+  })
+}
+
+test "the figures that are printed add up" (seed: Int, lost: List<u8>) {
+  day = analyze(seed, lost)
+  printed = text(day.line, day.traffic, day.log, 1)
+  var late = 0
+  for line in printed.cut_text("MEETINGS").0.lines() {
+    match figures(line) {
+      [] => if line.is_empty() { late = 0 }
+      [left, lost_time, gained, final] if line.starts_with("  Left") => {
+        expect left + lost_time - gained == final and final == late
+      }
+      else => {
+        expect late + figures(line)[1..].sum() == figures(line)[0]
+        late = figures(line)[0]
+      }
+    }
+  }
+
+  // In a trace, each line that says how late a train was is followed by the parts of that.
+  var blocks = List<List<Int>>()
+  for line in (printed.cut_text("LATE ARRIVALS").1 else "").cut_text("DEPARTURES").0.lines() {
+    if line.contains(" reached ") { blocks.push([]) }
+    if not blocks.is_empty() { blocks[blocks.size - 1].append(figures(line)) }
+  }
+
+  for block in blocks {
+    expect if block[0] > 0 { block[1..].sum() == block[0] } else { block.size == 1 }
+  }
+}
