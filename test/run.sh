@@ -18,21 +18,20 @@ expect_text() {
   grep -qF -- "$2" "$1" || { echo "expected '$2' in $1, but got: $(cat "$1")"; exit 1; }
 }
 
-printf 'main,side,place,seconds\nA,,Aby,60\nB,,Bruck,60\n' > layout
-printf 'train,from,to,departs\n101,Aby,Bruck,2027-01-08 07:00\n' > timetable
-cat > records <<END
-time,section,state
-2027-01-08 07:02:00,B,occupied
-2027-01-08 07:02:10,A,clear
-END
-expect_exit 0 "$PROGRAM" layout timetable records
-expect_text out '101, Aby to Bruck, 2027-01-08'
+cp "$(dirname "$0")"/../example/* .
+expect_exit 0 "$PROGRAM" layout.csv timetable.csv records.csv
+diff report.txt out
 
-expect_exit 1 "$PROGRAM" layout records timetable
-expect_text err "records, line 1: there's no column called train"
+expect_exit 1 "$PROGRAM" layout.csv records.csv timetable.csv
+expect_text err "records.csv, line 1: there's no column called train"
 
-expect_exit 2 "$PROGRAM" layout timetable missing
+expect_exit 2 "$PROGRAM" layout.csv timetable.csv missing
 expect_text err 'no such file or folder'
+
+if [ -w /dev/full ]; then
+  expect_exit 3 sh -c '"$PROGRAM" layout.csv timetable.csv records.csv > /dev/full'
+  expect_text err 'the report is incomplete'
+fi
 
 expect_exit 0 "$PROGRAM" --help
 expect_text out usage

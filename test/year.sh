@@ -1,0 +1,51 @@
+#!/bin/sh
+# Runs a whole year of a line that never recovers: about 1.4 million records, in which each late
+# train is formed from the last, and so every trace leads back to the first day.
+set -eu
+
+awk '
+function stamp(t,   day, month) {
+  day = int(t / 86400)
+  for (month = 1; day >= days[month]; month++) day -= days[month]
+  return sprintf("2027-%02d-%02d %02d:%02d:%02d", month, day + 1, t / 3600 % 24, t / 60 % 60, t % 60)
+}
+
+function record(t, section, state) { print stamp(t) "," section "," state > "records.csv" }
+
+# The two trains cross in block 10, where the one going down takes the side track.
+function section(block, is_down) { return (block == 10 && is_down ? "S" : "M") block }
+
+BEGIN {
+  split("31 28 31 30 31 30 31 31 30 31 30 31", days, " ")
+  print "main,side,place,seconds" > "layout.csv"
+  for (b = 0; b <= 20; b++) print "M" b "," (b % 10 ? "," : "S" b ",P" b) ",60" > "layout.csv"
+
+  print "train,from,to,departs" > "timetable.csv"
+  print "time,section,state" > "records.csv"
+  for (trip = 0; trip < 17000; trip++) {
+    due = 1000 + trip * 1800
+    for (is_down = 0; is_down <= 1; is_down++) {
+      route = is_down ? "P0,P20" : "P20,P0"
+      print (2 * trip + is_down) "," route "," stamp(due) > "timetable.csv"
+      t = due + (is_down ? 600 : 700)
+      for (k = 1; k <= 20; k++) {
+        block = is_down ? k : 20 - k
+        record(t + 10, section(is_down ? block - 1 : block + 1, is_down), "clear")
+        record(t, section(block, is_down), "occupied")
+        t += block == 10 ? (is_down ? 300 : 200) : 110 - 50 * (k > 10) - 20 * (k < 10)
+      }
+    }
+  }
+}'
+
+"$PROGRAM" layout.csv timetable.csv records.csv > report
+
+expect_count() {
+  count=$(grep -c -- "$2" report || true)
+  [ "$count" = "$1" ] || { echo "expected $1 lines with '$2', but got $count"; exit 1; }
+}
+
+expect_count 34000 ', arrived .* late'
+expect_count 17000 'P10 .* on the side track S10 for .* to cross'
+expect_count 34000 '^[0-9]* reached '
+expect_count 3 '^none$'
