@@ -16,3 +16,40 @@
 4. The minutes that a train gained and lost add up to its change in lateness, to the second.
 5. A train is never blamed for more than the other lost, nor for time after it was out of the way.
 6. A departure in the timetable names at most one journey, which starts at its origin.
+
+## Other rules that a user would notice
+**Records**
+- Rows may be in any order. Within one second, the file's order says which section came first.
+- A fraction of a second is dropped. A section's records in one second count for their net effect.
+- A section whose first record is a clear was occupied from before the records.
+- A record that repeats a section's state means that one was lost, and is listed as missing.
+- An unknown section or column, or a control character in a cell, is a mistake, and stops the run.
+
+**Following trains**
+- A section may clear up to 30 seconds before the next is occupied. After that, the train is lost.
+- A train's sections clear in order, so a flicker in front of a standing train isn't that train.
+- A train is never carried across a section that didn't report it. Its journey stops there, and
+  where it shows up again is unexplained, and is followed as an unlisted train.
+- A train may begin at an end of the line, at its timetabled origin or before the records. Any
+  other beginning is unexplained, and so is an occupation that never moves, wherever it is.
+- If two trains enter a loop together and leave it together, the records can't say which took which
+  track. The closer fit in time is printed.
+
+**Names**
+- A train is named only where it first appears, turns back or ends its previous service. It may
+  leave up to 5 minutes early. One that turns back short of its destination gives up its name.
+- Trains from one origin to one destination are taken to leave in the timetable's order, so two
+  that leave out of order get each other's names.
+
+**Waits and delays**
+- A meeting's wait runs from when the first train could have gone on without stopping until the
+  other cleared its way. It's reported on either track. At an origin, it runs from the booked
+  departure, and a meeting with no wait isn't listed.
+- A wait is a delay only as far as it makes the train later. Time that an early train spends
+  getting back to its booked time is blamed on nobody.
+- A train that leaves within 3 minutes of its way being clear was waiting for the other all along.
+  If it stands longer, the other answers only for its time in the section ahead.
+- A late incoming train hands on the time from the next departure's booked time until it arrives.
+  The time to turn around, like the time to restart after any wait, is the departing train's own.
+- A trace stops at an unlisted train, or at one that was less late than `--late`. After ten links,
+  it refers to an earlier trace where it can.
