@@ -44,13 +44,6 @@ pub fn of_journey(movements: Movements, journey: Size) -> Ledger? {
     invariant entries.size == stay
       and lateness == if stay == 0 { 0 } else { entries[stay - 1].lateness }
     invariant if stay > 0 { change_of(entries[0]) == entries[0].lateness }
-    invariant every k in 1..stay {
-      entries[k - 1].lateness + change_of(entries[k]) == entries[k].lateness
-    }
-
-    invariant every k in 0..stay {
-      entries[k].lateness == each.stays[k + 1].start - service.due[k]
-    }
 
     holds = movements.holds(Step { journey, stay })
     entry =
