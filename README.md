@@ -63,10 +63,11 @@ front enters its destination. [NOTES.md](NOTES.md) has the rules for naming and 
   due to, and its gains and losses add up to that, to the second. The time lost less the time
   gained is the change in its lateness from its departure to its last section.
 - In each section, the delays put down to others come to no more than the train lost there. Each
-  is no longer than a hold by that cause lasted after the train was due. Finding the holds is only
-  tested.
+  is no longer than a hold by that cause lasted after the train was due. Finding each section's holds
+  is only tested.
 - A move that the program counts as possible goes to the next stretch, changes tracks only over
-  points, and can't exchange two trains' sections, as passing on one track would.
+  points, and can't exchange two trains' sections, as passing on one track would. Working out
+  where the points are, and which occupation of a section came next, is only tested.
 
 **Checked on every run:** each move that's chosen for a train is such a possible one, and no train
 splits or merges.
