@@ -49,3 +49,4 @@ expect_count 34000 ', arrived .* late'
 expect_count 17000 'P10 .* on the side track S10 for .* to cross'
 expect_count 34000 '^[0-9]* reached '
 expect_count 3 '^none$'
+expect_count 1 'traced farther above, under 33996 at 2027-12-21 03:54:10'
