@@ -56,6 +56,8 @@ pub fn Movements.due(self, step: Step) -> Time? {
 
 // Lists what held a train in a stay, in order of time. None of the holds overlap.
 pub fn Movements.holds(self, step: Step) -> List<Hold> {
+  require step.stay + 1 < @journeys[step.journey].stays.size  // Nothing holds it in its last.
+
   stay = @stay(step)
   due = @due(step)
   inbound = if step.stay == 0 { @arrival(stay.id) } else { none }
