@@ -110,6 +110,116 @@ test "--max-delay says how late a train can be and keep its name" with scenarios
   })
 }
 
+const short_layout = """
+  main,side,place,seconds
+  A1,A2,Aby,60
+  T1,,,180
+  B1,B2,Bruck,60
+  T2,,,180
+  C1,C2,Carr,60
+  """
+
+fn on_short_line(trains: [Text], rows: Str, scene: fn()) {
+  with_files(trains.join(","), rows, () => {
+    write_file("layout", short_layout)
+    scene()
+  })
+}
+
+fn past_seven(minutes: Int) -> Int { 7 * 3600 + minutes * 60 }
+
+// Books 101, 103 and so on from Aby to Carr, at these minutes past seven.
+fn due_at(minutes: [Int]) -> Text {
+  List.filled_by(minutes.size, i => "{101 + 2 * i} Aby Carr {past_seven(minutes[i])}").join(",")
+}
+
+// The spells of a train that leaves Aby on the short line, and keeps to the running times.
+fn to_carr(minutes: Int) -> Text {
+  t = past_seven(minutes)
+  "A1 {t - 60}-{t + 10}, T1 {t}-{t + 190}, B1 {t + 180}-{t + 250}, "
+    + "T2 {t + 240}-{t + 430}, C1 {t + 420}-{t + 540}"
+}
+
+// Each journey's name and how late it left, and then the departures that weren't seen.
+fn departures(options: Str = "") -> Text {
+  seen = printed("JOURNEYS", options).split_text("\n\n").map(journey => {
+    name = journey.cut(',').0
+    journey.cut_text("Left ").1.map(rest => "{name} {rest.cut(',').0}") else "{name}"
+  })
+
+  "{seen.join(", ")}; not seen: {printed("DEPARTURES NOT SEEN", options)}"
+}
+
+const unseen_101 = "not seen: 1970-01-01 07:00:00  101  Aby to Carr"
+
+test "two late trains that leave in order are named in order" with scenarios {
+  on_short_line([to_carr(10), to_carr(20)], due_at([0, 10]), () => {
+    expect departures() == "101 10m late, 103 10m late; not seen: none"
+  })
+}
+
+test "three late trains that leave in order are named in order" with scenarios {
+  on_short_line([to_carr(14), to_carr(26), to_carr(39)], due_at([0, 12, 24]), () => {
+    expect departures() == "101 14m late, 103 14m late, 105 15m late; not seen: none"
+  })
+}
+
+test "a wait for a late train is traced to it, and not to the next one due" with scenarios {
+  waiting = "C2 25080-25210, T2 25200-25390, B2 25380-26020, T1 26010-26200, A2 26190-26310"
+  on_short_line(
+    [waiting, to_carr(10), to_carr(20)],
+    "{due_at([0, 10])}, 202 Carr Aby 25200",
+    () => {
+      expect departures() == "202 on time, 101 10m late, 103 10m late; not seen: none"
+      expect printed("MEETINGS")
+        == "1970-01-01 07:13:00  Bruck  202 waited 9m10s on the side track B2 for 101 to cross"
+      expect printed("LATE ARRIVALS") == """
+        202 reached Aby 9m30s late, at 1970-01-01 07:16:30
+          +9m10s  at Bruck, waiting for 101
+            +20s  lost on the way, on balance
+          101 reached Bruck 10m late, at 1970-01-01 07:13:00
+            +10m  at Aby, leaving late
+
+        101 reached Carr 10m late, at 1970-01-01 07:17:00
+          +10m  at Aby, leaving late
+
+        103 reached Carr 10m late, at 1970-01-01 07:27:00
+          +10m  at Aby, leaving late
+        """
+    },
+  )
+}
+
+test "a train that's still running when the records end is named in order" with scenarios {
+  on_short_line([to_carr(8), "A1 26220-26290, T1 26280-"], due_at([0, 10]), () => {
+    expect departures() == "101 8m late, 103 8m late; not seen: none"
+  })
+}
+
+test "a cancellation and an extra train read as late trains only within --max-delay"
+    with scenarios {
+  on_short_line([to_carr(60), to_carr(90)], due_at([0, 60]), () => {
+    expect departures() == "101 1h00m late, 103 30m late; not seen: none"
+    expect departures("--max-delay 1h") == "103 on time, unlisted #1; {unseen_101}"
+
+    write_file("timetable", fixtures.timetable_text("103 Aby Carr {past_seven(60)}"))
+    expect departures() == "103 on time, unlisted #1; not seen: none"
+  })
+}
+
+test "an extra train long after a cancellation renames nothing" with scenarios {
+  on_short_line([to_carr(60), to_carr(150)], due_at([0, 60]), () => {
+    expect departures() == "103 on time, unlisted #1; {unseen_101}"
+  })
+}
+
+test "a train that turns back short doesn't take a name out of order" with scenarios {
+  and_back = "A1 30540-30610, T1 30600-30790, B1 30780-31210, T1 31200-31390, A1 31380-31500"
+  on_short_line([to_carr(60), and_back], due_at([0, 60]), () => {
+    expect departures() == "103 on time, unlisted #1, unlisted #2; {unseen_101}"
+  })
+}
+
 test "each kind of failure has its exit code" with scenarios {
   with_files("Z 0-5", "", () => {
     expect run_command(files) == CommandResult {
