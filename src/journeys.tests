@@ -1,4 +1,6 @@
+import random
 import ./fixtures
+import ./tracking
 
 fn identified(spells: Str, rows: Str) -> Text {
   line = fixtures.line()
@@ -54,4 +56,147 @@ test "a train may begin in mid-line only by the timetable, or before the records
 test "an occupation that comes from nowhere and goes nowhere is unexplained, even at an end" {
   expect identified("BC 0-5, A1 10-600, D1 -20", "")
     == "unexplained D1, unexplained BC, unexplained A1"
+}
+
+// The tests below draw a busy hour in one direction. Blocks are counted in that direction, and
+// trains start from the first or the second place, which are two blocks apart.
+data Trip { from: Size, to: Size, departure: Time, turns_back: Bool }
+data Booking { from: Size, to: Size, departure: Time }
+data Hour { direction: Direction, trips: List<Trip>, bookings: List<Booking>, max_delay: Seconds }
+
+// A trip that ends between two places is lost there. Several trains may be due at once.
+fn busy_hour(seed: Int) -> Hour {
+  var rng = random.new(seed), departure = 0
+  trips = List.filled_by(rng.between(4, 12), _ => {
+    (from, to) = draw_route(edit rng)
+    departure += 60 * rng.between(2, 9)
+    Trip { from, to: to - Int(rng.chance(0.2)), departure, turns_back: rng.chance(0.3) }
+  })
+
+  bookings = List.filled_by(rng.between(4, 12), _ => {
+    (from, to) = draw_route(edit rng)
+    Booking { from, to, departure: 300 * rng.below(10) }
+  })
+
+  Hour { direction: Direction.all[rng.below(2)], trips, bookings, max_delay: 600 * rng.below(7) }
+}
+
+fn draw_route(edit rng: random.Rng) -> (Size, Size) {
+  start = Int(rng.chance(0.2))
+  (2 * start, 2 * rng.between(start + 1, 3))
+}
+
+fn Hour.block(self, k: Int) -> Size {
+  if @direction is :down { k } else { 6 - k }
+}
+
+// Each is named by its row's position.
+fn Hour.services(self) -> List<Service> {
+  line = fixtures.line()
+  var rows = ""
+  for row, booking in @bookings {
+    places = [booking.from, booking.to].filter_map(k => line.blocks[@block(k)].place)
+    rows.add("{row} {places.join(" ")} {booking.departure},")
+  }
+
+  timetable.read(fixtures.timetable_text(rows), line)
+}
+
+// A train takes ten seconds over a block, so it's gone before the next one comes.
+fn Hour.traffic(self) -> Traffic {
+  line = fixtures.line()
+  var spells = List<Text>()
+  for trip in @trips {
+    var route = List.filled_by(trip.to + 1 - trip.from, k => trip.from + k)
+    if trip.turns_back { route.push(trip.to - 1) }
+    for step, k in route {
+      entered = trip.departure + 10 * (step - 1)
+      spells.push("{line.blocks[@block(k)].main} {entered}-{entered + 12}")
+    }
+  }
+
+  paths = tracking.follow(fixtures.log(spells.join(",")).occupations)
+  identify(paths, @services(), line, @max_delay)
+}
+
+fn timetable_order(service: Service) -> (Int, Int) {
+  (service.departure(), service.name.to_int() else panic("it's named by its row"))
+}
+
+test "trains named for one origin and destination leave in the timetable's order" (seed: Int) {
+  hour = busy_hour(seed)
+  named = hour.traffic().journeys.filter_map(journey => journey.service)
+  for _, route in named.group_by(service => (service.origin, service.destination)) {
+    expect route == route.sorted_by(service => timetable_order(service))
+  }
+}
+
+test "a departure is unseen, or names one journey that left its origin in time" (seed: Int) {
+  hour = busy_hour(seed)
+  traffic = hour.traffic()
+  named = traffic.journeys.filter_map(journey => journey.service)
+  expect (named + traffic.unseen).sorted_by(service => timetable_order(service)) == hour.services()
+  for journey in traffic.journeys {
+    service = journey.service else continue
+    expect journey.origin() == service.origin
+    expect -300 <= journey.departure() - service.departure() <= hour.max_delay
+  }
+}
+
+// A slow model of the names at the first place. It gives each trip's service.
+fn Hour.model(self) -> List<Service?> {
+  var names: List<Service?> = List.filled(@trips.size, none)
+  trips = List.filled_by(@trips.size, i => i).filter(i => @trips[i].from == 0)
+  due = @services().filter(service => service.origin == @block(0))
+
+  // A tie between destinations goes to the one that's served first.
+  served = due.group_by(service => service.destination).values()
+  services = served.flat_map(group => group).sorted_by(service => service.departure())
+
+  // Which trips are named and which departures are seen: first by where they end, then by time.
+  ends: List<Int?> = [2, 4, 6, none]
+  for end in ends {
+    open = trips.filter(i => names[i] is none and (end is none or end == @trips[i].to))
+    left = services.filter(
+      each => not names.has(each) and (end is none or end == @block(each.destination))
+    )
+    seen = open.map(i => @trips[i].departure)
+    for pair in pairing.pair_up(seen, left.map(each => each.departure()), @max_delay) {
+      names[open[pair.seen]] = left[pair.due]
+    }
+  }
+
+  short = trips.filter(
+    i => @trips[i].turns_back
+      and names[i] is some(service)
+      and @trips[i].to < @block(service.destination)
+  )
+  others = trips.filter(i => not short.has(i))
+  for i in others {
+    for j in others {
+      if i < j and are_out_of_order(names[i], names[j]) { names.swap(i, j) }
+    }
+  }
+
+  for i in short {
+    if others.any(j => are_out_of_order(names[min(i, j)], names[max(i, j)])) { names[i] = none }
+  }
+
+  names
+}
+
+fn are_out_of_order(first: Service?, second: Service?) -> Bool {
+  (some(a), some(b)) = (first, second) else return false
+  a.destination == b.destination and timetable_order(a) > timetable_order(b)
+}
+
+test "keeping the order costs no train its name, unless it turned back short" (seed: Int) {
+  hour = busy_hour(seed)
+  found = hour.traffic().journeys.filter(journey => journey.origin() == hour.block(0))
+  var expected = List<Service?>()
+  for i, service in hour.model() {
+    if hour.trips[i].from == 0 { expected.push(service) }
+  }
+
+  expect found.map(journey => journey.service) == expected
 }
