@@ -7,6 +7,10 @@
   line. It's followed without a name, since others may wait for it.
 - **Why did a train stand still?** The records can't say. If another train used the section ahead
   while it stood there past its time, it's taken to have waited for that train.
+- **Should a train that turns back short give way to one that's lost, still running or goes on?**
+  They compete for the leftover departures by time alone, since the journeys that get names have to
+  stay the same. So the one that turns back may take a departure that the other would have had
+  without it. Giving way would change which journeys are named.
 
 ## Rules that must always hold
 1. A train moves only between connected sections.
@@ -15,7 +19,10 @@
    no train could have approached is always reported.
 4. The minutes that a train gained and lost add up to its change in lateness, to the second.
 5. A train is never blamed for more than the other lost, nor for time after it was out of the way.
-6. A departure in the timetable names at most one journey, which starts at its origin.
+6. A departure in the timetable names at most one journey, which leaves its origin no more than
+   5 minutes early or `--max-delay` late.
+7. In the finished report, trains named for the same origin and destination leave in the
+   timetable's order.
 
 ## Other rules that a user would notice
 **Records**
@@ -36,10 +43,17 @@
   track. The closer fit in time is printed.
 
 **Names**
-- A train is named only where it first appears, turns back or ends its previous service. It may
-  leave up to 5 minutes early. One that turns back short of its destination gives up its name.
-- Trains from one origin to one destination are taken to leave in the timetable's order, so two
-  that leave out of order get each other's names.
+- A train is named only where it first appears, turns back or ends its previous service. A name
+  never stays with a train once it has turned back.
+- A train that ends at a departure's destination has the first claim on it. The departures that are
+  left go to the other trains from that origin, by time. That settles which journeys are named,
+  for which destination, and which departures are seen.
+- For each origin and destination, those names go to those journeys in the timetable's order. That
+  includes a train that's lost, is still running when the records end, or goes on beyond its
+  destination. Departures due at the same time count in the order of their rows.
+- A train that turns back short of the destination never changes another's name in that ordering.
+  It keeps its leftover name only if that keeps the order. Otherwise it's unlisted, and that
+  departure isn't seen.
 
 **Waits and delays**
 - A meeting's wait runs from when the first train could have gone on without stopping until the

@@ -57,6 +57,16 @@ booked stop, give the train a row to that place and another row onward from it.
 A train departs when its front enters the first section beyond its origin, and arrives when its
 front enters its destination. [NOTES.md](NOTES.md) has the rules for naming and for blame.
 
+## Which train is which
+The records can't settle that. Trains with different destinations are told apart by where they go.
+Those with the same origin and destination are taken to leave in the timetable's order, so two that
+really left out of order get each other's names.
+
+It also means that **a cancellation and an extra train within `--max-delay` of it read as late
+trains.** If the 07:00 is canceled, the 08:00 is on time and an extra leaves at 08:30, the report has
+the 07:00 an hour late and the 08:00 half an hour late. To avoid that, lower `--max-delay`, or remove
+the canceled row from the timetable.
+
 ## What's proved, and what isn't
 **Proved**
 - A timetabled train's lateness at each section is the time that it left less the time that it was
@@ -76,4 +86,4 @@ splits or merges.
 meetings, the traces and the printing. The choice of moves is a search, and isn't sure to find the
 best. It's tested against a simulated railway that knows where its trains went. On simulated days
 with records lost at random, the tests also check that no occupancy is dropped and that the printed
-figures add up.
+figures add up. The names are compared with a slow model, on random hours of close, late running.

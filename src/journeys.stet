@@ -2,7 +2,8 @@
 import ./clock { Seconds, Time }
 import ./layout { Direction, Layout }
 import ./moves { Path }
-import ./pairing
+import ./order
+import ./pairing { Pair }
 import ./records { Occupation }
 import ./timetable { Service }
 
@@ -11,6 +12,7 @@ import ./timetable { Service }
 pub data Journey {
   stays: List<Occupation>,
   service: Service? = none,  // none if the timetable doesn't list it
+  turns_back: Bool = false,  // in its last stay
 } where stays.size >= 2
 
 pub fn Journey.origin(self) -> Size { @stays[0].section.block }
@@ -63,7 +65,7 @@ fn runs(path: Path) -> List<Journey> {
   var found = List<Journey>(), first = 0
   for i in 1..stays.size {
     if i + 1 == stays.size or stays[i + 1].section.block == stays[i - 1].section.block {
-      found.push(Journey { stays: stays[first..i + 1] })
+      found.push(Journey { stays: stays[first..i + 1], turns_back: i + 1 < stays.size })
       first = i
     }
   }
@@ -71,41 +73,69 @@ fn runs(path: Path) -> List<Journey> {
   found
 }
 
-// Gives each run its service, and returns the services that are left. A run that ends where a
-// service does has the first claim on it, which tells apart trains that leave out of order.
+// Gives each run its service, and returns the services that are left.
 fn name_departures(
   edit leaving: List<Journey>,
-  due: [Service],
+  booked: [Service],
   max_delay: Seconds,
 ) -> List<Service> {
   leaving.sort_by_int(run => run.departure())
-  var left = List<Service>()
-  for destination, group in due.group_by(service => service.destination) {
-    left.append(
-      name_runs(edit leaving, group, max_delay, run => run.last_stay().section.block == destination)
-    )
-  }
 
-  left.sort_by_int(service => service.departure())
-  name_runs(edit leaving, left, max_delay, _ => true)
-}
+  // Services that are due at once go by destination, and then by row.
+  routes = booked.group_by(service => service.destination).values()
+  due = routes.flat_map(route => route).sorted_by(service => service.departure())
 
-fn name_runs(
-  edit leaving: [Journey],
-  due: [Service],
-  max_delay: Seconds,
-  may_take: fn(Journey) -> Bool,
-) -> List<Service> {
-  open = List
-    .filled_by(leaving.size, i => i)
-    .filter(i => leaving[i].service is none and may_take(leaving[i]))
-  seen = open.map(i => leaving[i].departure())
+  // The ids also tell apart runs that left in the same second.
+  pairs = pair_runs(leaving, due, max_delay).sorted_by(pair => leaving[pair.seen].stays[1].id)
   var left: List<Service?> = due.map(service => some(service))
-  for pair in pairing.pair_up(seen, due.map(service => service.departure()), max_delay) {
-    leaving[open[pair.seen]].service = left[pair.due].take()
+  for _, route in pairs.group_by(pair => due[pair.due].destination) {
+    trains = route.map(pair => order.Train {
+      name: pair.due,
+      turns_back_short: leaving[pair.seen].turns_back_short_of(due[pair.due]),
+    })
+
+    for i, name in order.exchange_names(trains) {
+      if name is some(index) { leaving[route[i].seen].service = left[index].take() }
+    }
   }
 
   left.filter_map(service => service)
+}
+
+fn Journey.turns_back_short_of(self, service: Service) -> Bool {
+  @turns_back and @stays.size - 1 < service.due.size
+}
+
+// Chooses which runs are named and which services are seen, though the pairs may be out of order. A
+// run that ends where a service does has the first claim on it, which tells trains apart by where
+// they go.
+fn pair_runs(leaving: [Journey], due: [Service], max_delay: Seconds) -> List<Pair> {
+  all_runs = List.filled_by(leaving.size, i => i)
+  all_services = List.filled_by(due.size, i => i)
+  var pairs = List<Pair>()
+  for destination, route in all_services.group_by(i => due[i].destination) {
+    arriving = all_runs.filter(i => leaving[i].last_stay().section.block == destination)
+    pairs.append(pair_among(leaving, arriving, due, route, max_delay))
+  }
+
+  named = Set.of(pairs.map(pair => pair.seen))
+  taken = Set.of(pairs.map(pair => pair.due))
+  open = all_runs.filter(i => not named.has(i))
+  left = all_services.filter(i => not taken.has(i))
+  pairs + pair_among(leaving, open, due, left, max_delay)
+}
+
+// Pairs just the runs at the positions in `open` with the services at those in `left`.
+fn pair_among(
+  leaving: [Journey],
+  open: [Int],
+  due: [Service],
+  left: [Int],
+  max_delay: Seconds,
+) -> List<Pair> {
+  seen = open.map(i => leaving[i].departure())
+  pairs = pairing.pair_up(seen, left.map(i => due[i].departure()), max_delay)
+  pairs.map(pair => Pair { seen: open[pair.seen], due: left[pair.due] })
 }
 
 fn cut_at_destination(take run: Journey) -> (Journey, Journey?) {
@@ -113,7 +143,7 @@ fn cut_at_destination(take run: Journey) -> (Journey, Journey?) {
   if run.stays.size <= moves + 1 { return (run, none) }
   (
     Journey { stays: run.stays[..moves + 1], service: run.service },
-    Journey { stays: run.stays[moves..] },
+    Journey { stays: run.stays[moves..], turns_back: run.turns_back },
   )
 }
 

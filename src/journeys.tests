@@ -58,6 +58,62 @@ test "an occupation that comes from nowhere and goes nowhere is unexplained, eve
     == "unexplained D1, unexplained BC, unexplained A1"
 }
 
+// The spells of a train that takes ten seconds over each of these sections.
+fn dash(departure: Int, sections: Str) -> Text {
+  var spells = List<Text>()
+  for step, section in sections.words().list() {
+    entered = departure + 10 * (step - 1)
+    spells.push("{section} {entered}-{entered + 12}")
+  }
+
+  spells.join(",")
+}
+
+// The first train goes to Carr at 3's time, and this one follows it.
+fn behind_a_late_train(sections: Str) -> Text {
+  identified("{dash(600, "A1 AB B1 BC C1")},{dash(1200, sections)}", "1 Aby Carr 0, 3 Aby Carr 600")
+}
+
+test "a train that's lost or goes on beyond its destination is named in order" {
+  expect behind_a_late_train("A1 AB B1") == "1: A1 AB B1 BC C1, 3: A1 AB B1"
+  expect behind_a_late_train("A1 AB B1 BC C1 CD D1")
+    == "1: A1 AB B1 BC C1, 3: A1 AB B1 BC C1, ?: C1 CD D1"
+}
+
+test "turning back is an exception only short of the destination" {
+  expect behind_a_late_train("A1 AB B1 BC C1 BC")
+    == "1: A1 AB B1 BC C1, 3: A1 AB B1 BC C1, ?: C1 BC"
+  expect behind_a_late_train("A1 AB B1 BC B1")
+    == "3: A1 AB B1 BC C1, ?: A1 AB B1 BC, ?: BC B1, unseen 1"
+}
+
+test "a train that turns back short takes a leftover name only in its turn" {
+  spells = "{dash(400, "A1 AB A1")},{dash(600, "A1 AB B1")}"
+  expect identified(spells, "1 Aby Bruck 0, 3 Aby Bruck 600") == "1: A1 AB, ?: AB A1, 3: A1 AB B1"
+  expect identified(spells, "3 Aby Bruck 600, 5 Aby Bruck 690")
+    == "?: A1 AB, ?: AB A1, 3: A1 AB B1, unseen 5"
+}
+
+test "a train that goes on from its destination and then turns back short renames nothing" {
+  spells = "{dash(600, "B1 BC C1")},{dash(1200, "A1 AB B1 BC B1")}"
+  expect identified(spells, "1 Bruck Carr 0, 3 Bruck Carr 600, 5 Aby Bruck 1200")
+    == "3: B1 BC C1, 5: A1 AB B1, ?: B1 BC, ?: BC B1, unseen 1"
+}
+
+test "departures that are due at once count in the order of their rows" {
+  spells = "{dash(60, "A1 AB")},{dash(300, "A1 AB B1")}"
+  expect identified(spells, "9 Aby Bruck 0, 1 Aby Bruck 0") == "9: A1 AB, 1: A1 AB B1"
+}
+
+test "trains that leave in the same second are named in the order of the records" {
+  line = layout.read("main,side,place,seconds\nA1,A2,Aby,60\nB1,B2,Bruck,60\n")
+  log = records.read(fixtures.records_text("A1 0-70, A2 10-70, B2 60-, B1 60-"), line)
+  services = timetable.read(fixtures.timetable_text("1 Aby Bruck 0, 3 Aby Bruck 60"), line)
+  found = identify(tracking.follow(log.occupations), services, line, 7200).journeys
+  expect found.map(each => "{each.service?.name else "?"}: {line.name(each.stays[1].section)}")
+    == ["1: B2", "3: B1"]
+}
+
 // The tests below draw a busy hour in one direction. Blocks are counted in that direction, and
 // trains start from the first or the second place, which are two blocks apart.
 data Trip { from: Size, to: Size, departure: Time, turns_back: Bool }
@@ -102,17 +158,14 @@ fn Hour.services(self) -> List<Service> {
   timetable.read(fixtures.timetable_text(rows), line)
 }
 
-// A train takes ten seconds over a block, so it's gone before the next one comes.
+// Each train is gone before the next one comes.
 fn Hour.traffic(self) -> Traffic {
   line = fixtures.line()
   var spells = List<Text>()
   for trip in @trips {
     var route = List.filled_by(trip.to + 1 - trip.from, k => trip.from + k)
     if trip.turns_back { route.push(trip.to - 1) }
-    for step, k in route {
-      entered = trip.departure + 10 * (step - 1)
-      spells.push("{line.blocks[@block(k)].main} {entered}-{entered + 12}")
-    }
+    spells.push(dash(trip.departure, route.map(k => line.blocks[@block(k)].main).join(" ")))
   }
 
   paths = tracking.follow(fixtures.log(spells.join(",")).occupations)
