@@ -1,12 +1,6 @@
 # Notes
 
 ## Open questions about the spec
-- **When is a train due to arrive?** The timetable is one "of departures", yet arrivals can be late.
-  A train is due when the layout's running times say, unless the timetable gives an arrival too.
-- **Is a train that the timetable doesn't list "unexplained"?** Not if it comes in at an end of the
-  line. It's followed without a name, since others may wait for it.
-- **Why did a train stand still?** The records can't say. If another train used the section ahead
-  while it stood there past its time, it's taken to have waited for that train.
 - **Should a train that turns back short give way to one that's lost, still running or goes on?**
   They compete for the leftover departures by time alone, since the journeys that get names have to
   stay the same. So the one that turns back may take a departure that the other would have had
@@ -39,6 +33,8 @@
   where it shows up again is unexplained, and is followed as an unlisted train.
 - A train may begin at an end of the line, at its timetabled origin or before the records. Any
   other beginning is unexplained, and so is an occupation that never moves, wherever it is.
+- A train that the timetable doesn't list isn't unexplained if it comes in at an end of the line.
+  It's followed without a name, since others may wait for it.
 - If two trains enter a loop together and leave it together, the records can't say which took which
   track. The closer fit in time is printed.
 
@@ -56,6 +52,10 @@
   departure isn't seen.
 
 **Waits and delays**
+- A train is due to arrive when the layout's running times say, unless the timetable gives an
+  arrival too.
+- If another train used the section ahead while a train stood past its time, it's taken to have
+  waited for that train.
 - A meeting's wait runs from when the first train could have gone on without stopping until the
   other cleared its way. It's reported on either track. At an origin, it runs from the booked
   departure, and a meeting with no wait isn't listed.
