@@ -78,12 +78,18 @@ the canceled row from the timetable.
 - A move that the program counts as possible goes to the next stretch, changes tracks only over
   points, and can't exchange two trains' sections, as passing on one track would. Working out
   where the points are, and which occupation of a section came next, is only tested.
+- The step that orders the names for an origin and destination gives them out in the timetable's
+  order. It leaves no train without a name, unless that train turned back short. If all the trains
+  were within the limits on leaving early and late, they still are. Choosing its trains and names,
+  using each name once, keeping a leftover name that fits, and putting the names in the report are
+  only tested.
 
 **Checked on every run:** each move that's chosen for a train is such a possible one, and no train
 splits or merges.
 
-**Only tested:** everything else, including reading the files, the due times, the names, the
-meetings, the traces and the printing. The choice of moves is a search, and isn't sure to find the
-best. It's tested against a simulated railway that knows where its trains went. On simulated days
-with records lost at random, the tests also check that no occupancy is dropped and that the printed
-figures add up. The names are compared with a slow model, on random hours of close, late running.
+**Only tested:** everything else, including reading the files, the due times, the rest of the
+naming, the meetings, the traces and the printing. The choice of moves is a search, and isn't sure
+to find the best. It's tested against a simulated railway that knows where its trains went. On
+simulated days with records lost at random, the tests also check that no occupancy is dropped and
+that the printed figures add up. The names are compared with a slow model, on random hours of close,
+late running.
