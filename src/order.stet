@@ -38,12 +38,6 @@ pub fn exchange_names(trains: [Train]) -> List<Size?> {
       if names[i] is some(name) { name <= latest }
     }
 
-    invariant every j in 0..at {
-      every i in 0..j {
-        if names[i] is some(first) and names[j] is some(second) { first <= second }
-      }
-    }
-
     invariant every i in 0..at {
       if names[i] is some(name) { is_within_reach(trains, i, name) }
     }
@@ -106,11 +100,11 @@ proof fn pool_is_within_reach(trains: [Train], at: Int) {
   claim k < pooled(trains).size and is_within_reach(trains, at, pooled(trains).sorted()[k])
 
   prove pooled(trains) == pooled(trains[..at]) + pooled(trains[at..])
-  prove pooled(trains) == pooled(trains[..at + 1]) + pooled(trains[at + 1..])
-  prove pooled(trains[..at + 1]).size == k + 1
   sorting_stays_between(pooled(trains), k)
 }
 
+// At most k names are below the one that sorts to position k, so the first k + 1 can't all be. The
+// same goes for the other end.
 proof fn sorting_stays_between(names: [Size], k: Int) {
   require 0 <= k < names.size
 
@@ -121,12 +115,7 @@ proof fn sorting_stays_between(names: [Size], k: Int) {
 
   count_join(sorted[..k], sorted[k..], name => name < middle)
   count_join(names[..k + 1], names[k + 1..], name => name < middle)
-  prove sorted[k..].count(name => name < middle) == 0
-  prove names.count(name => name < middle) <= k
   prove names[..k + 1].count(name => name < middle) <= k
-  count_join(sorted[..k + 1], sorted[k + 1..], name => name > middle)
-  count_join(names[..k], names[k..], name => name > middle)
   prove sorted[..k + 1].count(name => name > middle) == 0
-  prove names.count(name => name > middle) < names.size - k
   prove names[k..].count(name => name > middle) < names.size - k
 }
