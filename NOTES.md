@@ -5,6 +5,9 @@
   They compete for the leftover departures by time alone, since the journeys that get names have to
   stay the same. So the one that turns back may take a departure that the other would have had
   without it. Giving way would change which journeys are named.
+- **Should a meeting be listed if the train that was there first is never seen to leave?** It isn't
+  today, as when the records end with that train still in the loop. A wait is measured by the
+  section that the train enters next, and one that stays may have ended its run there.
 
 ## Rules that must always hold
 1. A train moves only between connected sections.
@@ -36,7 +39,8 @@
 - A train that the timetable doesn't list isn't unexplained if it comes in at an end of the line.
   It's followed without a name, since others may wait for it.
 - If two trains enter a loop together and leave it together, the records can't say which took which
-  track. The closer fit in time is printed.
+  track. The closer fit in time is printed. The same goes for two that pass a crossover side by
+  side, and those may get each other's journeys from there on.
 
 **Names**
 - A train is named only where it first appears, turns back or ends its previous service. A name

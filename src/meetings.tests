@@ -36,21 +36,40 @@ test "a train at its origin meets another only if it's kept past its time" {
   expect met(spells, "1 Aby Carr 600") == ""
 }
 
+test "a meeting is listed once the train that was there first has moved on" {
+  arriving = "A1 0-75, AB 60-315, C2 500-675, BC 660-915"
+  expect met("{arriving}, B2 300-, B1 900-975, AB 960-", "") == ""
+  expect met("{arriving}, B2 300-945, B1 900-, BC 930-", "") == "crossing B2 ? ? 555"
+}
+
 test "on double track, trains cross without waiting" {
   line = layout.read("main,side,place,seconds\nA1,A2,Aby,60\nB1,B2,,60\nC1,C2,Carr,60\n")
   expect met_on(line, "A1 0-75, B1 60-405, C1 390-, C2 0-105, B2 90-165, A2 150-", "")
     == "crossing B1 ? ? 0"
 }
 
-// Where a train's front is at a time, or none if it isn't under way.
+// Where a train's front is at a time, or none if it isn't under way. That lasts from the second
+// before it departs to the one in which it arrives, as it may pass another on double track at once.
 fn block_at(train: Train, time: Int) -> Int? {
-  index = try train.visits.find_last_where(visit => visit.entered <= time)
-  if 0 < index < train.visits.size - 1 { train.visits[index].block } else { none }
+  visits = train.visits
+  if time < (try visits.get(1)).entered - 1 { return none }
+  if train.is_done and time > visits[visits.size - 1].entered { return none }
+  visits.last_where(visit => visit.entered <= time)?.block
+}
+
+// If a train never moves again, those that come in beside it later aren't listed as meeting it.
+fn last_listed(train: Train, other: Train) -> Int {
+  head = train.visits[train.visits.size - 1]
+  comes_later =
+    other.visits.any(visit => visit.block == head.block and visit.entered > head.entered)
+  if comes_later { head.entered } else { Int.max_value() }
 }
 
 // Counts the times that two trains under way are in one order, and next in the other.
 fn changes_of_order(a: Train, b: Train) -> Int {
-  var orders = (a.visits + b.visits).map(visit => visit.entered).sorted().filter_map(time => {
+  end = min(last_listed(a, b), last_listed(b, a))
+  times = (a.visits + b.visits).flat_map(visit => [visit.entered - 1, visit.entered])
+  var orders = times.filter(time => time <= end).sorted().filter_map(time => {
     gap = (try block_at(a, time)) - (try block_at(b, time))
     if gap == 0 { none } else { gap > 0 }
   })
@@ -60,7 +79,7 @@ fn changes_of_order(a: Train, b: Train) -> Int {
 }
 
 test "simulated trains change order exactly as often as they're found to meet" (seed: Int) {
-  day = railway.simulate_day(seed)
+  day = railway.simulate_day(seed, each(:plain, :mixed))
   line = layout.read(day.layout_text())
   log = records.read(day.records_text(), line)
   all = journeys.identify(tracking.follow(log.occupations), [], line, 0).journeys

@@ -6,7 +6,7 @@ import ./tracking
 type Day { line: Layout, services: List<Service>, log: Log, traffic: Traffic }
 
 fn analyze(seed: Int, lost_rows: [u8]) -> Day {
-  simulated = railway.simulate_day(seed)
+  simulated = railway.simulate_day(seed, each(railway.Kind.all))
   var rows = simulated.records_text().lines().map(row => "{row}\n")
   for row in lost_rows {
     if rows.size > 1 { rows.remove(1 + Int(row) % (rows.size - 1)) }

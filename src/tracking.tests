@@ -1,6 +1,6 @@
 import ./fixtures
 import ./layout
-import ./railway { Railway, Visit }
+import ./railway { Railway, Visit, together }
 
 fn followed(spells: Str) -> Text {
   line = fixtures.line()
@@ -108,7 +108,7 @@ test "whatever the records, no train gets past another on one track" (spells: Li
 }
 
 test "simulated trains are followed to where they really went" (seed: Int) {
-  day = railway.simulate_day(seed)
+  day = railway.simulate_day(seed, each(:plain, :mixed))
   log = records.read(day.records_text(), layout.read(day.layout_text()))
   found = follow(log.occupations).map(path => path.stays.map(stay => Visit {
     block: stay.section.block,
@@ -130,7 +130,6 @@ fn knowable(day: Railway, paths: [List<Visit>]) -> List<List<Visit>> {
 }
 
 fn are_twins(a: Visit, b: Visit) -> Bool {
-  together = 75  // the longest tail, and the longest gap
   a.block == b.block
     and a.track != b.track
     and (a.entered - b.entered).abs() <= together
