@@ -8,6 +8,10 @@
 - **Should a meeting be listed if the train that was there first is never seen to leave?** It isn't
   today, as when the records end with that train still in the loop. A wait is measured by the
   section that the train enters next, and one that stays may have ended its run there.
+- **Should the timetable help to choose between two readings of the records?** Say that one train
+  turns back at a loop, and another that ended there is taken off the line while the first is still
+  in the next section. That also reads as one train going on and the other vanishing, which is what's
+  printed, even if the timetable books the turn.
 
 ## Rules that must always hold
 1. A train moves only between connected sections.
@@ -38,6 +42,8 @@
   other beginning is unexplained, and so is an occupation that never moves, wherever it is.
 - A train that the timetable doesn't list isn't unexplained if it comes in at an end of the line.
   It's followed without a name, since others may wait for it.
+- Where the records allow two readings, the one with fewer trains appearing, vanishing and turning
+  back is printed. The timetable has no say in that.
 - If two trains enter a loop together and leave it together, the records can't say which took which
   track. The closer fit in time is printed. The same goes for two that pass a crossover side by
   side, and those may get each other's journeys from there on.

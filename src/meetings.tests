@@ -88,9 +88,17 @@ test "simulated trains change order exactly as often as they're found to meet" (
     for b, second in all[..a] {
       trains = [first, second].map(
         journey => day.trains.first_where(
-          train => train.visits.get(1)?.entered == journey.departure()
+          train => train.visits.any(visit => visit.entered == journey.departure())
         ) else panic("each journey is a train's")
       )
+
+      // A train can also meet another where it starts or ends, and then they needn't change order.
+      if trains.any(
+        train => train.trips.size > 1 or train.trips[0].due.size + 1 < day.blocks.size
+      ) {
+        continue
+      }
+
       meetings = found.count(each => [each.first.journey, each.second.journey].sorted() == [b, a])
       expect meetings == changes_of_order(trains[0], trains[1])
     }

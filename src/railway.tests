@@ -9,16 +9,30 @@ pub data Visit { block: Int, track: Int, entered: Int, cleared: Int? = none }
 // A block and a track.
 type Spot = (Int, Int)
 
+// A run in one direction, under one name.
+pub data Trip {
+  name: Text?,  // none if the timetable doesn't list it
+  from: Int,
+  to: Int,
+  due: List<Int>,     // when it should leave each block
+  stop: Int? = none,  // the block of its booked stop
+}
+
+// 1 going down the line, and -1 going up.
+pub fn Trip.step(self) -> Int { (@to - @from).sign() }
+
 pub data Train {
-  step: Int,  // 1 going down the line, and -1 going up
-  due: Int,
+  trips: List<Trip>,  // each begins where the last one ended
   tail_seconds: Int,
   may_overtake: Bool,
   ready: Int,
+  trip: Size = 0,  // the one that it's on
   visits: List<Visit> = [],
   route: List<Spot> = [],  // what's left of the way that it has been given to the next place
   is_done: Bool = false,
 }
+
+fn Train.step(self) -> Int { @trips[@trip].step() }
 
 pub type Railway {
   pub readonly blocks: List<Stretch>,
@@ -27,10 +41,10 @@ pub type Railway {
   rng: random.Rng,
 }
 
-pub type Kind =
-  | plain    // a single line with loops
-  | mixed    // double track and crossovers too, and trains far enough apart to be told apart
-  | crowded  // the same, but two may cross points together, and then be taken for each other
+// A plain day's trains run from end to end of a single line with loops. A mixed day adds double
+// track, crossovers, booked stops, and trains that start, end and turn back anywhere. On a crowded
+// one, two trains may also move so close together that the records can't tell them apart.
+pub type Kind = plain | mixed | crowded
 
 // Within this many seconds, the longest tail and the longest gap, two moves are made together.
 pub const together = 75
@@ -44,8 +58,7 @@ pub fn simulate_day(seed: Int, kind: Kind) -> Railway {
   trains = List.filled_by(10, i => {
     due = 1000 + i * 600
     Train {
-      step: if rng.chance(0.5) { 1 } else { -1 },
-      due,
+      trips: draw_trips(kind, blocks, i, due, edit rng),
       tail_seconds: rng.between(0, 45),
       may_overtake: rng.chance(0.2),
       ready: due - 120 + rng.below(500),
@@ -54,6 +67,7 @@ pub fn simulate_day(seed: Int, kind: Kind) -> Railway {
 
   var railway = Railway { blocks, trains, kind, rng }
   for now in 0..end_of_day {
+    if railway.trains.all(train => train.is_done) { break }
     for i in 0..railway.trains.size {
       // Only one train moves in a second, or the records couldn't say which was which.
       train = railway.trains[i]
@@ -85,17 +99,64 @@ fn draw_line(kind: Kind, edit rng: random.Rng) -> List<Stretch> {
   blocks
 }
 
+fn draw_trips(
+  kind: Kind,
+  blocks: [Stretch],
+  train: Int,
+  due: Int,
+  edit rng: random.Rng,
+) -> List<Trip> {
+  if kind is :plain {
+    (from, to) = if rng.chance(0.5) { (0, blocks.size - 1) } else { (blocks.size - 1, 0) }
+    return [plan(blocks, if train % 3 == 2 { none } else { "{train}" }, from, to, due, none)]
+  }
+
+  places = List.filled_by(blocks.size, i => i).filter(i => blocks[i].is_place)
+  var trips = List<Trip>(), from = places[rng.below(places.size)], departure = due
+  for letter in ["a", "b", "c"] {
+    to = rng.choice(places.filter(place => place != from)) else panic("a line has two ends")
+    on_the_way = places.filter(place => min(from, to) < place < max(from, to))
+    stop = if rng.chance(0.4) { rng.choice(on_the_way) } else { none }
+    trip = plan(blocks, "{train}{letter}", from, to, departure, stop)
+    if trips.last()?.step() == trip.step() { break }
+    trips.push(trip)
+    if rng.chance(0.5) { break }
+    from = to
+    departure = trip.due[trip.due.size - 1] + rng.between(60, 600)
+  }
+
+  trips
+}
+
+fn plan(
+  blocks: [Stretch],
+  take name: Text?,
+  from: Int,
+  to: Int,
+  departure: Int,
+  stop: Int?,
+) -> Trip {
+  var trip = Trip { name, from, to, due: [departure], stop }
+  for k in 1..(to - from).abs() {
+    block = from + k * trip.step()
+    trip.due.push(trip.due[k - 1] + blocks[block].seconds + if block == stop { 240 } else { 0 })
+  }
+
+  trip
+}
+
 // Moves the train on by one block if the signals allow it.
 fn Railway.advance(edit self, i: Int, now: Int) -> Bool {
   train = copy @trains[i]
-  origin = if train.step > 0 { 0 } else { @blocks.size - 1 }
-  block = train.visits.last().map(head => head.block + train.step) else origin
-  if not 0 <= block < @blocks.size {
+  trip = train.trips[train.trip]
+  if train.visits.last()?.block == trip.to {
+    if @is_too_close(i, none, now) { return false }
     @trains[i].visits[train.visits.size - 1].cleared = now
     @trains[i].is_done = true
     return true
   }
 
+  block = train.visits.last().map(head => head.block + trip.step()) else trip.from
   route = if train.route.is_empty() {
     @book(train, block, now) else return false
   } else {
@@ -103,8 +164,7 @@ fn Railway.advance(edit self, i: Int, now: Int) -> Bool {
   }
 
   track = route[0].1
-  if @is_occupied(block, track, now) { return false }
-  if @kind is :mixed and @is_too_close(i, block, now) { return false }
+  if @is_occupied(block, track, now) or @is_too_close(i, block, now) { return false }
 
   dawdle = if @rng.chance(0.15) { @rng.below(600) } else { @rng.between(-10, 10) }
   edit moving = @trains[i]
@@ -115,12 +175,21 @@ fn Railway.advance(edit self, i: Int, now: Int) -> Bool {
   moving.visits.push(Visit { block, track, entered: now })
   moving.route = route[1..]
   moving.ready = now + @blocks[block].seconds + dawdle
+  if block == trip.stop {
+    moving.ready = max(moving.ready, trip.due[(block - trip.from).abs()])
+  }
+
+  if block == trip.to and train.trips.get(train.trip + 1) is some(next) {
+    moving.trip += 1
+    moving.ready = max(moving.ready, next.due[0])
+  }
+
   true
 }
 
 // Finds a way to a free track at the next place, on which no train is coming the other way.
 fn Railway.book(edit self, train: Train, from: Int, now: Int) -> List<Spot>? {
-  var routes = @routes(train.visits.last()?.track, from, train.step)
+  var routes = @routes(train.visits.last()?.track, from, train.step())
   for other in @trains {
     head = other.visits.last() else continue
     if other.is_done { continue }
@@ -128,7 +197,7 @@ fn Railway.book(edit self, train: Train, from: Int, now: Int) -> List<Spot>? {
     end = held[held.size - 1]
     routes.retain(route => {
       goal = route[route.size - 1]
-      if other.step != train.step { return not route.any(spot => held.has(spot)) }
+      if other.step() != train.step() { return not route.any(spot => held.has(spot)) }
       end != goal and (end.0 != goal.0 or train.may_overtake)
     })
   }
@@ -158,15 +227,26 @@ fn Railway.has_points(self, a: Int, b: Int) -> Bool {
   @blocks[a].tracks == 1 or @blocks[b].tracks == 1 or @blocks[max(a, b)].has_crossover
 }
 
-// Whether another train has just entered the block that this one would, or left the one it's in.
-fn Railway.is_too_close(self, i: Int, block: Int, now: Int) -> Bool {
+// Whether another train has just entered the block that this one would, or left the one it's in. A
+// train that joins or leaves the line also needs the blocks on both sides to be quiet.
+fn Railway.is_too_close(self, i: Int, to: Int?, now: Int) -> Bool {
+  if @kind is not :mixed { return false }
   from = @trains[i].visits.last()?.block
-  if from is some(last) and not @has_points(last, block) { return false }
+  if from is some(a) and to is some(b) and not @has_points(a, b) { return false }
+
+  shunted = if from is none { to } else if to is none { from } else { none }
   for j, other in @trains {
+    if j == i { continue }
     recent = other.visits.last_items(3)
     for k, visit in recent {
-      if j == i or visit.entered < now - together { continue }
-      if visit.block == block or (k > 0 and recent[k - 1].block == from) { return true }
+      left = recent.get(k + 1)?.entered else visit.cleared
+      if visit.block == to and visit.entered >= now - together { return true }
+      if visit.block == from and (left else 0) >= now - together { return true }
+      if shunted is some(block)
+          and (visit.block - block).abs() == 1
+          and (left else now) >= now - together {
+        return true
+      }
     }
   }
 
@@ -208,12 +288,14 @@ pub fn Railway.records_text(self) -> Text {
   text
 }
 
-// Lists two trains in three, under their positions in `trains`.
 pub fn Railway.timetable_text(self) -> Text {
   var text = "train,from,to,departs\n"
-  for i, train in @trains {
-    route = if train.step > 0 { "P0,P{@blocks.size - 1}" } else { "P{@blocks.size - 1},P0" }
-    if i % 3 != 2 { text.add("{i},{route},{stamp(train.due)}\n") }
+  for trip in @trains.flat_map(train => train.trips) {
+    name = trip.name else continue
+    text.add("{name},P{trip.from},P{trip.stop else trip.to},{stamp(trip.due[0])}\n")
+    if trip.stop is some(stop) {
+      text.add("{name},P{stop},P{trip.to},{stamp(trip.due[(stop - trip.from).abs()])}\n")
+    }
   }
 
   text

@@ -107,18 +107,45 @@ test "whatever the records, no train gets past another on one track" (spells: Li
   }
 }
 
-test "simulated trains are followed to where they really went" (seed: Int) {
-  day = railway.simulate_day(seed, each(:plain, :mixed))
-  log = records.read(day.records_text(), layout.read(day.layout_text()))
-  found = follow(log.occupations).map(path => path.stays.map(stay => Visit {
+fn Railway.followed(self) -> List<List<Visit>> {
+  log = records.read(@records_text(), layout.read(@layout_text()))
+  follow(log.occupations).map(path => path.stays.map(stay => Visit {
     block: stay.section.block,
     track: Int(stay.section.track),
     entered: stay.start,
     cleared: stay.cleared(),
   }))
+}
 
-  truth = day.trains.map(train => train.visits).filter(visits => not visits.is_empty())
-  expect knowable(day, found) == knowable(day, truth)
+fn Railway.truth(self) -> List<List<Visit>> {
+  @trains.map(train => train.visits).filter(visits => not visits.is_empty())
+}
+
+test "simulated trains are followed to where they really went" (seed: Int) {
+  day = railway.simulate_day(seed, each(:plain, :mixed))
+  expect knowable(day, day.followed()) == knowable(day, day.truth())
+}
+
+// A train that appears and vanishes counts for as much as three turns.
+fn oddness(paths: [List<Visit>]) -> Int {
+  paths.sum(visits => {
+    3 + List
+      .filled_by(visits.size, k => k)
+      .count(k => k >= 2 and visits[k].block == visits[k - 2].block)
+  })
+}
+
+// The search isn't sure to find the best reading, and misses on about one such day in a thousand.
+// So these days are fixed.
+test "where the records allow two readings, the one chosen is no odder than the truth" {
+  day = railway.simulate_day(each(0..100), :crowded)
+  expect oddness(day.followed()) <= oddness(day.truth())
+}
+
+// In the simulation that this came from, the first train ended at Bruck, and the second turned
+// back.
+test "a train is taken to go on, if the other reading needs one more to turn back" {
+  expect followed("AB 0-255, B1 240-1000, BC 600-855, B2 840-945, BC 930-1185") == "AB B1 BC, BC B2"
 }
 
 // If two trains enter a loop together and leave it together, nothing says which took which track.
