@@ -1,6 +1,10 @@
 # Notes
 
 ## Open questions about the spec
+- **Does the first claim on a departure come before keeping the named journeys the same?** It does
+  now. A late train that ended at its booked destination used to lose its name at times to one that
+  went somewhere else. Mending that can change which journeys are named, though only for such a train
+  and those that it competes with.
 - **Should a train that turns back short give way to one that's lost, still running or goes on?**
   They compete for the leftover departures by time alone, since the journeys that get names have to
   stay the same. So the one that turns back may take a departure that the other would have had
@@ -51,9 +55,10 @@
 **Names**
 - A train is named only where it first appears, turns back or ends its previous service. A name
   never stays with a train once it has turned back.
-- A train that ends at a departure's destination has the first claim on it. The departures that are
-  left go to the other trains from that origin, by time. That settles which journeys are named,
-  for which destination, and which departures are seen.
+- A train that ends at a departure's destination has the first claim on it, even if it's so late
+  that it leaves after the next one's time. The departures that no such train can take go to the
+  other trains from that origin, by time. That settles which journeys are named, for which
+  destination, and which departures are seen.
 - For each origin and destination, those names go to those journeys in the timetable's order. That
   includes a train that's lost, is still running when the records end, or goes on beyond its
   destination. Departures due at the same time count in the order of their rows.

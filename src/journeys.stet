@@ -115,27 +115,37 @@ fn pair_runs(leaving: [Journey], due: [Service], max_delay: Seconds) -> List<Pai
   var pairs = List<Pair>()
   for destination, route in all_services.group_by(i => due[i].destination) {
     arriving = all_runs.filter(i => leaving[i].last_stay().section.block == destination)
-    pairs.append(pair_among(leaving, arriving, due, route, max_delay))
+
+    // One pairing keeps the order, so it can leave over a late run and a service that it could
+    // take.
+    while pair_more(edit pairs, leaving, arriving, due, route, max_delay) {}
   }
 
-  named = Set.of(pairs.map(pair => pair.seen))
-  taken = Set.of(pairs.map(pair => pair.due))
-  open = all_runs.filter(i => not named.has(i))
-  left = all_services.filter(i => not taken.has(i))
-  pairs + pair_among(leaving, open, due, left, max_delay)
+  _ = pair_more(edit pairs, leaving, all_runs, due, all_services, max_delay)
+  pairs
 }
 
-// Pairs just the runs at the positions in `open` with the services at those in `left`.
-fn pair_among(
+// Pairs the runs at the positions in `some_runs` with the services at those in `some_services`, as
+// far as neither is paired yet. Returns false if there were no more pairs.
+fn pair_more(
+  edit pairs: List<Pair>,
   leaving: [Journey],
-  open: [Int],
+  some_runs: [Int],
   due: [Service],
-  left: [Int],
+  some_services: [Int],
   max_delay: Seconds,
-) -> List<Pair> {
+) -> Bool {
+  named = Set.of(pairs.map(pair => pair.seen))
+  taken = Set.of(pairs.map(pair => pair.due))
+  open = some_runs.filter(i => not named.has(i))
+  left = some_services.filter(i => not taken.has(i))
   seen = open.map(i => leaving[i].departure())
-  pairs = pairing.pair_up(seen, left.map(i => due[i].departure()), max_delay)
-  pairs.map(pair => Pair { seen: open[pair.seen], due: left[pair.due] })
+  found = pairing.pair_up(seen, left.map(i => due[i].departure()), max_delay)
+  for pair in found {
+    pairs.push(Pair { seen: open[pair.seen], due: left[pair.due] })
+  }
+
+  not found.is_empty()
 }
 
 fn cut_at_destination(take run: Journey) -> (Journey, Journey?) {

@@ -80,6 +80,21 @@ test "a train that's lost or goes on beyond its destination is named in order" {
     == "1: A1 AB B1 BC C1, 3: A1 AB B1 BC C1, ?: C1 CD D1"
 }
 
+// The first train fits 3's time best, which leaves 1 and the last train over from the first
+// pairing.
+test "a late train has the first claim on its departure, over one that goes somewhere else" {
+  spells = "{dash(600, "A1 AB B1 BC C1")},{dash(900, "A1 AB B1")},{dash(1200, "A1 AB B1 BC C1")}"
+  expect identified(spells, "1 Aby Carr 0, 3 Aby Carr 600")
+    == "1: A1 AB B1 BC C1, ?: A1 AB B1, 3: A1 AB B1 BC C1"
+}
+
+test "late trains for two destinations don't get each other's names" {
+  spells = "{dash(600, "A1 AB B1 BC C1")},{dash(700, "A1 AB B1")},"
+    + "{dash(1200, "A1 AB B1")},{dash(1300, "A1 AB B1 BC C1")}"
+  expect identified(spells, "1 Aby Carr 0, 2 Aby Bruck 100, 3 Aby Carr 600, 4 Aby Bruck 700")
+    == "1: A1 AB B1 BC C1, 2: A1 AB B1, 4: A1 AB B1, 3: A1 AB B1 BC C1"
+}
+
 test "turning back is an exception only short of the destination" {
   expect behind_a_late_train("A1 AB B1 BC C1 BC")
     == "1: A1 AB B1 BC C1, 3: A1 AB B1 BC C1, ?: C1 BC"
@@ -206,8 +221,9 @@ fn Hour.model(self) -> List<Service?> {
   served = due.group_by(service => service.destination).values()
   services = served.flat_map(group => group).sorted_by(service => service.departure())
 
-  // Which trips are named and which departures are seen: first by where they end, then by time.
-  ends: List<Int?> = [2, 4, 6, none]
+  // Which trips are named and which departures are seen: by where they end, for as long as that
+  // could name another, and then by time.
+  ends: List<Int?> = trips.flat_map(_ => [some(2), some(4), some(6)]) + [none]
   for end in ends {
     open = trips.filter(i => names[i] is none and (end is none or end == @trips[i].to))
     left = services.filter(

@@ -117,7 +117,10 @@ fn draw_trips(
     to = rng.choice(places.filter(place => place != from)) else panic("a line has two ends")
     on_the_way = places.filter(place => min(from, to) < place < max(from, to))
     stop = if rng.chance(0.4) { rng.choice(on_the_way) } else { none }
-    trip = plan(blocks, "{train}{letter}", from, to, departure, stop)
+
+    // A whole route is left out of the timetable, so that its trains can't be taken for others.
+    is_listed = from != 0 or to != places[1]
+    trip = plan(blocks, if is_listed { "{train}{letter}" } else { none }, from, to, departure, stop)
     if trips.last()?.step() == trip.step() { break }
     trips.push(trip)
     if rng.chance(0.5) { break }

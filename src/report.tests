@@ -2,6 +2,7 @@
 import ./holds { Step }
 import ./railway { Kind }
 import ./tracking
+import ./truth { Truth }
 
 type Day { line: Layout, services: List<Service>, log: Log, traffic: Traffic }
 
@@ -144,4 +145,33 @@ test "the figures that are printed add up" (seed: Int, lost: List<u8>) {
   for block in blocks {
     expect if block[0] > 0 { block[1..].sum() == block[0] } else { block.size == 1 }
   }
+}
+
+// The tests below compare the printed report with what really happened. If the signals brought the
+// line to a standstill, nothing says where its trains were going, and so the next day is taken.
+fn finished_day(seed: Int) -> Truth {
+  day = railway.simulate_day(seed, :mixed)
+  if day.trains.all(train => train.is_done) { Truth(day) } else { finished_day(seed +% 1) }
+}
+
+// Returns the lines of one part of the day's report, with single spaces between the words.
+fn Truth.printed(self, title: Str, late: Int = 60) -> List<Text> {
+  line = layout.read(@day.layout_text())
+  services = timetable.read(@day.timetable_text(), line)
+  log = records.read(@day.records_text(), line)
+  max_delay = 6 * 3600  // the whole day
+  traffic = journeys.identify(tracking.follow(log.occupations), services, line, max_delay)
+  lines = text(line, traffic, log, late).lines().map(each => each.words().list().join(" "))
+  rest = lines[(lines.find(title) else panic("every part is printed")) + 1..]
+  end = rest.find_where(
+    each => not each.is_empty() and each == each.upper_ascii() and not each.has(':')
+  )
+  rest[..end else rest.size].filter(each => each != "" and each != "none")
+}
+
+test "each simulated train is printed under its own name" (seed: Int) {
+  truth = finished_day(seed)
+  expect truth.printed("JOURNEYS").filter(line => line.ends_with("1970-01-01"))
+    == truth.runs.map(run => "{run.name}, P{run.trip.from} to P{run.trip.to}, 1970-01-01")
+  expect truth.printed("DEPARTURES NOT SEEN") == [] and truth.printed("UNEXPLAINED OCCUPANCY") == []
 }
