@@ -2,7 +2,7 @@
 import ./holds { Step }
 import ./railway { Kind }
 import ./tracking
-import ./truth { Truth }
+import ./truth { Point, Reason, Truth }
 
 type Day { line: Layout, services: List<Service>, log: Log, traffic: Traffic }
 
@@ -170,8 +170,68 @@ fn Truth.printed(self, title: Str, late: Int = 60) -> List<Text> {
 }
 
 test "each simulated train is printed under its own name" (seed: Int) {
-  truth = finished_day(seed)
-  expect truth.printed("JOURNEYS").filter(line => line.ends_with("1970-01-01"))
-    == truth.runs.map(run => "{run.name}, P{run.trip.from} to P{run.trip.to}, 1970-01-01")
-  expect truth.printed("DEPARTURES NOT SEEN") == [] and truth.printed("UNEXPLAINED OCCUPANCY") == []
+  day = finished_day(seed)
+  expect day.printed("JOURNEYS").filter(line => line.ends_with("1970-01-01"))
+    == day.runs.map(run => "{run.name}, P{run.trip.from} to P{run.trip.to}, 1970-01-01")
+  expect day.printed("DEPARTURES NOT SEEN") == [] and day.printed("UNEXPLAINED OCCUPANCY") == []
+}
+
+fn Truth.place(self, block: Int) -> Text {
+  if @day.blocks[block].is_place { "P{block}" } else { "S{block}-0" }
+}
+
+fn Truth.reason(self, reason: Reason) -> Text {
+  match reason {
+    :waiting(other) => "waiting for {@runs[other.run].name}"
+    :coming_in(other) => "coming in as {@runs[other.run].name}"
+    :early_running => "using up early running"
+  }
+}
+
+// The row that the report should have for a visit.
+fn Truth.row(self, at: Point) -> Text {
+  run = @runs[at.run]
+  visit = run.visits[at.visit]
+  var cells: List<Text> = ["S{visit.block}-{visit.track}"]
+  if @day.blocks[visit.block].is_place { cells.push("P{visit.block}") }
+  if visit.track == 1 { cells.push("(side)") }
+  if at.visit > 0 { cells.push(clock.time_of_day(visit.entered)) }
+  if at.visit + 1 == run.visits.size { return cells.join(" ") }
+
+  cells.push(clock.time_of_day(run.left(at.visit)))
+  if not run.is_listed() { return cells.join(" ") }
+
+  var changes = @delays(at).map((reason, seconds) => "{signed(seconds)} {@reason(reason)}")
+  own = @own_loss(at)
+  words = if at.visit == 0 { ("leaving late", "leaving early") } else { ("lost", "gained") }
+  if own != 0 {
+    changes.push("{signed(own)} {if own > 0 { words.0 } else { words.1 }}")
+  }
+
+  "{cells.join(" ")} {signed(run.lateness(at.visit))} {changes.join(", ")}".trim()
+}
+
+test "each second that a simulated train lost is put down to what held it" (seed: Int) {
+  day = finished_day(seed)
+  expect day.printed("JOURNEYS").filter(line => line.starts_with("S"))
+    == day.points().map(point => day.row(point))
+}
+
+test "each simulated meeting is printed, with who waited and for how long" (seed: Int) {
+  day = finished_day(seed)
+  expect day.printed("MEETINGS") == day.meetings().map(meeting => {
+    first = day.runs[meeting.first.run].name
+    second = day.runs[meeting.second.run].name
+    here = day.visit(meeting.first)
+    track = "on the {["main", "side"][here.track]} track S{here.block}-{here.track}"
+    words = if meeting.waited > 0 {
+      verb = if meeting.is_crossing { "cross" } else { "overtake" }
+      "waited {clock.length(meeting.waited)} {track} for {second} to {verb}"
+    } else {
+      verb = if meeting.is_crossing { "crossed" } else { "was overtaken by" }
+      "{track} {verb} {second} without waiting for it"
+    }
+
+    "{clock.date_and_time(day.visit(meeting.second).entered)} {day.place(here.block)} {first} {words}"
+  })
 }

@@ -38,3 +38,117 @@ pub fn Truth.new(day: Railway) -> Truth {
 
   Truth { day, runs }
 }
+
+// One visit of one run, by their positions.
+pub data Point { run: Size, visit: Size }
+
+pub type Reason =
+  | waiting(Point)  // for that run, which was in the section ahead in that visit
+  | coming_in(Point)
+  | early_running
+
+pub fn Truth.visit(self, point: Point) -> Visit { @runs[point.run].visits[point.visit] }
+
+// Where a train turns back, two runs share a visit. The later one comes last.
+pub fn Truth.points(self) -> List<Point> {
+  var points = List<Point>()
+  for run, each in @runs {
+    for visit in 0..each.visits.size { points.push(Point { run, visit }) }
+  }
+
+  points
+}
+
+// Says what held a run in a visit, for each second from `from` until it left.
+fn Truth.reasons(self, at: Point, from: Int) -> List<Reason?> {
+  run = @runs[at.run]
+  here = @visit(at)
+  ahead = run.visits[at.visit + 1]
+  points = @points()
+  incoming = points.first_where(point => point.run < at.run and @visit(point) == here)
+  others = points
+    .filter(point => {
+      visit = @visit(point)
+      (visit.block, visit.track) == (ahead.block, ahead.track)
+        and here.entered < cleared(visit) < ahead.entered
+        and point.run != incoming?.run
+    })
+    .sorted_by(point => (@visit(point).entered, -point.run))
+  due = if run.is_listed() { run.trip.due[at.visit] } else { 0 }
+  was_prompt =
+    ahead.entered - max(due, others.map(point => cleared(@visit(point))).max() else 0) <= 180
+
+  List.filled_by(max(ahead.entered - from, 0), i => {
+    second = from + i
+    if second < here.entered { return incoming.map(point => Reason.coming_in(point)) }
+    other = try others.first_where(point => second < cleared(@visit(point)))
+    if was_prompt or @visit(other).entered <= second { Reason.waiting(other) } else { none }
+  })
+}
+
+fn cleared(visit: Visit) -> Int { visit.cleared else panic("every train finished") }
+
+// The seconds that a listed run lost in a visit for each reason, in order of time.
+pub fn Truth.delays(self, at: Point) -> Map<Reason, Int> {
+  run = @runs[at.run]
+  due = run.trip.due[at.visit]
+  on_pace = due + if at.visit == 0 { 0 } else { run.lateness(at.visit - 1) }
+  var delays = Map<Reason, Int>()
+  for i, reason in @reasons(at, on_pace) {
+    if on_pace + i < due {
+      delays.increment(:early_running)
+    } else if reason is some(known) {
+      delays.increment(known)
+    }
+  }
+
+  delays
+}
+
+// What it lost for no such reason, or gained.
+pub fn Truth.own_loss(self, at: Point) -> Int {
+  run = @runs[at.run]
+  before = if at.visit == 0 { 0 } else { run.lateness(at.visit - 1) }
+  run.lateness(at.visit) - before - @delays(at).values().sum()
+}
+
+pub data Meeting { first: Point, second: Point, is_crossing: Bool, waited: Int }
+
+// Each time that a run came in beside another and got past it, in order of time.
+pub fn Truth.meetings(self) -> List<Meeting> {
+  var meetings = List<Meeting>()
+  points = @points()
+  for second in points.filter(point => point.visit > 0).sorted_by(point => @visit(point).entered) {
+    for first in points.filter(point => point.visit + 1 < @runs[point.run].visits.size) {
+      (standing, passing) = (@runs[first.run], @runs[second.run])
+      left = standing.left(first.visit)
+      if @visit(first).block != @visit(second).block { continue }
+      if not @visit(first).entered < @visit(second).entered < left { continue }
+
+      is_crossing = standing.trip.step() != passing.trip.step()
+      leaves_first = passing.visits.get(second.visit + 1) is some(next) and next.entered < left
+      waited = @wait(first, second)
+      if (is_crossing or leaves_first) and (first.visit > 0 or waited > 0) {
+        meetings.push(Meeting { first, second, is_crossing, waited })
+      }
+    }
+  }
+
+  meetings
+}
+
+// The seconds for which the second's train held the first, from when that could have gone on.
+fn Truth.wait(self, first: Point, second: Point) -> Int {
+  run = @runs[first.run]
+  if first.visit == 0 and not run.is_listed() { return 0 }
+  here = @visit(first)
+  ready = if first.visit == 0 {
+    run.trip.due[0]
+  } else {
+    here.entered + @day.blocks[here.block].seconds
+  }
+
+  @reasons(first, ready).count(
+    reason => reason is some(:waiting(other)) and @runs[other.run].visits.has(@visit(second))
+  )
+}
