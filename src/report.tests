@@ -154,8 +154,10 @@ fn finished_day(seed: Int) -> Truth {
   if day.trains.all(train => train.is_done) { Truth(day) } else { finished_day(seed +% 1) }
 }
 
+fn Truth.printed(self, title: Str) -> List<Text> { @paragraphs(title, 60).flat_map(lines => lines) }
+
 // Returns the lines of one part of the day's report, with single spaces between the words.
-fn Truth.printed(self, title: Str, late: Int = 60) -> List<Text> {
+fn Truth.paragraphs(self, title: Str, late: Int) -> List<List<Text>> {
   line = layout.read(@day.layout_text())
   services = timetable.read(@day.timetable_text(), line)
   log = records.read(@day.records_text(), line)
@@ -166,7 +168,10 @@ fn Truth.printed(self, title: Str, late: Int = 60) -> List<Text> {
   end = rest.find_where(
     each => not each.is_empty() and each == each.upper_ascii() and not each.has(':')
   )
-  rest[..end else rest.size].filter(each => each != "" and each != "none")
+  rest[..end else rest.size]
+    .split_where(each => each == "" or each == "none")
+    .map(each => copy each)
+    .filter(each => not each.is_empty())
 }
 
 test "each simulated train is printed under its own name" (seed: Int) {
@@ -234,4 +239,97 @@ test "each simulated meeting is printed, with who waited and for how long" (seed
 
     "{clock.date_and_time(day.visit(meeting.second).entered)} {day.place(here.block)} {first} {words}"
   })
+}
+
+// The lines that a trace should have for a listed run, as it entered a visit.
+fn Truth.link(self, reached: Point, late: Int) -> List<Text> {
+  run = @runs[reached.run]
+  visit = @visit(reached)
+  var lines: List<Text> = [
+    "{run.name} reached {@place(visit.block)} {lateness(@lateness_at(reached))}, "
+      + "at {clock.date_and_time(visit.entered)}",
+  ]
+  if @lateness_at(reached) < late { return lines }
+
+  var running = 0
+  for k in 0..reached.visit {
+    at = Point { run: reached.run, visit: k }
+    place = @place(run.visits[k].block)
+    for reason, seconds in @delays(at) {
+      lines.push("{signed(seconds)} at {place}, {@reason(reason)}")
+    }
+
+    own = @own_loss(at)
+    if k > 0 {
+      running += own
+    } else if own != 0 {
+      lines.push("{signed(own)} at {place}, leaving {if own > 0 { "late" } else { "early" }}")
+    }
+  }
+
+  if running != 0 {
+    lines.push(
+      "{signed(running)} {if running > 0 { "lost" } else { "gained" }} on the way, on balance"
+    )
+  }
+
+  lines
+}
+
+// A printed link, and the late arrival that it refers to for the rest.
+data Shown { reached: Point, refers_to: Text? }
+
+// Finds the true point that each link is about, and expects the link to say what happened.
+fn Truth.read_trace(self, lines: [Text], late: Int) -> List<Shown> {
+  points = @points().filter(point => point.visit > 0 and @runs[point.run].is_listed())
+  var links = List<Shown>(), at = 0
+  while at < lines.size {
+    reached = points.first_where(point => @link(point, Int.max_value())[0] == lines[at])
+      else panic("no train did this: {lines[at]}")
+    expected = @link(reached, late)
+    expect lines[at..].first_items(expected.size) == expected
+    at += expected.size
+
+    refers_to: Text? = (lines.get(at) else "").strip_prefix("traced farther above, under ")
+    if refers_to is not none { at += 1 }
+    links.push(Shown { reached, refers_to })
+  }
+
+  links
+}
+
+// Whether a trace accounts for a run's lateness as far as this point.
+fn Truth.is_covered(self, point: Point, links: [Shown], late: Int) -> Bool {
+  links.any(link => {
+    is_later = link.reached.run == point.run and link.reached.visit > point.visit
+    link.reached == point or (is_later and @lateness_at(link.reached) >= late)
+  })
+}
+
+test "each link of a trace leads to a train that caused a wait, where it did" (seed: Int) {
+  day = finished_day(seed)
+  late = each(1, 300)
+  printed = day.paragraphs("LATE ARRIVALS", late).map(lines => day.read_trace(lines, late))
+  expect printed.map(links => links[0].reached) == day.late_arrivals(late)
+
+  for n, links in printed {
+    for i, link in links {
+      expect i == 0 or links[..i].any(above => day.causes(above.reached, late).has(link.reached))
+      expect day.lateness_at(link.reached) < late
+        or not day.is_covered(link.reached, links[..i], late)
+
+      // No cause is left out, unless the link says which earlier trace has it.
+      if link.refers_to is some(arrival) {
+        earlier = printed[..n].first_where(other => {
+          end = other[0].reached
+          arrival == "{day.runs[end.run].name} at {clock.date_and_time(day.visit(end).entered)}"
+        }) else panic("no earlier trace is for {arrival}")
+
+        expect i >= 10
+        expect day.is_covered(link.reached, earlier.filter(other => other.refers_to is none), late)
+      } else {
+        for cause in day.causes(link.reached, late) { expect day.is_covered(cause, links, late) }
+      }
+    }
+  }
 }

@@ -152,3 +152,32 @@ fn Truth.wait(self, first: Point, second: Point) -> Int {
     reason => reason is some(:waiting(other)) and @runs[other.run].visits.has(@visit(second))
   )
 }
+
+// How late a listed run was as it entered a visit.
+pub fn Truth.lateness_at(self, point: Point) -> Int { @runs[point.run].lateness(point.visit - 1) }
+
+// The ends of the listed runs that arrived at least this late, in order of time.
+pub fn Truth.late_arrivals(self, late: Int) -> List<Point> {
+  List
+    .filled_by(@runs.size, run => Point { run, visit: @runs[run].visits.size - 1 })
+    .filter(end => @runs[end.run].is_listed() and @lateness_at(end) >= late)
+    .sorted_by(end => @visit(end).entered)
+}
+
+// If a run was late by this point, lists the listed runs that had delayed it. Each is given at the
+// point where it got out of the way, or else at its end.
+pub fn Truth.causes(self, reached: Point, late: Int) -> List<Point> {
+  var causes = List<Point>()
+  if @lateness_at(reached) < late { return causes }
+  for visit in 0..reached.visit {
+    for reason, _ in @delays(Point { run: reached.run, visit }) {
+      (:waiting(other) | :coming_in(other)) = reason else continue
+      last = @runs[other.run].visits.size - 1
+      if @runs[other.run].is_listed() {
+        causes.push(Point { ..other, visit: min(other.visit + 1, last) })
+      }
+    }
+  }
+
+  causes
+}
