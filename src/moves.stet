@@ -1,6 +1,6 @@
 // What a train can physically do, and the paths that keep to it.
 import ./layout { Track }
-import ./records { Id, Occupation }
+import ./records { Id, Log, Occupation }
 
 // A signal may report a section clear this many seconds before it reports the next one occupied.
 const max_gap = 30
@@ -63,6 +63,21 @@ pub fn Path.advance(edit self, next: Occupation) {
   @stays.push(next)
 }
 
+// Each occupation is in exactly one of the paths, and nothing else is.
+pub spec fn share_out(paths: [Path], all: [Occupation]) -> Bool {
+  (every occupation in all {
+    any path in paths { path.stays.has(occupation) }
+  })
+    and (every path in paths {
+      every stay in path.stays { all.get(stay.id) == stay }
+    })
+    and every p in 0..paths.size {
+      every q in 0..paths.size {
+        p == q or every stay in paths[p].stays { not paths[q].stays.has(stay) }
+      }
+    }
+}
+
 // A train never jumps a block, changes tracks where there are no points or goes back in time.
 pub proof fn a_path_is_connected(path: Path, i: Int) {
   require 1 <= i < path.stays.size
@@ -87,4 +102,70 @@ pub proof fn trains_never_exchange_sections(
   require a.next is some(next) and next <= b_then.id  // b's train later takes a's section
   require b.next is some(next) and next <= a_then.id  // and a's train takes b's
   claim not (is_possible(a, a_then) and is_possible(b, b_then))
+}
+
+// Where a train's front is, once the occupations up to this id have begun.
+spec fn Path.front(self, moment: Int) -> Occupation {
+  @stays[@stays.find_last_where(stay => stay.id <= moment) else 0]
+}
+
+spec fn gap(a: Path, b: Path, moment: Int) -> Int {
+  a.front(moment).section.block - b.front(moment).section.block
+}
+
+// The train had appeared by `from`, and by `until` nothing else had entered its last section.
+spec fn Path.is_followed(self, from: Int, until: Int) -> Bool {
+  @stays[0].id <= from and if @stays[@stays.size - 1].next is some(next) { until < next }
+}
+
+spec fn are_side_by_side(a: Path, b: Path, moment: Int) -> Bool {
+  gap(a, b, moment) == 0 and a.front(moment).section != b.front(moment).section
+}
+
+// If one train is behind another and later ahead of it, whether they crossed or it overtook, then
+// in between they were in different sections of the same block.
+pub proof fn trains_pass_only_side_by_side(
+  log: Log,
+  paths: [Path],
+  a: Size,
+  b: Size,
+  from: Int,
+  until: Int,
+) {
+  require share_out(paths, log.occupations) and a < paths.size and b < paths.size
+  require from <= until and paths[a].is_followed(from, until) and paths[b].is_followed(from, until)
+  require gap(paths[a], paths[b], from) < 0 and gap(paths[a], paths[b], until) > 0
+  claim any moment in from..until { are_side_by_side(paths[a], paths[b], moment) }
+  decreases until - from
+
+  moves_one_block_at_most(paths[a], from)
+  moves_one_block_at_most(paths[b], from)
+  prove paths[a].stays.has(paths[a].front(from + 1))
+    and paths[b].stays.has(paths[b].front(from + 1))
+  prove paths[a].front(from + 1).id != paths[b].front(from + 1).id
+  prove gap(paths[a], paths[b], from + 1) <= 0
+  if gap(paths[a], paths[b], from + 1) < 0 {
+    trains_pass_only_side_by_side(log, paths, a, b, from + 1, until)
+  } else {
+    has_its_section_to_itself(log, paths[a], from + 1, paths[b].front(from + 1))
+    has_its_section_to_itself(log, paths[b], from + 1, paths[a].front(from + 1))
+    prove are_side_by_side(paths[a], paths[b], from + 1)
+  }
+}
+
+proof fn moves_one_block_at_most(path: Path, moment: Int) {
+  require path.stays[0].id <= moment
+
+  spec then = path.front(moment + 1)
+  claim then == path.front(moment)
+    or (then.id == moment + 1
+      and (then.section.block - path.front(moment).section.block).abs() == 1)
+}
+
+// Nothing enters a section while a train's front is in it.
+proof fn has_its_section_to_itself(log: Log, path: Path, moment: Int, other: Occupation) {
+  require path.is_followed(moment, moment) and other.id <= moment
+  require log.occupations.get(other.id) == other
+  require every stay in path.stays { log.occupations.get(stay.id) == stay }
+  claim if other.section == path.front(moment).section { other.id <= path.front(moment).id }
 }

@@ -26,9 +26,23 @@ pub type State = occupied | clear
 
 pub data Record { line: Int, time: Time, section: Section, state: State }
 
-pub data Log {
-  occupations: List<Occupation>,
-  repeats: List<Record>,  // these gave a state that their section already had, so one was lost
+pub type Log {
+  pub readonly occupations: List<Occupation>,
+  // These gave a state that their section already had, so one was lost.
+  pub readonly repeats: List<Record>,
+}
+  claim are_linked(@occupations)
+
+// Each is at its own id. Its `previous` is an earlier one of its section, and its `next` comes no
+// later than any that follows it there.
+pub spec fn are_linked(all: [Occupation]) -> Bool {
+  every j, later in all {
+    later.id == j
+      and (if later.previous is some(i) { i < j and all[i].section == later.section })
+      and every i in 0..j {
+        if all[i].section == later.section { all[i].next is some(next) and next <= j }
+      }
+  }
 }
 
 pub fn Occupation.cleared(self) -> Time? {
@@ -113,9 +127,17 @@ fn net_changes(second: [Record], expected: State) -> List<Record> {
 
 // Puts the occupations in the order in which they began, and links those of each section.
 fn numbered(take opened: List<Opened>) -> List<Occupation> {
+  claim are_linked(result) and result.size == (old opened).size
+
   opened.sort_by(each => (not each.occupation.is_initial, each.occupation.start, each.line))
   var occupations = List<Occupation>(), latest = Map<Section, Id>()
   for id, each in opened {
+    invariant occupations.size == id and are_linked(occupations)
+    invariant every section, last in latest { last < id and occupations[last].section == section }
+    invariant every i in 0..id {
+      latest.get(occupations[i].section) is some(last) and i <= last
+    }
+
     previous: Id? = latest.get(each.occupation.section)
     if previous is some(earlier) { occupations[earlier].next = id }
     occupations.push(Occupation { ..each.occupation, id, previous })

@@ -50,6 +50,9 @@ type Tracker { occupations: [Occupation], nodes: List<Node> }
 
 // Puts each occupation in exactly one path. One that no move explains has a path to itself.
 pub fn follow(occupations: [Occupation]) -> List<Path> {
+  proved require records.are_linked(occupations)
+  claim moves.share_out(result, occupations)
+
   var possible = moves.possible_moves(occupations)
   possible.sort_by(move => misfit(occupations[move.from], occupations[move.to]))
 
@@ -66,7 +69,7 @@ pub fn follow(occupations: [Occupation]) -> List<Path> {
       if tracker.try_move(move, Doubt {}, may_go_on: true) { has_changed = true }
     }
 
-    if not has_changed { return tracker.paths() }
+    if not has_changed { return paths(occupations, tracker.nodes) }
   }
 }
 
@@ -195,18 +198,32 @@ fn Tracker.is_turn(self, id: Id) -> Bool {
   @occupations[before].section.block == @occupations[after].section.block
 }
 
-fn Tracker.paths(self) -> List<Path> {
-  var paths = List<Path>()
-  for first, node in @nodes {
-    if node.before is not none { continue }
-    var path = Path(@occupations[first]), at = first
-    while @nodes[at].after is some(next) {
-      path.advance(@occupations[next])
-      at = next
+// Each occupation joins the path of the one that its train came from, or begins a new one.
+fn paths(occupations: [Occupation], nodes: [Node]) -> List<Path> {
+  proved require records.are_linked(occupations)
+  claim moves.share_out(result, occupations)
+
+  var found = List<Path>(), path_of = List<Size>()
+  for id, occupation in occupations {
+    invariant path_of.size == id
+    invariant every i in 0..id {
+      path_of[i] < found.size and found[path_of[i]].stays.has(occupations[i])
     }
 
-    paths.push(path)
+    invariant every p, path in found {
+      every stay in path.stays {
+        stay.id < id and occupations[stay.id] == stay and path_of[stay.id] == p
+      }
+    }
+
+    if nodes[id].before is some(before) {
+      found[path_of[before]].advance(occupation)
+      path_of.push(path_of[before])
+    } else {
+      path_of.push(found.size)
+      found.push(Path(occupation))
+    }
   }
 
-  paths
+  found
 }
