@@ -24,6 +24,11 @@ pub fn exchange_names(trains: [Train]) -> List<Size?> {
     }
   }
 
+  // No name is given more often than it was paired.
+  claim every name: Size {
+    result.count_of(some(name)) <= trains.count(train => train.name == name)
+  }
+
   // No train is made earlier, or later, than some train already was.
   claim every i in 0..trains.size {
     if result[i] is some(name) { is_within_reach(trains, i, name) }
@@ -33,6 +38,12 @@ pub fn exchange_names(trains: [Train]) -> List<Size?> {
   var names = List<Size?>(), next = 0, latest = 0
   for at, train in trains {
     invariant names.size == at and next == pooled(trains[..at]).size
+    invariant every name: Size {
+      names.count_of(some(name))
+        <= pool[..next].count_of(name)
+          + trains[..at].count(train => train.turns_back_short and train.name == name)
+    }
+
     invariant if next < pool.size { latest <= pool[next] }
     invariant every i in 0..at {
       if names[i] is some(name) { name <= latest }
@@ -53,6 +64,13 @@ pub fn exchange_names(trains: [Train]) -> List<Size?> {
     } else {
       names.push(none)
     }
+  }
+
+  prove every name: Size {
+    pool.count_of(name) + trains.count(train => train.turns_back_short and train.name == name)
+      == trains.count(train => train.name == name)
+  } by {
+    pool_has_the_others(trains, name)
   }
 
   names
@@ -118,4 +136,10 @@ proof fn sorting_stays_between(names: [Size], k: Int) {
   prove names[..k + 1].count(name => name < middle) <= k
   prove sorted[..k + 1].count(name => name > middle) == 0
   prove names[k..].count(name => name > middle) < names.size - k
+}
+
+proof fn pool_has_the_others(trains: [Train], name: Size) {
+  claim pooled(trains).count_of(name)
+      + trains.count(train => train.turns_back_short and train.name == name)
+    == trains.count(train => train.name == name)
 }

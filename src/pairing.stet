@@ -20,20 +20,32 @@ fn fit(lateness: Int, max_delay: Seconds) -> Int? {
 // Positions in the two lists of times.
 pub data Pair { seen: Size, due: Size }
 
+// The train left no more than five minutes early, or `max_delay` late.
+pub spec fn is_in_time(pair: Pair, seen: [Time], due: [Time], max_delay: Seconds) -> Bool {
+  pair.seen < seen.size
+    and pair.due < due.size
+    and -300 <= seen[pair.seen] - due[pair.due] <= max_delay
+}
+
 // The last pair of a pairing, with the worth of all of it.
 data Link { pair: Pair, total: Int, earlier: Size? }
 
 // Both lists have to be in order of time, and so are the pairs.
 pub fn pair_up(seen: [Time], due: [Time], max_delay: Seconds) -> List<Pair> {
   require seen.is_sorted() and due.is_sorted()
+  claim every pair in result { is_in_time(pair, seen, due, max_delay) }
 
   // best[n] ends the best pairing so far that uses only the first n due times.
   var links = List<Link>(), best: List<Size?> = [none]
   for i, time in seen {
+    invariant every link in links { is_in_time(link.pair, seen, due, max_delay) }
+
     first = due.partition_point(each => each < time - max_delay)
     end = due.partition_point(each => each <= time + max_early)
     best.grow_to(end + 1, best[best.size - 1])
     for j in reverse first..end {
+      invariant every link in links { is_in_time(link.pair, seen, due, max_delay) }
+
       worth = fit(time - due[j], max_delay) else panic("it's within the limits")
       total = total_of(links, best[j]) + worth
       if total > total_of(links, best[j + 1]) {
@@ -49,6 +61,8 @@ pub fn pair_up(seen: [Time], due: [Time], max_delay: Seconds) -> List<Pair> {
 
   var pairs = List<Pair>(), at = best[best.size - 1]
   while at is some(index) {
+    invariant every pair in pairs { is_in_time(pair, seen, due, max_delay) }
+
     pairs.push(links[index].pair)
     at = links[index].earlier
   }
