@@ -2,8 +2,7 @@
 import ./clock { Seconds, Time }
 import ./layout { Direction, Layout }
 import ./moves { Path }
-import ./order
-import ./pairing { Pair }
+import ./naming
 import ./records { Log, Occupation }
 import ./timetable { Service }
 import ./tracking
@@ -27,6 +26,10 @@ pub fn Journey.departure(self) -> Time { @stays[1].start }
 
 pub fn Journey.has_arrived(self) -> Bool {
   @service is some(service) and service.destination == @last_stay().section.block
+}
+
+pub fn Journey.turns_back_short_of(self, service: Service) -> Bool {
+  @turns_back and @stays.size - 1 < service.due.size
 }
 
 pub data Traffic {
@@ -54,6 +57,37 @@ spec fn may_begin(stay: Occupation, journeys: [Journey], line: Layout) -> Bool {
     }
 }
 
+// The journeys that have this service's name.
+spec fn uses(service: Service, journeys: [Journey]) -> Int {
+  journeys.count(journey => journey.service == service)
+}
+
+// If it has a name, it left that service's origin, in its direction and within the limits.
+spec fn fits_its_name(journey: Journey, max_delay: Seconds) -> Bool {
+  if journey.service is some(service) {
+    journey.start() == start_of(service) and is_in_time(journey, service, max_delay)
+  }
+}
+
+pub spec fn is_in_time(journey: Journey, service: Service, max_delay: Seconds) -> Bool {
+  -300 <= journey.stays[1].start - service.due[0] <= max_delay
+}
+
+// Of two that are named for one origin and destination, the first to leave wasn't due later.
+spec fn are_in_order(journeys: [Journey]) -> Bool {
+  every a in journeys {
+    every b in journeys {
+      if a.service is some(first)
+          and b.service is some(second)
+          and first.origin == second.origin
+          and first.destination == second.destination
+          and a.stays[1].start < b.stays[1].start {
+        first.due[0] <= second.due[0]
+      }
+    }
+  }
+}
+
 pub fn identify(paths: [Path], services: [Service], line: Layout, max_delay: Seconds) -> Traffic {
   claim every stay: Occupation { is_in(stay, result.journeys) == is_on_the_way(stay, paths) }
   claim every path in paths {
@@ -61,8 +95,15 @@ pub fn identify(paths: [Path], services: [Service], line: Layout, max_delay: Sec
       or (path.stays.size > 1 and may_begin(path.stays[0], result.journeys, line))
   }
 
+  claim every service: Service {
+    uses(service, result.journeys) + result.unseen.count_of(service) == services.count_of(service)
+  }
+
+  claim every journey in result.journeys { fits_its_name(journey, max_delay) }
+  claim are_in_order(result.journeys)
+
   var waiting = all_runs(paths).group_by(run => run.start())
-  var booked = services.group_by(service => (service.direction(), service.origin))
+  var booked = services.group_by(service => start_of(service))
   var journeys = List<Journey>(), unseen = List<Service>()
 
   // Origins are taken in the order of travel, since a train may go on under a new name.
@@ -70,6 +111,25 @@ pub fn identify(paths: [Path], services: [Service], line: Layout, max_delay: Sec
     invariant every stay: Occupation {
       (is_in(stay, journeys) or is_waiting(stay, waiting)) == is_on_the_way(stay, paths)
     }
+
+    invariant are_waiting(waiting)
+    invariant every key, group in booked {
+      every service in group { start_of(service) == key }
+    }
+
+    invariant every service: Service {
+      uses(service, journeys)
+          + unseen.count_of(service)
+          + (booked.get(start_of(service)) else []).count_of(service)
+        == services.count_of(service)
+    }
+
+    invariant every journey in journeys {
+      fits_its_name(journey, max_delay)
+        and (journey.service is none or not booked.has(journey.start()))
+    }
+
+    invariant are_in_order(journeys)
 
     departures =
       depart(waiting.swap_remove(start) else [], booked.swap_remove(start) else [], max_delay)
@@ -88,18 +148,29 @@ type Start = (Direction, Size)
 
 fn Journey.start(self) -> Start { (@direction(), @origin()) }
 
+fn start_of(service: Service) -> Start { (service.direction(), service.origin) }
+
 fn travel_order(start: Start) -> (Int, Int) { (Int(start.0), start.0.step * start.1) }
 
 spec fn is_waiting(stay: Occupation, waiting: Map<Start, List<Journey>>) -> Bool {
   any _, runs in waiting { is_in(stay, runs) }
 }
 
+spec fn are_waiting(waiting: Map<Start, List<Journey>>) -> Bool {
+  every start, runs in waiting {
+    every run in runs { run.start() == start and run.service is none }
+  }
+}
+
 fn wait_for_names(edit waiting: Map<Start, List<Journey>>, take runs: List<Journey>) {
+  proved require are_waiting(waiting) and every run in runs { run.service is none }
+  claim are_waiting(waiting)
   claim every stay: Occupation {
     is_waiting(stay, waiting) == (is_waiting(stay, old waiting) or is_in(stay, old runs))
   }
 
   for at, run in take runs {
+    invariant are_waiting(waiting)
     invariant every stay: Occupation {
       is_waiting(stay, waiting) == (is_waiting(stay, old waiting) or is_in(stay, (old runs)[..at]))
     }
@@ -116,6 +187,21 @@ data Departures {
 }
 
 fn depart(take leaving: List<Journey>, booked: [Service], max_delay: Seconds) -> Departures {
+  proved require every run in leaving {
+    run.service is none and every service in booked { start_of(service) == run.start() }
+  }
+
+  claim every service: Service {
+    uses(service, result.journeys) + result.unseen.count_of(service) == booked.count_of(service)
+  }
+
+  claim every journey in result.journeys {
+    fits_its_name(journey, max_delay)
+      and if journey.service is some(service) { booked.has(service) }
+  }
+
+  claim are_in_order(result.journeys)
+  claim every run in result.onward { run.service is none }
   claim every stay: Occupation {
     (is_in(stay, result.journeys) or is_in(stay, result.onward)) == is_in(stay, old leaving)
   }
@@ -125,6 +211,9 @@ fn depart(take leaving: List<Journey>, booked: [Service], max_delay: Seconds) ->
   spec named = leaving
   var journeys = List<Journey>(), onward = List<Journey>()
   for at, run in take leaving {
+    invariant journeys.size == at and every i in 0..at { begin_alike(journeys[i], named[i]) }
+    invariant every service: Service { uses(service, journeys) == uses(service, named[..at]) }
+    invariant every each in onward { each.service is none }
     invariant every stay: Occupation {
       (is_in(stay, journeys) or is_in(stay, onward)) == is_in(stay, named[..at])
     }
@@ -138,6 +227,7 @@ fn depart(take leaving: List<Journey>, booked: [Service], max_delay: Seconds) ->
 }
 
 fn all_runs(paths: [Path]) -> List<Journey> {
+  claim every run in result { run.service is none }
   claim every stay: Occupation { is_in(stay, result) == is_on_the_way(stay, paths) }
 
   paths.flat_map(path => runs(path))
@@ -145,6 +235,7 @@ fn all_runs(paths: [Path]) -> List<Journey> {
 
 // Cuts a path wherever its train turns back.
 fn runs(path: Path) -> List<Journey> {
+  claim every run in result { run.service is none }
   claim every stay: Occupation {
     is_in(stay, result) == (path.stays.size > 1 and path.stays.has(stay))
   }
@@ -172,77 +263,65 @@ fn name_departures(
   booked: [Service],
   max_delay: Seconds,
 ) -> List<Service> {
+  proved require every run in leaving { run.service is none }
   claim leaving.size == (old leaving).size
   claim every i, run in leaving { run.stays == (old leaving)[i].stays }
+  claim every service: Service {
+    uses(service, leaving) + result.count_of(service) == booked.count_of(service)
+  }
+
+  claim every run in leaving {
+    if run.service is some(service) { booked.has(service) and is_in_time(run, service, max_delay) }
+  }
+
+  claim are_in_order(leaving)
 
   // Services that are due at once go by destination, and then by row.
-  routes = booked.group_by(service => service.destination).values()
-  due = routes.flat_map(route => route).sorted_by(service => service.departure())
-
-  // The ids also tell apart runs that left in the same second.
-  pairs = pair_runs(leaving, due, max_delay).sorted_by(pair => leaving[pair.seen].stays[1].id)
+  destinations = Set.of(booked.map(service => service.destination)).keys()
+  due = booked.sorted_by(
+    service => (
+      service.departure(),
+      destinations.find(service.destination) else panic("it's one of them"),
+    )
+  )
+  names = naming.choose_names(leaving, due, max_delay)
   var left: List<Service?> = due.map(service => some(service))
-  for _, route in pairs.group_by(pair => due[pair.due].destination) {
-    trains = route.map(pair => order.Train {
-      name: pair.due,
-      turns_back_short: leaving[pair.seen].turns_back_short_of(due[pair.due]),
-    })
-
-    for i, name in order.exchange_names(trains) {
-      if name is some(index) { leaving[route[i].seen].service = left[index].take() }
+  for at, name in names {
+    invariant leaving.size == names.size and left.size == due.size
+    invariant every i, service in left { service is none or service == due[i] }
+    invariant every i, run in leaving {
+      run.stays == (old leaving)[i].stays
+        and if run.service is some(service) {
+          i < at and names[i] is some(index) and service == due[index]
+        }
     }
+
+    invariant every service: Service {
+      uses(service, leaving) + left.count_of(some(service)) == due.count_of(service)
+    }
+
+    if name is some(index) { leaving[at].service = left[index].take() }
+  }
+
+  prove every service: Service {
+    left.filter_map(each => each).count_of(service) == left.count_of(some(service))
+  } by {
+    unwrapping_keeps_the_count(left, service)
+  }
+
+  prove every service: Service { due.count_of(service) == booked.count_of(service) } by {
+    permutation_count_of(due, booked, service)
   }
 
   left.filter_map(service => service)
 }
 
-fn Journey.turns_back_short_of(self, service: Service) -> Bool {
-  @turns_back and @stays.size - 1 < service.due.size
-}
-
-// Chooses which runs are named and which services are seen, though the pairs may be out of order. A
-// run that ends where a service does has the first claim on it, which tells trains apart by where
-// they go.
-fn pair_runs(leaving: [Journey], due: [Service], max_delay: Seconds) -> List<Pair> {
-  every_run = List.filled_by(leaving.size, i => i)
-  every_service = List.filled_by(due.size, i => i)
-  var pairs = List<Pair>()
-  for destination, route in every_service.group_by(i => due[i].destination) {
-    arriving = every_run.filter(i => leaving[i].last_stay().section.block == destination)
-
-    // One pairing keeps the order, so it can leave over a late run and a service that it could
-    // take.
-    while pair_more(edit pairs, leaving, arriving, due, route, max_delay) {}
-  }
-
-  _ = pair_more(edit pairs, leaving, every_run, due, every_service, max_delay)
-  pairs
-}
-
-// Pairs the runs at the positions in `some_runs` with the services at those in `some_services`, as
-// far as neither is paired yet. Returns false if there were no more pairs.
-fn pair_more(
-  edit pairs: List<Pair>,
-  leaving: [Journey],
-  some_runs: [Int],
-  due: [Service],
-  some_services: [Int],
-  max_delay: Seconds,
-) -> Bool {
-  named = Set.of(pairs.map(pair => pair.seen))
-  taken = Set.of(pairs.map(pair => pair.due))
-  open = some_runs.filter(i => not named.has(i))
-  left = some_services.filter(i => not taken.has(i))
-  seen = open.map(i => leaving[i].departure())
-  found = pairing.pair_up(seen, left.map(i => due[i].departure()), max_delay)
-  for pair in found {
-    pairs.push(Pair { seen: open[pair.seen], due: left[pair.due] })
-  }
-
-  not found.is_empty()
+spec fn begin_alike(a: Journey, b: Journey) -> Bool {
+  a.service == b.service and a.stays[0] == b.stays[0] and a.stays[1] == b.stays[1]
 }
 
 fn cut_at_destination(take run: Journey) -> (Journey, Journey?) {
+  claim begin_alike(result.0, old run) and result.1?.service is none
   claim every stay: Occupation {
     (old run).stays.has(stay)
       == (result.0.stays.has(stay) or (result.1 is some(rest) and rest.stays.has(stay)))
@@ -288,4 +367,8 @@ pub proof fn no_occupancy_is_dropped(
             or any from in log.occupations { moves.is_possible(from, stay) }))
     }
   }
+}
+
+proof fn unwrapping_keeps_the_count(left: [Service?], service: Service) {
+  claim left.filter_map(each => each).count_of(service) == left.count_of(some(service))
 }

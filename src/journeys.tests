@@ -1,6 +1,6 @@
 import random
 import ./fixtures
-import ./tracking
+import ./pairing
 
 fn identified(spells: Str, rows: Str) -> Text {
   line = fixtures.line()

@@ -5,7 +5,7 @@ import ./sheet { Mistake, Row }
 
 // A train leaves a block when its front enters the next. So `due[0]` is its departure from its
 // origin, each later item is its leaving of the next block, and the last is its arrival.
-pub data Service { name: Text, origin: Size, destination: Size, due: List<Time> }
+pub data Service { name: Text, origin: Size, destination: Size, due: List<Time> } where due.size > 0
 
 pub fn Service.direction(self) -> Direction { layout.direction(@origin, @destination) }
 
