@@ -24,12 +24,62 @@ pub type Movements {
   arrivals: List<Step?>,    // by Id, the journey that moved into it
   departures: List<Step?>,  // and the one that moved out of it
 }
+  claim are_from(@journeys, @occupations)
+  claim are_indexed(@arrivals, @departures, @occupations.size, @journeys)
+  claim every journey in @journeys {
+    every stay in journey.stays {
+      @arrivals[stay.id] is not none or @departures[stay.id] is not none
+    }
+  }
+
+// The journeys are made of these occupations.
+pub spec fn are_from(all: [Journey], occupations: [Occupation]) -> Bool {
+  records.are_linked(occupations) and every journey in all {
+    every stay in journey.stays { occupations.get(stay.id) == stay }
+  }
+}
+
+spec fn stay_at(all: [Journey], journey: Int, stay: Int) -> Occupation? {
+  try (try all.get(journey)).stays.get(stay)
+}
+
+spec fn are_indexed(arrivals: [Step?], departures: [Step?], size: Int, all: [Journey]) -> Bool {
+  arrivals.size == size and departures.size == size and every id in 0..size {
+    (if arrivals[id] is some(step) {
+      step.stay > 0 and stay_at(all, step.journey, step.stay)?.id == id
+    })
+      and if departures[id] is some(step) {
+        stay_at(all, step.journey, step.stay)?.id == id
+          and stay_at(all, step.journey, step.stay + 1) is not none
+      }
+  }
+}
 
 pub fn Movements.new(occupations: [Occupation], all: [Journey]) -> Movements {
+  proved require are_from(all, occupations)
+
   var arrivals: List<Step?> = List.filled(occupations.size, none)
   var departures: List<Step?> = List.filled(occupations.size, none)
   for journey, each in all {
+    invariant are_indexed(arrivals, departures, occupations.size, all)
+    invariant every j in 0..journey {
+      every done in all[j].stays {
+        arrivals[done.id] is not none or departures[done.id] is not none
+      }
+    }
+
     for stay in 1..each.stays.size {
+      invariant are_indexed(arrivals, departures, occupations.size, all)
+      invariant every j in 0..journey {
+        every done in all[j].stays {
+          arrivals[done.id] is not none or departures[done.id] is not none
+        }
+      }
+
+      invariant stay == 1 or every k in 0..stay {
+        arrivals[each.stays[k].id] is not none or departures[each.stays[k].id] is not none
+      }
+
       departures[each.stays[stay - 1].id] = Step { journey, stay: stay - 1 }
       arrivals[each.stays[stay].id] = Step { journey, stay }
     }
@@ -54,9 +104,44 @@ pub fn Movements.due(self, step: Step) -> Time? {
   (try @journeys[step.journey].service).due[step.stay]
 }
 
+// When a cause got out of the way of the train in a stay, or none if it was never in the way. This
+// goes by the journeys and the records alone.
+pub spec fn Movements.release(self, step: Step, cause: Cause) -> Time? {
+  here = try stay_at(@journeys, step.journey, step.stay)
+  wanted = try stay_at(@journeys, step.journey, step.stay + 1)
+  match cause {
+    :train(other) => {
+      ahead = try stay_at(@journeys, other.journey, other.stay)
+      if ahead.section != wanted.section or ahead.id >= wanted.id { return none }
+      if ahead.end is :cleared(time) {
+        time
+      } else {
+        stay_at(@journeys, other.journey, other.stay + 1)?.start
+      }
+    }
+    :inbound(other) => {
+      came_in = other.stay > 0 and stay_at(@journeys, other.journey, other.stay) == here
+      if step.stay == 0 and came_in { here.start } else { none }
+    }
+    :unexplained(id) => {
+      ahead = try @occupations.get(id)
+      if ahead.section != wanted.section
+          or ahead.id >= wanted.id
+          or journeys.is_in(ahead, @journeys) {
+        return none
+      }
+
+      if ahead.end is :cleared(time) { time } else { none }
+    }
+    :booked_time => none
+  }
+}
+
 // Lists what held a train in a stay, in order of time. None of the holds overlap.
 pub fn Movements.holds(self, step: Step) -> List<Hold> {
   require step.stay + 1 < @journeys[step.journey].stays.size  // Nothing holds it in its last.
+  claim every hold in result { @release(step, hold.cause) == hold.until }
+  claim every hold in result { hold.cause is :inbound(_) or @stay(step).start <= hold.from }
 
   stay = @stay(step)
   due = @due(step)
@@ -76,6 +161,10 @@ pub fn Movements.holds(self, step: Step) -> List<Hold> {
   was_waiting = @next_stay(step).start <= max(last.until, due else last.until) + prompt_start
   var since = stay.start
   for obstacle in obstacles {
+    invariant since >= stay.start
+    invariant every hold in holds { @release(step, hold.cause) == hold.until }
+    invariant every hold in holds { hold.cause is :inbound(_) or stay.start <= hold.from }
+
     from = if was_waiting and obstacle.cause is :train(_) {
       since
     } else {
@@ -91,9 +180,21 @@ pub fn Movements.holds(self, step: Step) -> List<Hold> {
 
 // Lists the spells for which the section ahead was occupied during a stay.
 fn Movements.obstacles(self, step: Step) -> List<Hold> {
+  claim every hold in result {
+    @release(step, hold.cause) == hold.until and hold.until > @stay(step).start
+  }
+
   arrived = @stay(step).start
   var found = List<Hold>(), at = @next_stay(step).previous
   while at is some(id) {
+    invariant if at is some(i) {
+      i < @next_stay(step).id and @occupations[i].section == @next_stay(step).section
+    }
+
+    invariant every hold in found {
+      @release(step, hold.cause) == hold.until and hold.until > arrived
+    }
+
     ahead = @occupations[id]
     if @vacated(ahead) is some(until) and until > arrived {
       cause: Cause =

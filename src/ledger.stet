@@ -27,6 +27,26 @@ pub type Ledger { pub readonly entries: List<Entry> }
 
 spec fn change_of(entry: Entry) -> Int { entry.own + entry.delays.sum(delay => delay.seconds) }
 
+// The delays in a stay come to no more than was lost there. Each one's cause was in the train's
+// way, and is blamed only for time while it was, after the train was due to leave.
+pub spec fn is_fair(entry: Entry, movements: Movements, step: Step) -> Bool {
+  journey = movements.journeys.get(step.journey) else return false
+  service = journey.service else return false
+  (some(here), some(next), some(due)) = (
+    journey.stays.get(step.stay),
+    journey.stays.get(step.stay + 1),
+    service.due.get(step.stay),
+  ) else return false
+  entry.delays.sum(delay => delay.seconds) <= max(change_of(entry), 0)
+    and every delay in entry.delays {
+      from = if delay.cause is :inbound(_) { due } else { max(due, here.start) }
+      delay.seconds > 0
+        and (delay.cause is :booked_time
+          or (movements.release(step, delay.cause) is some(until)
+            and delay.seconds <= min(until, next.start) - from))
+    }
+}
+
 // Returns none if the train isn't in the timetable.
 pub fn of_journey(movements: Movements, journey: Size) -> Ledger? {
   spec stays = movements.journeys[journey].stays
@@ -37,12 +57,17 @@ pub fn of_journey(movements: Movements, journey: Size) -> Ledger? {
     }
   }
 
+  claim if result is some(ledger) {
+    every stay, entry in ledger.entries { is_fair(entry, movements, Step { journey, stay }) }
+  }
+
   each = movements.journeys[journey]
   service = try each.service
   var entries = List<Entry>(), lateness = 0
   for stay in 0..each.stays.size - 1 {
     invariant entries.size == stay
       and lateness == if stay == 0 { 0 } else { entries[stay - 1].lateness }
+    invariant every k, done in entries { is_fair(done, movements, Step { journey, stay: k }) }
     invariant if stay > 0 { change_of(entries[0]) == entries[0].lateness }
 
     holds = movements.holds(Step { journey, stay })

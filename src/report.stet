@@ -18,6 +18,8 @@ type Report {
 }
 
 pub fn text(line: Layout, traffic: Traffic, log: Log, late: Int) -> Text {
+  proved require holds.are_from(traffic.journeys, log.occupations)
+
   movements = Movements(log.occupations, traffic.journeys)
   met = meetings.find(movements, line)
   ledgers = List.filled_by(traffic.journeys.size, i => ledger.of_journey(movements, i))
