@@ -1,16 +1,29 @@
-// These tests check the rules in NOTES.md on whole simulated days, some of whose records are lost.
-import ./holds { Step }
+// These tests check the rules in NOTES.md on whole simulated days, whose records may be damaged.
+import ./holds { Hold, Step }
 import ./railway { Kind }
 import ./tracking
 import ./truth { Point, Reason, Truth }
 
 type Day { line: Layout, services: List<Service>, log: Log, traffic: Traffic }
 
-fn analyze(seed: Int, kind: Kind, lost_rows: [u8]) -> Day {
+// Which rows are lost, and before which visits the section flickers.
+data Damage { lost: List<u8> = [], flickers: List<u8> = [] }
+
+fn analyze(seed: Int, kind: Kind, damage: Damage) -> Day {
   simulated = railway.simulate_day(seed, kind)
   var rows = simulated.records_text().lines().map(row => "{row}\n")
-  for row in lost_rows {
+  for row in damage.lost {
     if rows.size > 1 { rows.remove(1 + Int(row) % (rows.size - 1)) }
+  }
+
+  visits = simulated.trains.flat_map(train => train.visits)
+  for index in damage.flickers {
+    visit = visits[Int(index) % visits.size]
+    for (before, state) in [(25, "occupied"), (10, "clear")] {
+      rows.push(
+        "{clock.date_and_time(visit.entered - before)},S{visit.block}-{visit.track},{state}\n"
+      )
+    }
   }
 
   line = layout.read(simulated.layout_text())
@@ -22,9 +35,9 @@ fn analyze(seed: Int, kind: Kind, lost_rows: [u8]) -> Day {
 
 test "no occupancy is dropped, and none without an approaching train is passed over" (
   seed: Int,
-  lost: List<u8>,
+  damage: Damage,
 ) {
-  day = analyze(seed, each(Kind.all), lost)
+  day = analyze(seed, each(Kind.all), damage)
   all = day.log.occupations
   for each in all {
     is_reported = day.traffic.unexplained.has(each)
@@ -43,7 +56,7 @@ test "no occupancy is dropped, and none without an approaching train is passed o
 
 // On a crowded day, another reading of the records may leave one of the real stays over.
 test "with all its records, a day has nothing unexplained" (seed: Int) {
-  day = analyze(seed, each(:plain, :mixed), [])
+  day = analyze(seed, each(:plain, :mixed), Damage {})
 
   // A train may be stuck at its origin when the day ends.
   expect day.traffic.unexplained.all(each => each.end is :still_occupied)
@@ -52,9 +65,9 @@ test "with all its records, a day has nothing unexplained" (seed: Int) {
 
 test "each departure names one journey from its origin, or is listed as not seen" (
   seed: Int,
-  lost: List<u8>,
+  damage: Damage,
 ) {
-  day = analyze(seed, each(Kind.all), lost)
+  day = analyze(seed, each(Kind.all), damage)
   named = day.traffic.journeys.filter_map(journey => journey.service)
   expect (named + day.traffic.unseen).sorted_by(service => service.name[..])
     == day.services.sorted_by(service => service.name[..])
@@ -64,23 +77,57 @@ test "each departure names one journey from its origin, or is listed as not seen
   }
 }
 
-test "a train holds another only until it has cleared the section ahead" (
+test "a train is held by whatever was in its way, and only until that was out of it" (
   seed: Int,
-  lost: List<u8>,
+  damage: Damage,
 ) {
-  day = analyze(seed, each(Kind.all), lost)
+  day = analyze(seed, each(Kind.all), damage)
   movements = Movements(day.log.occupations, day.traffic.journeys)
   for journey, each in day.traffic.journeys {
     for stay in 0..each.stays.size - 1 {
-      for hold in movements.holds(Step { journey, stay }) {
-        :train(other) = hold.cause else continue
-        ahead = movements.stay(other)
-        expect ahead.section == each.stays[stay + 1].section
-        expect each.stays[stay].start
-          <= hold.from
-          <= hold.until
-          <= (ahead.cleared() else each.stays[stay + 1].start)
+      found = movements.holds(Step { journey, stay })
+      for i, hold in found {
+        expect hold.from <= hold.until and (i == 0 or found[i - 1].until <= hold.from)
+        day.expect_true(hold, each, stay)
       }
+
+      day.expect_complete(found, each, stay)
+    }
+  }
+}
+
+fn Day.expect_true(self, hold: Hold, journey: Journey, stay: Size) {
+  (here, next) = (journey.stays[stay], journey.stays[stay + 1])
+  match hold.cause {
+    :train(other) => {
+      ahead = @traffic.journeys[other.journey].stays[other.stay]
+      expect ahead.section == next.section
+      expect here.start <= hold.from and hold.until <= (ahead.cleared() else next.start)
+    }
+    :inbound(other) => {
+      incoming = @traffic.journeys[other.journey]
+      expect stay == 0 and other.stay == incoming.stays.size - 1 and incoming.last_stay() == here
+      expect hold.from == journey.service?.departure() and hold.until == here.start
+    }
+    :unexplained(id) => {
+      ahead = @log.occupations[id]
+      expect ahead.section == next.section and @traffic.unexplained.has(ahead)
+      expect hold.from == max(here.start, ahead.start) and hold.until == ahead.cleared()
+    }
+    :booked_time => panic("only the ledger knows that a train was early")
+  }
+}
+
+// A late incoming train has a hold, and so has each other that cleared the section ahead in time.
+fn Day.expect_complete(self, found: [Hold], journey: Journey, stay: Size) {
+  (here, next) = (journey.stays[stay], journey.stays[stay + 1])
+  incoming = @traffic.journeys.first_where(other => other.last_stay() == here)
+  is_late = journey.service is some(service) and service.departure() < here.start
+  expect found.any(hold => hold.cause is :inbound(_)) == (incoming is not none and is_late)
+  for ahead in @log.occupations[..next.id] {
+    if ahead.section != next.section or incoming?.stays.has(ahead) == true { continue }
+    if ahead.cleared() is some(time) and time > here.start {
+      expect found.any(hold => hold.until == time)
     }
   }
 }
@@ -118,8 +165,8 @@ fn figures(line: Str) -> List<Int> {
   })
 }
 
-test "the figures that are printed add up" (seed: Int, lost: List<u8>) {
-  day = analyze(seed, each(Kind.all), lost)
+test "the figures that are printed add up" (seed: Int, damage: Damage) {
+  day = analyze(seed, each(Kind.all), damage)
   printed = text(day.line, day.traffic, day.log, 1)
   var late = 0
   for line in printed.cut_text("MEETINGS").0.lines() {
