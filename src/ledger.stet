@@ -85,6 +85,12 @@ pub fn Ledger.final_lateness(self) -> Int { @entries[@entries.size - 1].lateness
 
 // Lists where the other trains were that delayed this one in its first `count` stays.
 pub fn Ledger.trains_waited_for(self, count: Size) -> List<Step> {
+  claim every step in result {
+    any entry in @entries[..count] {
+      any delay in entry.delays { delay.cause == :train(step) or delay.cause == :inbound(step) }
+    }
+  }
+
   @entries[..count].flat_map(entry => entry.delays).filter_map(delay => match delay.cause {
     :train(step) | :inbound(step) => step
     :unexplained(_) | :booked_time => none

@@ -40,6 +40,11 @@ pub fn text(line: Layout, traffic: Traffic, log: Log, late: Int) -> Text {
 }
 
 fn names(all: [Journey]) -> List<Text> {
+  claim result.size == all.size
+  claim every i, journey in all {
+    if journey.service is some(service) { result[i] == service.name }
+  }
+
   var unlisted = 0
   all.map(journey => {
     if journey.service is some(service) { return service.name }

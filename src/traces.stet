@@ -21,8 +21,36 @@ pub data Trace { links: List<Link> }
 // How much of a journey has been followed back, and for which late arrival.
 data Traced { entries: Size, arrival: Size }
 
+// The link's train was late, and by then had been delayed by this step of another.
+spec fn waited_for(link: Link, step: Step, ledgers: [Ledger?]) -> Bool {
+  link.is_late
+    and ledgers.get(link.journey) is some(some(account))
+    and link.entries <= account.entries.size
+    and any entry in account.entries[..link.entries] {
+      any delay in entry.delays { delay.cause == :train(step) or delay.cause == :inbound(step) }
+    }
+}
+
+// The link follows the step's train until it left that stay, or else to its end.
+spec fn is_about(link: Link, step: Step, ledgers: [Ledger?]) -> Bool {
+  link.journey == step.journey
+    and ledgers.get(step.journey) is some(some(account))
+    and link.entries == min(step.stay + 1, account.entries.size)
+}
+
+// Each link after the first is about a train that one above it waited for, where it did.
+spec fn is_chain(links: [Link], ledgers: [Ledger?]) -> Bool {
+  every i in 1..links.size {
+    any step: Step {
+      is_about(links[i], step, ledgers) and any k in 0..i { waited_for(links[k], step, ledgers) }
+    }
+  }
+}
+
 // Returns a trace for each train that arrived at least `late` seconds late, in order of arrival.
 pub fn late_arrivals(all: [Journey], ledgers: [Ledger?], late: Int) -> List<Trace> {
+  claim every each in result { is_chain(each.links, ledgers) }
+
   arrivals = List
     .filled_by(all.size, i => i)
     .filter(
@@ -41,8 +69,19 @@ fn follow_back(
   late: Int,
   edit traced: Map<Size, Traced>,
 ) -> Trace {
+  claim is_chain(result.links, ledgers)
+
   var links = List<Link>(), shown = Map<Size, Size>(), pending: List<Step> = [arrival]
   while pending.pop() is some(step) {
+    invariant is_chain(links, ledgers)
+    invariant if links.is_empty() {
+      pending.size <= 1
+    } else {
+      every each in pending {
+        any k in 0..links.size { waited_for(links[k], each, ledgers) }
+      }
+    }
+
     account = ledgers[step.journey] else continue  // An unlisted train has no lateness to trace.
     entries = min(step.stay + 1, account.entries.size)
     if entries <= (shown.get(step.journey) else 0) { continue }
