@@ -76,8 +76,10 @@
   departure, and a meeting with no wait isn't listed.
 - A wait is a delay only as far as it makes the train later. Time that an early train spends
   getting back to its booked time is blamed on nobody.
-- A train that leaves within 3 minutes of its way being clear was waiting for the other all along.
-  If it stands longer, the other answers only for its time in the section ahead.
+- A train that leaves within 3 minutes of its way being clear, or of its time if that's later, was
+  waiting for the other all along. If it stands longer, the other answers only for its time in the
+  section ahead.
+- A train that takes a new name in the section ahead is blamed under that name.
 - A late incoming train hands on the time from the next departure's booked time until it arrives.
   The time to turn around, like the time to restart after any wait, is the departing train's own.
 - A trace stops at an unlisted train, or at one that was less late than `--late`. After ten links,

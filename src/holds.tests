@@ -30,6 +30,16 @@ test "a train in a loop is held until the other has cleared the single track" {
 test "a train that doesn't go when it can is held only while the other is in front of it" {
   spells = "A1 0-2015, AB 2000-, BC 400-655, B1 640-715, AB 700-955, A2 940-"
   expect held(spells, "1 Aby Carr 60", "1", 0) == "train ? 700-955"
+
+  // But it doesn't have to go before it's due.
+  expect held(spells, "1 Aby Carr 1820", "1", 0) == "train ? 0-955"
+  expect held(spells, "1 Aby Carr 1819", "1", 0) == "train ? 700-955"
+}
+
+test "a train that changes its name in the section ahead is blamed under the new one" {
+  first = "A1 0-75, AB 60-315, B1 300-915, BC 900-1155, C1 1140-"
+  rows = "1 Aby Bruck 60, 3 Bruck Carr 900, 5 Aby Bruck 400"
+  expect held("{first}, A2 300-415, AB 400-945, B1 930-", rows, "5", 1) == "train 3 400-915"
 }
 
 test "a train can be held by two others in turn, one of them going its own way" {

@@ -29,6 +29,8 @@ test "a train that turns back or goes on takes a new name" {
   onward = "{to_bruck}, BC 660-915, C1 900-"
   expect identified(onward, "1 Aby Bruck 60, 3 Bruck Carr 660") == "1: A1 AB B1, 3: B1 BC C1"
   expect identified(onward, "1 Aby Bruck 60") == "1: A1 AB B1, ?: B1 BC C1"
+  expect identified(dash(60, "C1 BC B1 AB A1"), "2 Carr Bruck 60, 4 Bruck Aby 80")
+    == "2: C1 BC B1, 4: B1 AB A1"
 }
 
 test "a train that passes through doesn't take the name of one that starts there" {

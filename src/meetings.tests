@@ -30,6 +30,13 @@ test "a train is overtaken only if the other leaves first" {
   expect met("{arriving}, B2 240-615, B1 540-915", "") == ""
 }
 
+test "a train that goes on under a new name overtakes, and one that turns back doesn't" {
+  arriving = "A1 0-75, AB 60-315, B2 300-1015, BC 1000-, A2 300-415, AB 400-655, B1 640-715"
+  rows = "1 Aby Bruck 400, 3 Bruck Carr 700"
+  expect met("{arriving}, BC 700-955, C1 940-", rows) == "overtaking B2 ? 1 595"
+  expect met("{arriving}, AB 700-955, A1 940-", "") == ""
+}
+
 test "a train at its origin meets another only if it's kept past its time" {
   spells = "A1 0-615, AB 600-, B1 200-315, AB 300-555, A2 540-"
   expect met(spells, "1 Aby Carr 400") == "crossing A1 1 ? 155"
