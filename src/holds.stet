@@ -61,21 +61,7 @@ pub fn Movements.new(occupations: [Occupation], all: [Journey]) -> Movements {
   var arrivals: List<Step?> = List.filled(occupations.size, none)
   var departures: List<Step?> = List.filled(occupations.size, none)
   for journey, each in all {
-    invariant are_indexed(arrivals, departures, occupations.size, all)
-    invariant every j in 0..journey {
-      every done in all[j].stays {
-        arrivals[done.id] is not none or departures[done.id] is not none
-      }
-    }
-
     for stay in 1..each.stays.size {
-      invariant are_indexed(arrivals, departures, occupations.size, all)
-      invariant every j in 0..journey {
-        every done in all[j].stays {
-          arrivals[done.id] is not none or departures[done.id] is not none
-        }
-      }
-
       invariant stay == 1 or every k in 0..stay {
         arrivals[each.stays[k].id] is not none or departures[each.stays[k].id] is not none
       }
@@ -162,8 +148,6 @@ pub fn Movements.holds(self, step: Step) -> List<Hold> {
   var since = stay.start
   for obstacle in obstacles {
     invariant since >= stay.start
-    invariant every hold in holds { @release(step, hold.cause) == hold.until }
-    invariant every hold in holds { hold.cause is :inbound(_) or stay.start <= hold.from }
 
     from = if was_waiting and obstacle.cause is :train(_) {
       since

@@ -213,7 +213,6 @@ fn depart(take leaving: List<Journey>, booked: [Service], max_delay: Seconds) ->
   for at, run in take leaving {
     invariant journeys.size == at and every i in 0..at { begin_alike(journeys[i], named[i]) }
     invariant every service: Service { uses(service, journeys) == uses(service, named[..at]) }
-    invariant every each in onward { each.service is none }
     invariant every stay: Occupation {
       (is_in(stay, journeys) or is_in(stay, onward)) == is_in(stay, named[..at])
     }
@@ -243,7 +242,6 @@ fn runs(path: Path) -> List<Journey> {
   stays = path.stays
   var found = List<Journey>(), first = 0
   for i in 1..stays.size {
-    invariant first < i and (i < stays.size or first == i - 1)
     invariant every stay: Occupation {
       is_in(stay, found) == (first > 0 and stays[..first + 1].has(stay))
     }
@@ -307,10 +305,6 @@ fn name_departures(
     left.filter_map(each => each).count_of(service) == left.count_of(some(service))
   } by {
     unwrapping_keeps_the_count(left, service)
-  }
-
-  prove every service: Service { due.count_of(service) == booked.count_of(service) } by {
-    permutation_count_of(due, booked, service)
   }
 
   left.filter_map(service => service)

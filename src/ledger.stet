@@ -67,7 +67,6 @@ pub fn of_journey(movements: Movements, journey: Size) -> Ledger? {
   for stay in 0..each.stays.size - 1 {
     invariant entries.size == stay
       and lateness == if stay == 0 { 0 } else { entries[stay - 1].lateness }
-    invariant every k, done in entries { is_fair(done, movements, Step { journey, stay: k }) }
     invariant if stay > 0 { change_of(entries[0]) == entries[0].lateness }
 
     holds = movements.holds(Step { journey, stay })

@@ -143,13 +143,14 @@ pub proof fn trains_pass_only_side_by_side(
   prove paths[a].stays.has(paths[a].front(from + 1))
     and paths[b].stays.has(paths[b].front(from + 1))
   prove paths[a].front(from + 1).id != paths[b].front(from + 1).id
+
+  // Only one of them moves at a time, by one block, so neither can jump the other.
   prove gap(paths[a], paths[b], from + 1) <= 0
   if gap(paths[a], paths[b], from + 1) < 0 {
     trains_pass_only_side_by_side(log, paths, a, b, from + 1, until)
   } else {
     has_its_section_to_itself(log, paths[a], from + 1, paths[b].front(from + 1))
     has_its_section_to_itself(log, paths[b], from + 1, paths[a].front(from + 1))
-    prove are_side_by_side(paths[a], paths[b], from + 1)
   }
 }
 

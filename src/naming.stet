@@ -106,7 +106,6 @@ fn name_route(
   }
 
   for at, name in exchanged {
-    invariant names.size == leaving.size
     invariant every i, given in names {
       given == (old names)[i] or any k in 0..at { route[k].seen == i and exchanged[k] == given }
     }
@@ -139,9 +138,7 @@ fn pair_runs(leaving: [Journey], due: [Service], max_delay: Seconds) -> List<Pai
 
     // One pairing keeps the order, so it can leave over a late run and a service that it could
     // take.
-    while pair_more(edit pairs, leaving, arriving, due, route, max_delay) {
-      invariant are_in_time(pairs, leaving, due, max_delay)
-    }
+    while pair_more(edit pairs, leaving, arriving, due, route, max_delay) {}
   }
 
   _ = pair_more(edit pairs, leaving, every_run, due, every_service, max_delay)

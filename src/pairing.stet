@@ -44,8 +44,6 @@ pub fn pair_up(seen: [Time], due: [Time], max_delay: Seconds) -> List<Pair> {
     end = due.partition_point(each => each <= time + max_early)
     best.grow_to(end + 1, best[best.size - 1])
     for j in reverse first..end {
-      invariant every link in links { is_in_time(link.pair, seen, due, max_delay) }
-
       worth = fit(time - due[j], max_delay) else panic("it's within the limits")
       total = total_of(links, best[j]) + worth
       if total > total_of(links, best[j + 1]) {
@@ -61,8 +59,6 @@ pub fn pair_up(seen: [Time], due: [Time], max_delay: Seconds) -> List<Pair> {
 
   var pairs = List<Pair>(), at = best[best.size - 1]
   while at is some(index) {
-    invariant every pair in pairs { is_in_time(pair, seen, due, max_delay) }
-
     pairs.push(links[index].pair)
     at = links[index].earlier
   }

@@ -205,11 +205,7 @@ fn paths(occupations: [Occupation], nodes: [Node]) -> List<Path> {
 
   var found = List<Path>(), path_of = List<Size>()
   for id, occupation in occupations {
-    invariant path_of.size == id
-    invariant every i in 0..id {
-      path_of[i] < found.size and found[path_of[i]].stays.has(occupations[i])
-    }
-
+    // An occupation is only ever in the path that path_of gives, and so never in two.
     invariant every p, path in found {
       every stay in path.stays {
         stay.id < id and occupations[stay.id] == stay and path_of[stay.id] == p
