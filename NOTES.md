@@ -3,8 +3,8 @@
 ## Open questions about the spec
 - **Does the first claim on a departure come before keeping the named journeys the same?** It does
   now. A late train that ended at its booked destination used to lose its name at times to one that
-  went somewhere else. Mending that can change which journeys are named, though only for such a train
-  and those that it competes with.
+  went somewhere else. Mending that can change which journeys are named, but only on days with such
+  a train.
 - **Should a train that turns back short give way to one that's lost, still running or goes on?**
   They compete for the leftover departures by time alone, since the journeys that get names have to
   stay the same. So the one that turns back may take a departure that the other would have had
@@ -14,8 +14,8 @@
   section that the train enters next, and one that stays may have ended its run there.
 - **Should the timetable help to choose between two readings of the records?** Say that one train
   turns back at a loop, and another that ended there is taken off the line while the first is still
-  in the next section. That also reads as one train going on and the other vanishing, which is what's
-  printed, even if the timetable books the turn.
+  in the next section. That also reads as one train going on and the other vanishing, which is
+  what's printed, even if the timetable books the turn.
 
 ## Rules that must always hold
 1. A train moves only between connected sections.

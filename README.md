@@ -68,28 +68,47 @@ the 07:00 an hour late and the 08:00 half an hour late. To avoid that, lower `--
 the canceled row from the timetable.
 
 ## What's proved, and what isn't
+The numbers are those of the rules in [NOTES.md](NOTES.md). The proofs begin once the records have
+been paired into occupations, and end before the report is worded.
+
 **Proved**
-- A timetabled train's lateness at each section is the time that it left less the time that it was
-  due to, and its gains and losses add up to that, to the second. The time lost less the time
-  gained is the change in its lateness from its departure to its last section.
-- In each section, the delays put down to others come to no more than the train lost there. Each
-  is no longer than a hold by that cause lasted after the train was due. Finding each section's holds
-  is only tested.
-- A move that the program counts as possible goes to the next stretch, changes tracks only over
-  points, and can't exchange two trains' sections, as passing on one track would. Working out
-  where the points are, and which occupation of a section came next, is only tested.
-- The step that orders the names for an origin and destination gives them out in the timetable's
-  order. It leaves no train without a name, unless that train turned back short. If all the trains
-  were within the limits on leaving early and late, they still are. Choosing its trains and names,
-  using each name once, keeping a leftover name that fits, and putting the names in the report are
+- (1) Each move in a journey goes to the next stretch, and changes tracks only over points. Working
+  out from the layout where the points are is only tested.
+- (2) If one train is behind another and later ahead of it, by crossing or by overtaking, then in
+  between they were in different sections of the same stretch. That covers each train from when it
+  appears until something else enters the last section that it was seen in. It's about whole trains,
+  and that each journey is cut from just one of them is only tested.
+- (3) Each occupation is in a journey or is unexplained, and no two trains share one. One that no
+  train could have moved into is unexplained, unless it's at an end of the line, dates from before
+  the records or is the origin of a named journey. That real movements aren't called unexplained is
   only tested.
+- (4) A timetabled train's lateness at each section is the time that it left less the time that it
+  was due to, and its gains and losses add up to that, to the second. The time lost less the time
+  gained is the change in its lateness from its departure to its last section.
+- (5) In each section, the delays put down to others come to no more than the train lost there. Each
+  delay's cause had been in the section ahead, or was the train's own incoming journey. The delay is
+  no longer than from when the train was due until the cause was out of the way: until it cleared
+  that section, entered the next if that clear was lost, or came in. That every hold is found, and
+  that none is counted twice, is only tested.
+- (6) Each departure names exactly one journey, or is among those not seen. That journey leaves the
+  departure's origin in its direction, no more than 5 minutes early or `--max-delay` late.
+- (7) Of two journeys that are named for the same origin and destination, the one that left first
+  wasn't due later. Naming nothing would meet 6 and 7, so that the right trains get names is only
+  tested. So is the order of those that leave in the same second, or are due at the same time.
+- Each link of a trace after the first is about a train that delayed a link above it, and follows
+  that train as far as the place where it did. That no cause is left out is only tested.
 
-**Checked on every run:** each move that's chosen for a train is such a possible one, and no train
-splits or merges.
+**Checked on every run:** each move that's chosen for a train is a possible one, and no train splits
+or merges. Rules 1 and 2 rest on the first of those checks.
 
-**Only tested:** everything else, including reading the files, the due times, the rest of the
-naming, the meetings, the traces and the printing. The choice of moves is a search, and isn't sure
-to find the best. It's tested against a simulated railway that knows where its trains went. On
-simulated days with records lost at random, the tests also check that no occupancy is dropped and
-that the printed figures add up. The names are compared with a slow model, on random hours of close,
-late running.
+**Only tested:** everything else, including reading the files, pairing the records, the due times,
+the choice of moves and of names, the meetings and the printing.
+- A simulated railway knows where its trains went. It has loops, double track, crossovers, booked
+  stops, and trains that start, end and turn back in mid-line. On days when every train finishes and
+  none move too close together to tell apart, each printed name, wait, blame and link of a trace is
+  compared with what really happened. Trains that go on under a new name have only fixed cases.
+- The rules are also checked on crowded days, and with flickers and lost records. The names are
+  compared with a slow model, on random hours of close, late running.
+- **The choice of moves is a search, and the records can mislead it.** On about one crowded day in
+  five, some train is followed wrongly, though by a reading that the records allow. That's mostly
+  where a train joins or leaves the line just as another moves beside it.

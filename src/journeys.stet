@@ -89,12 +89,14 @@ spec fn are_in_order(journeys: [Journey]) -> Bool {
 }
 
 pub fn identify(paths: [Path], services: [Service], line: Layout, max_delay: Seconds) -> Traffic {
+  // No occupancy is dropped, and none is made up.
   claim every stay: Occupation { is_in(stay, result.journeys) == is_on_the_way(stay, paths) }
   claim every path in paths {
     result.unexplained.has(path.stays[0])
       or (path.stays.size > 1 and may_begin(path.stays[0], result.journeys, line))
   }
 
+  // Each departure names one journey, or is unseen.
   claim every service: Service {
     uses(service, result.journeys) + result.unseen.count_of(service) == services.count_of(service)
   }
@@ -329,7 +331,7 @@ fn cut_at_destination(take run: Journey) -> (Journey, Journey?) {
   )
 }
 
-// Only the first stay of a path has no train approaching it. That's explained if it then end, and
+// Only the first stay of a path has no train approaching it. That's explained if it then moves, and
 // it came from beyond the line, from before the records or from the timetable.
 fn unexplained(paths: [Path], journeys: [Journey], line: Layout) -> List<Occupation> {
   claim every path in paths {
