@@ -37,6 +37,21 @@ test "a stuck section beside a train's way doesn't capture it" {
   expect followed("AB 0-255, B1 100-900, B2 240-315, BC 300-550") == "AB B2 BC, B1"
 }
 
+test "a flicker beside a train isn't taken for it as it enters or leaves a loop" {
+  passing = "AB 0-255, B2 240-315, BC 300-550"
+  expect followed("{passing}, B1 250-260") == "AB B2 BC, B1"
+  expect followed("{passing}, B1 295-305") == "AB B2 BC, B1"
+}
+
+test "a flicker isn't taken for a train that turns back" {
+  expect followed("AB 0-255, A1 240-915, AB 900-1150, A2 898-903") == "AB A1 AB, A2"
+  expect followed("AB 0-255, B2 240-915, AB 900-1150, BC 235-245") == "AB B2 AB, BC"
+}
+
+test "a flicker in front of a standing train isn't that train, even if its clear is lost" {
+  expect followed("A1 0-, AB 20-25, AB 60-315, B2 300-375, A1 5000-") == "A1 AB B2, AB, A1"
+}
+
 test "a train that was already in the platform is told from one that arrives" {
   expect followed("A2 -415, AB 0-255, A1 240-420, AB 400-650") == "A2 AB, AB A1"
 }
