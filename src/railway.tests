@@ -279,16 +279,14 @@ pub fn Railway.layout_text(self) -> Text {
 
 fn stamp(seconds: Int) -> Text { "{Moment.from_seconds(seconds)}".trim_suffix("Z") }
 
-pub fn Railway.records_text(self) -> Text {
-  var text = "time,section,state\n"
-  for visit in @trains.flat_map(train => train.visits) {
-    text.add("{stamp(visit.entered)},S{visit.block}-{visit.track},occupied\n")
-    if visit.cleared is some(time) {
-      text.add("{stamp(time)},S{visit.block}-{visit.track},clear\n")
-    }
-  }
+pub fn Visit.records_text(self) -> Text {
+  "{stamp(@entered)},S{@block}-{@track},occupied\n"
+    + (@cleared.map(time => "{stamp(time)},S{@block}-{@track},clear\n") else "")
+}
 
-  text
+pub fn Railway.records_text(self) -> Text {
+  visits = @trains.flat_map(train => train.visits)
+  "time,section,state\n" + visits.map(visit => visit.records_text()).join("")
 }
 
 pub fn Railway.timetable_text(self) -> Text {

@@ -1,6 +1,7 @@
+import random
 import ./fixtures
 import ./layout
-import ./railway { Railway, Visit, together }
+import ./railway { Kind, Railway, Visit, together }
 
 fn followed(spells: Str) -> Text {
   line = fixtures.line()
@@ -122,8 +123,8 @@ test "whatever the records, no train gets past another on one track" (spells: Li
   }
 }
 
-fn Railway.followed(self) -> List<List<Visit>> {
-  log = records.read(@records_text(), layout.read(@layout_text()))
+fn Railway.followed(self, extra_rows: Str = "") -> List<List<Visit>> {
+  log = records.read(@records_text() + extra_rows, layout.read(@layout_text()))
   follow(log.occupations).map(path => path.stays.map(stay => Visit {
     block: stay.section.block,
     track: Int(stay.section.track),
@@ -139,6 +140,37 @@ fn Railway.truth(self) -> List<List<Visit>> {
 test "simulated trains are followed to where they really went" (seed: Int) {
   day = railway.simulate_day(seed, each(:plain, :mixed))
   expect knowable(day, day.followed()) == knowable(day, day.truth())
+}
+
+// Draws a flicker of up to ten seconds, close to where and when a train moved. Returns none if the
+// section that's drawn doesn't exist, or has a train in it.
+fn Railway.draw_flicker(self, edit rng: random.Rng) -> Visit? {
+  visits = @trains.flat_map(train => train.visits)
+  near = try rng.choice(visits)
+  block = near.block + rng.between(-1, 1)
+  track = rng.below((try @blocks.get(block)).tracks)
+  entered = near.entered + rng.between(-15, 45)
+  cleared = entered + rng.between(0, 10)
+  is_taken = visits.any(
+    visit => (visit.block, visit.track) == (block, track)
+      and visit.entered <= cleared
+      and entered <= (visit.cleared else entered)
+  )
+  if is_taken { none } else { Visit { block, track, entered, cleared } }
+}
+
+// One that comes just before a train appears, or as it vanishes, may be joined to that end of it.
+test "a flicker costs no train any of its moves, wherever it comes" (seed: Int) {
+  day = railway.simulate_day(seed, each(Kind.all))
+  expected = day.followed()
+  var rng = random.new(seed)
+  for _ in 0..40 {
+    flicker = day.draw_flicker(edit rng) else continue
+    paths = day.followed(flicker.records_text())
+      .flat_map(visits => visits.split_where(visit => visit == flicker).map(part => copy part))
+      .filter(visits => not visits.is_empty())
+    expect paths.sorted_by(visits => visits[0].entered) == expected
+  }
 }
 
 // A train that appears and vanishes counts for as much as three turns.
