@@ -40,6 +40,9 @@
 **Following trains**
 - A section may clear up to 30 seconds before the next is occupied. After that, the train is lost.
 - A train's sections clear in order, so a flicker in front of a standing train isn't that train.
+- A flicker is an occupation of up to 10 seconds, and up to a quarter of its row's `seconds`. It
+  never takes the place of another section in a train's journey, but it may fill a gap in one, or be
+  joined to its start or end.
 - A train is never carried across a section that didn't report it. Its journey stops there, and
   where it shows up again is unexplained, and is followed as an unlisted train.
 - A train may begin at an end of the line, at its timetabled origin or before the records. Any

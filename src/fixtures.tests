@@ -53,7 +53,7 @@ pub fn timetable_text(rows: Str) -> Text {
 
 pub fn traffic(spells: Str, rows: Str) -> Traffic {
   services = timetable.read(timetable_text(rows), line())
-  journeys.identify(tracking.follow(log(spells).occupations), services, line(), 7200)
+  journeys.identify(tracking.follow(log(spells).occupations, line()), services, line(), 7200)
 }
 
 // Train 1 goes down and stands in B2 from 300 to 930. Train 2 comes up, and clears BC at 915.

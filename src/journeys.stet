@@ -354,7 +354,7 @@ pub proof fn no_occupancy_is_dropped(
   line: Layout,
   max_delay: Seconds,
 ) {
-  claim if tracking.follow(log.occupations) returns paths
+  claim if tracking.follow(log.occupations, line) returns paths
       and identify(paths, services, line, max_delay) returns traffic {
     every stay in log.occupations {
       traffic.unexplained.has(stay)

@@ -126,7 +126,7 @@ test "trains that leave in the same second are named in the order of the records
   line = layout.read("main,side,place,seconds\nA1,A2,Aby,60\nB1,B2,Bruck,60\n")
   log = records.read(fixtures.records_text("A1 0-70, A2 10-70, B2 60-, B1 60-"), line)
   services = timetable.read(fixtures.timetable_text("1 Aby Bruck 0, 3 Aby Bruck 60"), line)
-  found = identify(tracking.follow(log.occupations), services, line, 7200).journeys
+  found = identify(tracking.follow(log.occupations, line), services, line, 7200).journeys
   expect found.map(each => "{each.service?.name else "?"}: {line.name(each.stays[1].section)}")
     == ["1: B2", "3: B1"]
 }
@@ -185,7 +185,7 @@ fn Hour.traffic(self) -> Traffic {
     spells.push(dash(trip.departure, route.map(k => line.blocks[@block(k)].main).join(" ")))
   }
 
-  paths = tracking.follow(fixtures.log(spells.join(",")).occupations)
+  paths = tracking.follow(fixtures.log(spells.join(",")).occupations, line)
   identify(paths, @services(), line, @max_delay)
 }
 

@@ -40,7 +40,7 @@ fn run(options: Options) {
   services = load(options.timetable, text => timetable.read(text, line))
   log = load(options.records, text => records.read(text, line))
 
-  paths = tracking.follow(log.occupations)
+  paths = tracking.follow(log.occupations, line)
   traffic = journeys.identify(paths, services, line, Seconds(options.max_delay.seconds()))
   late = max(options.late.seconds(), 1)  // With --late 0s, a train that's on time still isn't late.
   io.with_stdout(print => print(report.text(line, traffic, log, late))) catch e {

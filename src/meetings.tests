@@ -7,7 +7,7 @@ import ./tracking
 fn met_on(line: Layout, spells: Str, rows: Str) -> Text {
   log = records.read(fixtures.records_text(spells), line)
   services = timetable.read(fixtures.timetable_text(rows), line)
-  all = journeys.identify(tracking.follow(log.occupations), services, line, 7200).journeys
+  all = journeys.identify(tracking.follow(log.occupations, line), services, line, 7200).journeys
   movements = Movements(log.occupations, all)
   find(movements, line)
     .map(each => {
@@ -89,7 +89,7 @@ test "simulated trains change order exactly as often as they're found to meet" (
   day = railway.simulate_day(seed, each(:plain, :mixed))
   line = layout.read(day.layout_text())
   log = records.read(day.records_text(), line)
-  all = journeys.identify(tracking.follow(log.occupations), [], line, 0).journeys
+  all = journeys.identify(tracking.follow(log.occupations, line), [], line, 0).journeys
   found = find(Movements(log.occupations, all), line)
   for a, first in all {
     for b, second in all[..a] {

@@ -29,7 +29,7 @@ fn analyze(seed: Int, kind: Kind, damage: Damage) -> Day {
   line = layout.read(simulated.layout_text())
   services = timetable.read(simulated.timetable_text(), line)
   log = records.read(rows.join(""), line)
-  traffic = journeys.identify(tracking.follow(log.occupations), services, line, 7200)
+  traffic = journeys.identify(tracking.follow(log.occupations, line), services, line, 7200)
   Day { line, services, log, traffic }
 }
 
@@ -209,7 +209,7 @@ fn Truth.paragraphs(self, title: Str, late: Int) -> List<List<Text>> {
   services = timetable.read(@day.timetable_text(), line)
   log = records.read(@day.records_text(), line)
   max_delay = 6 * 3600  // the whole day
-  traffic = journeys.identify(tracking.follow(log.occupations), services, line, max_delay)
+  traffic = journeys.identify(tracking.follow(log.occupations, line), services, line, max_delay)
   lines = text(line, traffic, log, late).lines().map(each => each.words().list().join(" "))
   rest = lines[(lines.find(title) else panic("every part is printed")) + 1..]
   end = rest.find_where(

@@ -3,6 +3,7 @@
 // Most occupations have one approaching train. Where there are more, as when two trains enter a
 // loop together, the closest fit in time is tried first, and moves are then exchanged for as long
 // as that explains the records better.
+import ./layout { Layout }
 import ./moves { Move, Path }
 import ./records { Id, Occupation }
 
@@ -38,9 +39,18 @@ fn misfit(from: Occupation, to: Occupation) -> i128 {
   seconds * seconds
 }
 
+const max_flicker = 10
+
+// It's over in a few seconds, and far sooner than a train could get through its section.
+fn is_flicker(occupation: Occupation, line: Layout) -> Bool {
+  cleared = occupation.cleared() else return false
+  longest = min(max_flicker, line.blocks[occupation.section.block].running_time / 4)
+  not occupation.is_initial and cleared - occupation.start <= longest
+}
+
 // The moves into and out of one occupation.
 data Node {
-  sources: List<Id> = [],  // the possible ones
+  sources: List<Id> = [],  // the likely ones
   targets: List<Id> = [],
   before: Id? = none,  // the chosen ones
   after: Id? = none,
@@ -49,15 +59,17 @@ data Node {
 type Tracker { occupations: [Occupation], nodes: List<Node> }
 
 // Puts each occupation in exactly one path. One that no move explains has a path to itself.
-pub fn follow(occupations: [Occupation]) -> List<Path> {
+pub fn follow(occupations: [Occupation], line: Layout) -> List<Path> {
   proved require records.are_linked(occupations)
   claim moves.share_out(result, occupations)
 
   var possible = moves.possible_moves(occupations)
   possible.sort_by(move => misfit(occupations[move.from], occupations[move.to]))
 
+  likely =
+    possible.filter(move => not [move.from, move.to].any(id => is_flicker(occupations[id], line)))
   var tracker = Tracker { occupations, nodes: List.filled(occupations.size, Node {}) }
-  for move in possible {
+  for move in likely {
     tracker.nodes[move.from].targets.push(move.to)
     tracker.nodes[move.to].sources.push(move.from)
   }
@@ -65,12 +77,22 @@ pub fn follow(occupations: [Occupation]) -> List<Path> {
   // Every change lessens the doubt, so this ends.
   loop {
     var has_changed = false
-    for move in possible {
+    for move in likely {
       if tracker.try_move(move, Doubt {}, may_go_on: true) { has_changed = true }
     }
 
-    if not has_changed { return paths(occupations, tracker.nodes) }
+    if not has_changed { break }
   }
+
+  // A flicker gets only the moves that are left over. It does get those, since it may be a train
+  // after all, where the layout's running time is only a rough one.
+  for move in possible {
+    if tracker.nodes[move.from].after is none and tracker.nodes[move.to].before is none {
+      tracker.rewire([], [move])
+    }
+  }
+
+  paths(occupations, tracker.nodes)
 }
 
 // Adopts the move if that lessens the doubt, which some changes on trial have added `so_far` to.

@@ -5,7 +5,7 @@ import ./railway { Kind, Railway, Visit, together }
 
 fn followed(spells: Str) -> Text {
   line = fixtures.line()
-  paths = follow(fixtures.log(spells).occupations)
+  paths = follow(fixtures.log(spells).occupations, line)
   paths.map(path => path.stays.map(stay => line.name(stay.section)).join(" ")).join(", ")
 }
 
@@ -53,6 +53,17 @@ test "a flicker in front of a standing train isn't that train, even if its clear
   expect followed("A1 0-, AB 20-25, AB 60-315, B2 300-375, A1 5000-") == "A1 AB B2, AB, A1"
 }
 
+test "a train may be quick through a section, if nothing else could be that train" {
+  expect followed("A1 0-8, AB 5-255, B2 250-258, BC 255-500, C1 495-503") == "A1 AB B2 BC C1"
+}
+
+test "a few seconds in a short section isn't a flicker" {
+  line = layout.read("main,side,place,seconds\nAB,,Aby,240\nB1,B2,,5\nBC,,Carr,240\n")
+  log = records.read(fixtures.records_text("AB 0-243, B1 220-900, B2 240-248, BC 245-500"), line)
+  expect follow(log.occupations, line)[0].stays.map(stay => line.name(stay.section)).join(" ")
+    == "AB B2 BC"
+}
+
 test "a train that was already in the platform is told from one that arrives" {
   expect followed("A2 -415, AB 0-255, A1 240-420, AB 400-650") == "A2 AB, AB A1"
 }
@@ -91,11 +102,14 @@ fn noise(spells: [Spell]) -> List<Occupation> {
 
 test "whatever the records, each occupation is in one path" (spells: List<Spell>) {
   occupations = noise(spells)
-  expect follow(occupations).flat_map(path => path.stays).sorted_by(stay => stay.id) == occupations
+  expect follow(occupations, fixtures.line())
+      .flat_map(path => path.stays)
+      .sorted_by(stay => stay.id)
+    == occupations
 }
 
 test "no path begins where another's train could have come" (spells: List<Spell>) {
-  paths = follow(noise(spells))
+  paths = follow(noise(spells), fixtures.line())
   for ended in paths {
     for begun in paths {
       expect not moves.is_possible(ended.stays[ended.stays.size - 1], begun.stays[0])
@@ -104,7 +118,7 @@ test "no path begins where another's train could have come" (spells: List<Spell>
 }
 
 test "whatever the records, no train gets past another on one track" (spells: List<Spell>) {
-  paths = follow(noise(spells))
+  paths = follow(noise(spells), fixtures.line())
   steps =
     paths.map(path => List.filled_by(path.stays.size - 1, i => (path.stays[i], path.stays[i + 1])))
   for a, first in steps {
@@ -124,8 +138,9 @@ test "whatever the records, no train gets past another on one track" (spells: Li
 }
 
 fn Railway.followed(self, extra_rows: Str = "") -> List<List<Visit>> {
-  log = records.read(@records_text() + extra_rows, layout.read(@layout_text()))
-  follow(log.occupations).map(path => path.stays.map(stay => Visit {
+  line = layout.read(@layout_text())
+  log = records.read(@records_text() + extra_rows, line)
+  follow(log.occupations, line).map(path => path.stays.map(stay => Visit {
     block: stay.section.block,
     track: Int(stay.section.track),
     entered: stay.start,
