@@ -87,6 +87,16 @@ test "three trains in a row keep going the same way" {
     == "A1 AB B2, A2 AB B1, A1 AB B1"
 }
 
+// Two cross in B1 and B2, and the third comes up behind the first.
+test "three trains in a long loop aren't all turned around" {
+  line = layout.read("main,side,place,seconds\nA,,Aby,60\nB1,B2,,60\nC1,C2,,60\nD,,Dale,60\n")
+  first = "C1 72-452, B1 434-600, A 582-741"
+  second = "A 301-456, B2 433-608, C2 585-677, D 654-894"
+  log = records.read(fixtures.records_text("{first}, {second}, D 453-584, C1 550-1634"), line)
+  expect follow(log.occupations, line).map(path => path.stays.map(stay => stay.section.block))
+    == [[2, 1, 0], [0, 1, 2, 3], [3, 2]]
+}
+
 type Spell { section: Int, gap: u8, length: u8 } where 0 <= section < 6
 
 // The records that these make are mostly nonsense, with trains wherever they happen to fit.
