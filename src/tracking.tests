@@ -147,6 +147,54 @@ test "whatever the records, no train gets past another on one track" (spells: Li
   }
 }
 
+fn count_turns(occupations: [Occupation], made: [Move]) -> Int {
+  made.count(
+    into => made.any(
+      out => out.from == into.to
+        and occupations[out.to].section.block == occupations[into.from].section.block
+    )
+  )
+}
+
+// Every track leads to every other here, and the sections are never clear for long.
+test "no three trains could have one another's moves and turn back less" (seed: Int) {
+  line = layout.read(
+    "main,side,place,seconds,crossover\n"
+      + "A1,A2,Aby,60,\nB1,B2,,60,yes\nC1,C2,,60,yes\nD1,D2,Dale,60,yes\n"
+  )
+  var rng = random.new(seed), spells = List<Text>()
+  for section in "A1 A2 B1 B2 C1 C2 D1 D2".words() {
+    var end = 0
+    for _ in 0..4 {
+      start = end + rng.between(1, 60)
+      end = start + rng.between(20, 120)
+      spells.push("{section} {start}-{end}")
+    }
+  }
+
+  all = records.read(fixtures.records_text(spells.join(",")), line).occupations
+  made = follow(all, line).flat_map(path => List.filled_by(path.stays.size - 1, i => Move {
+    from: path.stays[i].id,
+    to: path.stays[i + 1].id,
+  }))
+
+  for a, first in made {
+    for b, second in made {
+      if a == b or not moves.is_possible(all[first.from], all[second.to]) { continue }
+      for c, third in made {
+        if c == a or c == b { continue }
+        var other = copy made
+        other[a].to = second.to
+        other[b].to = third.to
+        other[c].to = first.to
+        if other.all(move => moves.is_possible(all[move.from], all[move.to])) {
+          expect count_turns(all, made) <= count_turns(all, other)
+        }
+      }
+    }
+  }
+}
+
 fn Railway.followed(self, extra_rows: Str = "") -> List<List<Visit>> {
   line = layout.read(@layout_text())
   log = records.read(@records_text() + extra_rows, line)
