@@ -97,14 +97,21 @@ pub fn follow(occupations: [Occupation], line: Layout) -> List<Path> {
 
 // Adopts the move if that lessens the doubt, which some changes on trial have added `so_far` to.
 //
-// A train that's put on the other track of a loop has to leave by that track too. Half of that
-// change looks like a turn, so with `may_go_on`, the other half is tried before giving up.
+// Half of a good change can look like a bad one, so with `may_go_on`, the other half is tried
+// before giving up. A train that's put on the other track of a loop seems to turn until it leaves
+// by that track too. And where three trains have each other's moves, one is left with none.
 fn Tracker.try_move(edit self, move: Move, so_far: Doubt, may_go_on: Bool) -> Bool {
   for exchange in @exchanges_for(move) {
     change = so_far.plus(@apply(exchange))
     if change.is_negative() { return true }
-    if may_go_on and change.loose_ends == 0 {
-      for next in @moves_that_undo_turns(move) {
+    if may_go_on {
+      onward = if change.loose_ends == 0 {
+        @moves_that_undo_turns(move)
+      } else {
+        exchange.removed.flat_map(displaced => @rivals(displaced))
+      }
+
+      for next in onward {
         if @try_move(next, change, may_go_on: false) { return true }
       }
     }

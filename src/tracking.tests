@@ -255,10 +255,11 @@ fn oddness(paths: [List<Visit>]) -> Int {
   })
 }
 
-// The search isn't sure to find the best reading, and misses on about one such day in a thousand.
-// So these days are fixed.
+// The search isn't sure to find the best reading, so these days are fixed. The ones after the first
+// hundred are among the hardest.
 test "where the records allow two readings, the one chosen is no odder than the truth" {
-  day = railway.simulate_day(each(0..100), :crowded)
+  seeds = List.filled_by(100, i => i) + [468, 1408, 1895, 2502, 3822, 5500]
+  day = railway.simulate_day(each(seeds), :crowded)
   expect oddness(day.followed()) <= oddness(day.truth())
 }
 
