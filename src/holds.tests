@@ -53,6 +53,11 @@ test "a fault holds a train only while it lasts" {
   expect held("A1 0-515, AB 200-480, AB 500-", "1 Aby Carr 60", "1", 0) == "unexplained 200-480"
 }
 
+test "a train that waits for another is waiting for it before a fault as well as after" {
+  expect held("{fixtures.crossing}, BC 600-605", "1 Aby Carr 60, 2 Carr Aby 660", "1", 2)
+    == "train 2 300-600, unexplained 600-605, train 2 605-915"
+}
+
 test "a train can't leave before it has come in from its last journey" {
   spells = "B1 0-315, AB 300-555, A1 540-715, AB 700-"
   expect held(spells, "2 Bruck Aby 0, 1 Aby Carr 400", "1", 0) == "inbound 2 400-540"

@@ -24,6 +24,10 @@ test "a train waits on the side track for one that comes the other way" {
   expect met(fixtures.crossing, "") == "crossing B2 ? ? 555"
 }
 
+test "a fault takes only its own seconds out of a wait" {
+  expect met("{fixtures.crossing}, BC 600-605", "") == "crossing B2 ? ? 550"
+}
+
 test "a train is overtaken only if the other leaves first" {
   arriving = "AB 0-255, AB 300-555, BC 600-850, BC 900-1150"
   expect met("{arriving}, B2 240-915, B1 540-615", "") == "overtaking B2 ? ? 550"
