@@ -92,6 +92,7 @@ test "a train is held by whatever was in its way, and only until that was out of
       }
 
       day.expect_complete(found, each, stay)
+      expect_unbroken(found, each, stay)
     }
   }
 }
@@ -130,6 +131,15 @@ fn Day.expect_complete(self, found: [Hold], journey: Journey, stay: Size) {
       expect found.any(hold => hold.until == time)
     }
   }
+}
+
+// A train that left promptly was held for every second until the last train was out of its way.
+fn expect_unbroken(found: [Hold], journey: Journey, stay: Size) {
+  last_train = found.find_last_where(hold => hold.cause is :train(_)) else return
+  if journey.stays[stay + 1].start > found[found.size - 1].until + 180 { return }
+  held = found[..last_train + 1].filter(hold => hold.cause is not :inbound(_))
+  expect held.sum(hold => hold.until - hold.from)
+    == found[last_train].until - journey.stays[stay].start
 }
 
 // Reads a word such as "+1h02m05s" or "40s,", or returns none for any other.
