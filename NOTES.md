@@ -81,7 +81,8 @@
   getting back to its booked time is blamed on nobody.
 - A train that leaves within 3 minutes of its way being clear, or of its time if that's later, was
   waiting for the other all along. If it stands longer, the other answers only for its time in the
-  section ahead.
+  section ahead. Unexplained occupancy answers only for its own time, and takes no more than that
+  out of a wait for a train.
 - A train that takes a new name in the section ahead is blamed under that name.
 - A late incoming train hands on the time from the next departure's booked time until it arrives.
   The time to turn around, like the time to restart after any wait, is the departing train's own.

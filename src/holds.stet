@@ -126,7 +126,10 @@ pub spec fn Movements.release(self, step: Step, cause: Cause) -> Time? {
 // Lists what held a train in a stay, in order of time. None of the holds overlap.
 pub fn Movements.holds(self, step: Step) -> List<Hold> {
   require step.stay + 1 < @journeys[step.journey].stays.size  // Nothing holds it in its last.
-  claim every hold in result { @release(step, hold.cause) == hold.until }
+  claim every hold in result {
+    @release(step, hold.cause) is some(time) and hold.until <= time
+  }
+
   claim every hold in result { hold.cause is :inbound(_) or @stay(step).start <= hold.from }
 
   stay = @stay(step)
@@ -145,21 +148,39 @@ pub fn Movements.holds(self, step: Step) -> List<Hold> {
   // answer only for the time that they were in front of it. Otherwise it was waiting for them to
   // come, too.
   was_waiting = @next_stay(step).start <= max(last.until, due else last.until) + prompt_start
-  var since = stay.start
-  for obstacle in obstacles {
-    invariant since >= stay.start
+  holds + spread(obstacles, stay.start, was_waiting)
+}
 
-    from = if was_waiting and obstacle.cause is :train(_) {
-      since
+spec fn is_part_of(hold: Hold, obstacles: [Hold]) -> Bool {
+  any obstacle in obstacles {
+    hold.cause == obstacle.cause and hold.until <= obstacle.until
+  }
+}
+
+// Turns obstacles into holds. If the train was waiting, the gap before each obstacle goes to the
+// next train to come. A fault never answers for more than its own time.
+fn spread(obstacles: [Hold], arrived: Time, was_waiting: Bool) -> List<Hold> {
+  proved require every obstacle in obstacles { obstacle.until > arrived }
+  claim every hold in result { arrived <= hold.from and is_part_of(hold, obstacles) }
+
+  var holds = List<Hold>(), awaited: Hold? = none
+  for i, obstacle in reverse obstacles {
+    invariant if awaited is some(train) { obstacles.has(train) }
+    invariant every hold in holds { arrived <= hold.from and is_part_of(hold, obstacles) }
+
+    since = if i == 0 { arrived } else { obstacles[i - 1].until }
+    if was_waiting and obstacle.cause is :train(_) {
+      awaited = obstacle
+      holds.push(Hold { ..obstacle, from: since })
     } else {
-      max(since, obstacle.from)
+      holds.push(Hold { ..obstacle, from: max(since, obstacle.from) })
+      if awaited is some(train) and since < obstacle.from {
+        holds.push(Hold { cause: train.cause, from: since, until: min(obstacle.from, train.until) })
+      }
     }
-
-    holds.push(Hold { ..obstacle, from })
-    since = obstacle.until
   }
 
-  holds
+  holds.reversed()
 }
 
 // Lists the spells for which the section ahead was occupied during a stay.
