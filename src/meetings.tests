@@ -41,6 +41,23 @@ test "a train that goes on under a new name overtakes, and one that turns back d
   expect met("{arriving}, AB 700-955, A1 940-", "") == ""
 }
 
+// The section beyond Bruck is a halt. Train 1 waits in B2 while 3 goes by, and into the halt.
+fn overtaken_before_a_halt(spells: Str, rows: Str) -> Text {
+  line = layout.read(fixtures.layout_text.replace("BC,,,", "BC,,Halt,"))
+  arriving = "A1 0-75, AB 60-315, B2 300-1015, A2 300-415, AB 400-655, B1 640-715, BC 700-955"
+  met_on(line, "{arriving}, BC 1000-, {spells}", "3 Aby Halt 400, {rows}")
+}
+
+test "a train waits for one that overtakes it, even if that takes a new name just ahead" {
+  expect overtaken_before_a_halt("C1 940-", "5 Halt Carr 940") == "overtaking B2 ? 3 595"
+  expect overtaken_before_a_halt("C1 940-", "") == "overtaking B2 ? 3 595"
+}
+
+test "a wait for a train that overtakes and comes straight back is counted once" {
+  expect overtaken_before_a_halt("B1 940-", "4 Halt Bruck 940")
+    == "overtaking B2 ? 3 0, crossing B2 ? 4 595"
+}
+
 test "a train at its origin meets another only if it's kept past its time" {
   spells = "A1 0-615, AB 600-, B1 200-315, AB 300-555, A2 540-"
   expect met(spells, "1 Aby Carr 400") == "crossing A1 1 ? 155"
