@@ -1,7 +1,8 @@
+import random
 import ./fixtures
 import ./journeys
-import ./railway { Train }
-import ./timetable
+import ./railway { Railway, Train }
+import ./timetable { Service }
 import ./tracking
 
 fn met_on(line: Layout, spells: Str, rows: Str) -> Text {
@@ -131,4 +132,50 @@ test "simulated trains change order exactly as often as they're found to meet" (
       expect meetings == changes_of_order(trains[0], trains[1])
     }
   }
+}
+
+// Books a train's run in pieces, each at the time that it really left. Most cuts are between loops.
+fn book_in_pieces(day: Railway, train: Train, edit rng: random.Rng) -> List<Service> {
+  var services = List<Service>(), first = 0
+  for last in 1..train.visits.size {
+    is_cut = rng.chance(if day.blocks[train.visits[last].block].is_place { 0.1 } else { 0.8 })
+    if last + 1 < train.visits.size and not is_cut { continue }
+    services.push(Service {
+      name: "piece",
+      origin: train.visits[first].block,
+      destination: train.visits[last].block,
+      due: List.filled(last - first, train.visits[first + 1].entered),
+    })
+
+    first = last
+  }
+
+  services
+}
+
+// A meeting, by the occupations that the two trains were in.
+fn by_occupation(movements: Movements, met: Meeting) -> (Id, Id, Kind, Int) {
+  (movements.stay(met.first).id, movements.stay(met.second).id, met.kind, met.waited)
+}
+
+// A train that begins a journey in the loop waits from its booked time, so those are left out.
+test "a meeting and its wait are the same wherever trains take new names" (seed: Int) {
+  day = railway.simulate_day(seed, :plain)
+  line = layout.read(day.layout_text())
+  log = records.read(day.records_text(), line)
+  paths = tracking.follow(log.occupations, line)
+  var rng = random.new(seed), services = List<Service>()
+  for train in day.trains { services.append(book_in_pieces(day, train, edit rng)) }
+
+  whole = journeys.identify(paths, [], line, 0).journeys
+  pieces = journeys.identify(paths, services, line, 0).journeys
+  unnamed = Movements(log.occupations, whole)
+  renamed = Movements(log.occupations, pieces)
+  origins = pieces.map(journey => journey.stays[0])
+  expect find(renamed, line)
+      .filter(met => met.first.stay > 0)
+      .map(met => by_occupation(renamed, met))
+    == find(unnamed, line)
+      .filter(met => not origins.has(unnamed.stay(met.first)))
+      .map(met => by_occupation(unnamed, met))
 }
