@@ -85,6 +85,11 @@ pub fn Movements.next_stay(self, step: Step) -> Occupation {
   @journeys[step.journey].stays[step.stay + 1]
 }
 
+// Where the train in an occupation went next, under any name.
+pub fn Movements.following(self, occupation: Occupation) -> Occupation? {
+  @next_stay(try @departure(occupation.id))
+}
+
 // When the timetable has the train leave this stay.
 pub fn Movements.due(self, step: Step) -> Time? {
   (try @journeys[step.journey].service).due[step.stay]
@@ -215,5 +220,5 @@ fn Movements.obstacles(self, step: Step) -> List<Hold> {
 
 // If the clear was lost, the nearest thing known is when its train entered the next section.
 fn Movements.vacated(self, occupation: Occupation) -> Time? {
-  occupation.cleared() else @departure(occupation.id).map(step => @next_stay(step).start)
+  occupation.cleared() else @following(occupation)?.start
 }

@@ -63,8 +63,9 @@ fn waited_for(movements: Movements, line: Layout, first: Step, second: Step) -> 
     stay.start + line.blocks[stay.section.block].running_time
   }
 
+  in_the_way = way_through(movements, second)
   movements.holds(first).sum(hold => {
-    if hold.cause is :train(other) and is_same_train(movements, other, second) {
+    if hold.cause is :train(other) and in_the_way.has(movements.stay(other).id) {
       max(hold.until - max(hold.from, ready), 0)
     } else {
       0
@@ -72,8 +73,12 @@ fn waited_for(movements: Movements, line: Layout, first: Step, second: Step) -> 
   })
 }
 
-// Whether `ahead` is the stay from which a train came into `beside`, or to which it went on.
-fn is_same_train(movements: Movements, ahead: Step, beside: Step) -> Bool {
-  ahead.journey == beside.journey
-    or ahead.journey == movements.departure(movements.stay(beside).id)?.journey
+// The occupation from which a train came into this stay, and the one to which it went on, whatever
+// its names were. If it came straight back from there, that one belongs to its next meeting.
+fn way_through(movements: Movements, step: Step) -> List<Id> {
+  here = movements.stay(step)
+  came_from = movements.stay(Step { ..step, stay: step.stay - 1 })
+  went_to = movements.following(here) else return [came_from.id]
+  comes_back = movements.following(went_to)?.section.block == here.section.block
+  if comes_back { [came_from.id] } else { [came_from.id, went_to.id] }
 }
