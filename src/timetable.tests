@@ -37,6 +37,24 @@ test "the departures can be listed a station at a time" {
     == "1 0>4 [0, 240, 600, 840], 1 0>4 [9000, 9240, 9600, 9840]"
 }
 
+// Which parts of its way from Aby to Dale a train runs on one day.
+data Parts { to_bruck: Bool, to_carr: Bool, to_dale: Bool }
+
+fn Parts.rows(self, day: Int) -> Text {
+  var rows = ""
+  if @to_bruck { rows.add("1 Aby Bruck {day * 86400},") }
+  if @to_carr { rows.add("1 Bruck Carr {day * 86400 + 600},") }
+  if @to_dale { rows.add("1 Carr Dale {day * 86400 + 7200},") }
+  rows
+}
+
+fn services_in(rows: Str) -> List<Service> { read(fixtures.timetable_text(rows), fixtures.line()) }
+
+test "several days in one timetable are read as each would be alone" (days: List<Parts>) {
+  rows = List.filled_by(days.size, day => days[day].rows(day))
+  expect services_in(rows.join("")) == rows.flat_map(one_day => services_in(one_day))
+}
+
 test planned {
   ""                                => ""
   "1 Aby Eke 0"                     => "2: the layout has no place called Eke"
