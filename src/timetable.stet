@@ -47,8 +47,13 @@ pub fn read(text: Str, line: Layout) -> List<Service> {
   services
 }
 
+// A name comes around again every day, so after half of one, it's taken for the next day's train.
+const max_stop = 12 * 3600
+
 fn continues(service: Service, leg: Service) -> Bool {
-  leg.origin == service.destination and leg.direction() == service.direction()
+  leg.origin == service.destination
+    and leg.direction() == service.direction()
+    and leg.departure() - service.arrival() <= max_stop
 }
 
 fn read_leg(row: Row, line: Layout) -> Service {

@@ -32,6 +32,11 @@ test "a train that runs one part of the line today and the next part tomorrow is
   expect planned("1 Aby Bruck 0, 1 Bruck Carr 87000") == "1 0>2 [0, 240], 1 2>4 [87000, 87240]"
 }
 
+test "a booked stop lasts up to twelve hours" {
+  expect planned("1 Aby Bruck 0, 1 Bruck Carr 43440") == "1 0>4 [0, 240, 43440, 43680]"
+  expect planned("1 Aby Bruck 0, 1 Bruck Carr 43441") == "1 0>2 [0, 240], 1 2>4 [43441, 43681]"
+}
+
 test "the departures can be listed a station at a time" {
   expect planned("1 Bruck Carr 600, 1 Bruck Carr 9600, 1 Aby Bruck 0, 1 Aby Bruck 9000")
     == "1 0>4 [0, 240, 600, 840], 1 0>4 [9000, 9240, 9600, 9840]"
