@@ -1,5 +1,5 @@
 #!/bin/sh
-# Runs a year in which one train stands on a side track while 34,000 others go by. That takes about
+# Runs years in which something stands on a side track while 34,000 trains go by. Each takes about
 # a second, unless the work for each meeting grows with the length of the stay.
 set -eu
 
@@ -18,7 +18,6 @@ BEGIN {
   split("31 28 31 30 31 30 31 31 30 31 30 31", days, " ")
   print "main,side,place,seconds\nA,,Aby,60\nB1,B2,Bruck,60\nC,,Carr,60" > "layout.csv"
   print "time,section,state" > "records.csv"
-  spell("A", 0, 75)
   for (trip = 1; trip <= 34000; trip++) {
     t = trip * 900
     spell(trip % 2 ? "A" : "C", t, t + 75)
@@ -27,12 +26,29 @@ BEGIN {
   }
 
   spell("B2", 60, t + 915)
-  spell("C", t + 900, t + 975)
 }'
 
-echo train,from,to,departs > timetable.csv
-timeout 20 "$PROGRAM" layout.csv timetable.csv records.csv > report ||
-  { echo "it failed, or took more than 20 seconds"; exit 1; }
+spell() { printf '%s\n' "$2,$1,occupied" "$3,$1,clear"; }
+comes=$(spell A '2027-01-01 00:00:00' '2027-01-01 00:01:15')
+goes=$(spell C '2027-12-21 04:15:00' '2027-12-21 04:16:15')
+failures=0
 
-count=$(grep -c 'waited .* on the side track B2' report || true)
-[ "$count" = 34000 ] || { echo "expected 34000 waits, but got $count"; exit 1; }
+# Takes a title, how many waits to expect, a row for the timetable, and more records.
+try() {
+  printf '%s\n' train,from,to,departs "$3" > timetable.csv
+  printf '%s\n' "$4" "${5-}" | cat records.csv - > all.csv
+  if timeout 20 "$PROGRAM" layout.csv timetable.csv all.csv > report; then
+    count=$(grep -c 'waited .* on the side track B2' report || true)
+    [ "$count" = "$2" ] && return
+    echo "$1: expected $2 waits, but got $count"
+  else
+    echo "$1: it failed, or took more than 20 seconds"
+  fi
+  failures=$((failures + 1))
+}
+
+try 'an unlisted train on its way' 34000 '' "$comes" "$goes"
+try 'a named train on its way' 34000 '1,Aby,Carr,2027-01-01 00:01' "$comes" "$goes"
+try 'a named train at its origin' 2 '1,Bruck,Carr,2027-12-21 03:40' "$goes"
+try 'a stuck section' 0 '' ''
+[ "$failures" = 0 ]
