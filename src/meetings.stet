@@ -12,32 +12,31 @@ pub data Meeting {
   waited: Int,   // the seconds for which the second kept the first standing
 }
 
+// The seconds that a train stood for each occupation of the section ahead.
+type Waits = Map<Id, Int>
+
 // Returns the meetings in order of time.
 pub fn find(movements: Movements, line: Layout) -> List<Meeting> {
   var found = List<Meeting>(), latest = Map<(Size, Track), Id>()
+  var waits = Map<Step, Waits>()  // kept, since a stabled train may meet thousands in one stay
   for occupation in movements.occupations {
     section = occupation.section
     other_track: Track = if section.track is :main { :side } else { :main }
     if latest.get((section.block, other_track)) is some(beside)
         and movements.departure(beside) is some(first)
         and movements.arrival(occupation.id) is some(second)
-        and meeting(movements, line, first, second) is some(each) {
-      found.push(each)
+        and kind_of(movements, first, second) is some(kind) {
+      stood = waits.get_or_insert_by(first, () => waits_in(movements, line, first))
+      waited = way_through(movements, second).sum(id => stood.get(id) else 0)
+
+      // A train may stand at its origin for hours while others come and go.
+      if first.stay > 0 or waited > 0 { found.push(Meeting { kind, first, second, waited }) }
     }
 
     latest[(section.block, section.track)] = occupation.id
   }
 
   found
-}
-
-fn meeting(movements: Movements, line: Layout, first: Step, second: Step) -> Meeting? {
-  kind = try kind_of(movements, first, second)
-  waited = waited_for(movements, line, first, second)
-
-  // A train may stand at its origin for hours while others come and go.
-  if first.stay == 0 and waited == 0 { return none }
-  Meeting { kind, first, second, waited }
 }
 
 fn kind_of(movements: Movements, first: Step, second: Step) -> Kind? {
@@ -53,24 +52,23 @@ fn kind_of(movements: Movements, first: Step, second: Step) -> Kind? {
   if goes_on and movements.next_stay(onward).id < first_left { :overtaking } else { none }
 }
 
-// Counts from when the first train could have gone on, had it not stopped. At its origin, that's
-// when it was due to leave.
-fn waited_for(movements: Movements, line: Layout, first: Step, second: Step) -> Int {
-  stay = movements.stay(first)
-  ready = if first.stay == 0 {
-    movements.due(first) else return 0
+// Counts from when the train could have gone on, had it not stopped. At its origin, that's when it
+// was due to leave.
+fn waits_in(movements: Movements, line: Layout, step: Step) -> Waits {
+  var waits: Waits = Map()
+  stay = movements.stay(step)
+  ready = if step.stay == 0 {
+    movements.due(step) else return waits
   } else {
     stay.start + line.blocks[stay.section.block].running_time
   }
 
-  in_the_way = way_through(movements, second)
-  movements.holds(first).sum(hold => {
-    if hold.cause is :train(other) and in_the_way.has(movements.stay(other).id) {
-      max(hold.until - max(hold.from, ready), 0)
-    } else {
-      0
-    }
-  })
+  for hold in movements.holds(step) {
+    :train(other) = hold.cause else continue
+    waits.get_or_insert(movements.stay(other).id, 0) += max(hold.until - max(hold.from, ready), 0)
+  }
+
+  waits
 }
 
 // The occupation from which a train came into this stay, and the one to which it went on, whatever
