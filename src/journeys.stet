@@ -65,7 +65,11 @@ spec fn uses(service: Service, journeys: [Journey]) -> Int {
 // If it has a name, it left that service's origin, in its direction and within the limits.
 spec fn fits_its_name(journey: Journey, max_delay: Seconds) -> Bool {
   if journey.service is some(service) {
-    journey.start() == start_of(service) and is_in_time(journey, service, max_delay)
+    journey.start() == start_of(service)
+      and journey.stays[0].section.block == service.origin
+      and (service.origin < journey.stays[1].section.block)
+        == (service.origin < service.destination)
+      and is_in_time(journey, service, max_delay)
   }
 }
 
