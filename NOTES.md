@@ -11,11 +11,27 @@
   without it. Giving way would change which journeys are named.
 - **Should a meeting be listed if the train that was there first is never seen to leave?** It isn't
   today, as when the records end with that train still in the loop. A wait is measured by the
-  section that the train enters next, and one that stays may have ended its run there.
+  section that the train enters next, and one that stays may have ended its run there. Nor is it
+  listed if the first train is unlisted and begins its journey in that loop, as when it was there
+  before the records, since it has no booked time to wait from.
 - **Should the timetable help to choose between two readings of the records?** Say that one train
   turns back at a loop, and another that ended there is taken off the line while the first is still
   in the next section. That also reads as one train going on and the other vanishing, which is
   what's printed, even if the timetable books the turn.
+- **Should a train be followed through a faulty section?** These faults lose it today, and the rest
+  of its run is unlisted and unexplained. Bridging them would be a guess, with limits to choose.
+  - A section clears for a moment under the train, even within one second.
+  - A section stays occupied behind it until after the next has cleared, or its last clear is lost.
+  - The other track of a loop is occupied for longer than a flicker, just as it enters or leaves.
+  - The section behind a mid-line origin flickers just before the train appears there.
+- **Should a train be named where it first appears at a booked stop?** It isn't today, as when the
+  first part of its run is canceled, or came before the records. It's unlisted, and the whole run is
+  listed as not seen. Nor is the row onward listed as not seen if the train stops short of it.
+- **Should a train that goes on under a new name have the first claim on both its departures?** It
+  counts as ending where it finally stops. So an on-time Aby to Bruck that goes on to Carr takes the
+  name of a canceled Aby to Carr from half an hour before, and its own two are listed as not seen.
+- **Should a timetable row that's given twice be refused, or ignored?** Today it's two departures,
+  so the copy is listed as not seen, or gives its name to a later train.
 
 ## Rules that must always hold
 1. A train moves only between connected sections.
@@ -32,7 +48,8 @@
 ## Other rules that a user would notice
 **Records**
 - Rows may be in any order. Within one second, the file's order says which section came first.
-- A fraction of a second is dropped. A section's records in one second count for their net effect.
+- A fraction of a second is dropped. If a section has more records of one state than of the other in
+  a second, they count as one record. If it has as many of each, it changed and changed back.
 - A section whose first record is a clear was occupied from before the records.
 - A record that repeats a section's state means that one was lost, and is listed as missing.
 - An unknown section or column, or a control character in a cell, is a mistake, and stops the run.
@@ -50,7 +67,7 @@
 - A train that the timetable doesn't list isn't unexplained if it comes in at an end of the line.
   It's followed without a name, since others may wait for it.
 - Where the records allow two readings, the one with fewer trains appearing, vanishing and turning
-  back is printed. The timetable has no say in that.
+  back is printed, as far as a search finds it. The timetable has no say in that.
 - If two trains enter a loop together and leave it together, the records can't say which took which
   track. The closer fit in time is printed. The same goes for two that pass a crossover side by
   side, and those may get each other's journeys from there on.

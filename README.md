@@ -91,7 +91,8 @@ been paired into occupations, and end before the report is worded.
   that section, entered the next if that clear was lost, or came in. That every hold is found, and
   that none is counted twice, is only tested.
 - (6) Each departure names exactly one journey, or is among those not seen. That journey leaves the
-  departure's origin in its direction, no more than 5 minutes early or `--max-delay` late.
+  departure's origin in its direction, no more than 5 minutes early or `--max-delay` late. Rows that
+  are joined at booked stops count as one departure, and joining them is only tested.
 - (7) Of two journeys that are named for the same origin and destination, the one that left first
   wasn't due later. Naming nothing would meet 6 and 7, so that the right trains get names is only
   tested. So is the order of those that leave in the same second, or are due at the same time.
@@ -106,9 +107,11 @@ the choice of moves and of names, the meetings and the printing.
 - A simulated railway knows where its trains went. It has loops, double track, crossovers, booked
   stops, and trains that start, end and turn back in mid-line. On days when every train finishes and
   none move too close together to tell apart, each printed name, wait, blame and link of a trace is
-  compared with what really happened. Trains that go on under a new name have only fixed cases.
-- The rules are also checked on crowded days, and with flickers and lost records. The names are
-  compared with a slow model, on random hours of close, late running.
+  compared with what really happened. A wait to be overtaken comes up on only about one day in 25.
+- Trains that go on under a new name have fixed cases, and a check that new names change no meeting.
+- The rules are also checked on crowded days, and with flickers and lost records, and so is that a
+  flicker costs no train a move. The names are compared with a slow model, on random hours of close,
+  late running.
 - **The choice of moves is a search, and the records can mislead it.** On about one crowded day in
   five, some train is followed wrongly, though by a reading that the records allow. That's mostly
   where a train joins or leaves the line just as another moves beside it.

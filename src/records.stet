@@ -116,7 +116,8 @@ fn is_occupied(opened: [Opened]) -> Bool {
 }
 
 // Reduces a section's records of one second to what they come to, so that a row that was exported
-// twice or a relay that bounced does no harm. If it changed both ways, `expected` came first.
+// twice or a relay that bounced as it changed does no harm. If it changed and changed back,
+// `expected` came first.
 fn net_changes(second: [Record], expected: State) -> List<Record> {
   wanted = second.filter(record => record.state == expected)
   others = second.filter(record => record.state != expected)
