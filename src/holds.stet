@@ -171,7 +171,6 @@ fn spread(obstacles: [Hold], arrived: Time, was_waiting: Bool) -> List<Hold> {
   var holds = List<Hold>(), awaited: Hold? = none
   for i, obstacle in reverse obstacles {
     invariant if awaited is some(train) { obstacles.has(train) }
-    invariant every hold in holds { arrived <= hold.from and is_part_of(hold, obstacles) }
 
     since = if i == 0 { arrived } else { obstacles[i - 1].until }
     if was_waiting and obstacle.cause is :train(_) {

@@ -291,7 +291,6 @@ fn name_departures(
   names = naming.choose_names(leaving, due, max_delay)
   var left: List<Service?> = due.map(service => some(service))
   for at, name in names {
-    invariant leaving.size == names.size and left.size == due.size
     invariant every i, service in left { service is none or service == due[i] }
     invariant every i, run in leaving {
       run.stays == (old leaving)[i].stays

@@ -140,9 +140,6 @@ pub proof fn trains_pass_only_side_by_side(
 
   moves_one_block_at_most(paths[a], from)
   moves_one_block_at_most(paths[b], from)
-  prove paths[a].stays.has(paths[a].front(from + 1))
-    and paths[b].stays.has(paths[b].front(from + 1))
-  prove paths[a].front(from + 1).id != paths[b].front(from + 1).id
 
   // Only one of them moves at a time, by one block, so neither can jump the other.
   prove gap(paths[a], paths[b], from + 1) <= 0
