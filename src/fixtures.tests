@@ -19,17 +19,19 @@ pub const layout_text = """
 
 pub fn line() -> Layout { layout.read(layout_text) }
 
-// Takes spells such as "A1 0-70, AB 60-310", in seconds after midnight on the first day of 1970.
-// A start or an end that's left out has no record.
+// Takes a time on the first day of 1970, such as "07:05", or the seconds after its midnight.
+fn stamp(time: Str) -> Text {
+  time.to_int().map(seconds => clock.date_and_time(seconds)) else "1970-01-01 {time}"
+}
+
+// Takes spells such as "A1 0-70, AB 60-310". A start or an end that's left out has no record.
 pub fn records_text(spells: Str) -> Text {
   var text = "time,section,state\n"
   for spell in spells.split(',') {
     (section, some(times)) = spell.trim().cut(' ') else panic("a spell has a section and times")
     (start, some(end)) = times.cut('-') else panic("a spell has a dash")
-    for (seconds, state) in [(start, "occupied"), (end, "clear")] {
-      if seconds.to_int() is some(time) {
-        text.add("{clock.date_and_time(time)},{section},{state}\n")
-      }
+    for (time, state) in [(start, "occupied"), (end, "clear")] {
+      if not time.is_empty() { text.add("{stamp(time)},{section},{state}\n") }
     }
   }
 
@@ -38,13 +40,13 @@ pub fn records_text(spells: Str) -> Text {
 
 pub fn log(spells: Str) -> Log { records.read(records_text(spells), line()) }
 
-// Takes rows such as "101 Aby Dale 60", with a departure in seconds, and an arrival if need be.
+// Takes rows such as "101 Aby Dale 60", with a departure, and an arrival if need be.
 pub fn timetable_text(rows: Str) -> Text {
   var text = "train,from,to,departs,arrives\n"
   for row in rows.split(',') {
     if row.is_blank() { continue }
     cells = row.words().list()
-    times = cells[3..].map(cell => clock.date_and_time(cell.to_int() else panic("it's a time")))
+    times = cells[3..].map(cell => stamp(cell))
     text.add("{cells[..3].join(",")},{times[0]},{times.get(1) else ""}\n")
   }
 

@@ -220,6 +220,74 @@ test "a train that turns back short doesn't take a name out of order" with scena
   })
 }
 
+const stopping_101 = "101 Aby Bruck 07:00, 101 Bruck Carr 07:05"
+
+test "a train that starts at a booked stop is named and traced from there" with scenarios {
+  trains: List<Text> = [
+    "B2 07:02-07:08:40, T2 07:08:30-07:11:40, C2 07:11:30-07:13:30",
+    "C1 07:04-07:05:10, T2 07:05-07:08:10, B1 07:08-07:09:10, T1 07:09-07:12:10, A1 07:12-07:14",
+  ]
+  on_short_line(trains, "{stopping_101}, 202 Carr Aby 07:05", () => {
+    expect printed("JOURNEYS").split_text("\n\n").last() == """
+      101, Bruck to Carr, 1970-01-01
+        section  place         in        out         late  change
+        B2       Bruck (side)            07:08:30  +3m30s  +3m10s waiting for 202, +20s leaving late
+        T2                     07:08:30  07:11:30  +3m30s
+        C2       Carr (side)   07:11:30
+        Left 3m30s late, lost 0s, gained 0s, arrived 3m30s late.
+      """
+    expect printed("MEETINGS")
+      == "1970-01-01 07:08:00  Bruck  101 waited 3m10s on the side track B2 for 202 to cross"
+    expect printed("LATE ARRIVALS") == """
+      101 reached Carr 3m30s late, at 1970-01-01 07:11:30
+        +3m10s  at Bruck, waiting for 202
+          +20s  at Bruck, leaving late
+        202 reached Bruck on time, at 1970-01-01 07:08:00
+      """
+    expect printed("DEPARTURES NOT SEEN") == "1970-01-01 07:00:00  101  Aby to Bruck"
+    expect printed("UNEXPLAINED OCCUPANCY")
+      == "1970-01-01 07:02:00  B2  occupied until 1970-01-01 07:08:40"
+  })
+}
+
+test "a train that's turned short at a booked stop takes up the run back from there"
+    with scenarios {
+  spells = "A1 07:23-07:24:10, T1 07:24-07:27:10, B1 07:27-07:31:10, T1 07:31-07:34:10, "
+    + "A1 07:34-07:36"
+  on_short_line([spells], "{stopping_101}, 102 Carr Bruck 07:20, 102 Bruck Aby 07:25", () => {
+    expect departures()
+      == "101 24m late, 102 6m late; not seen: 1970-01-01 07:20:00  102  Carr to Bruck"
+    expect printed("LATE ARRIVALS") == """
+      102 reached Aby 6m late, at 1970-01-01 07:34:00
+        +2m  at Bruck, coming in as 101
+        +4m  at Bruck, leaving late
+        101 reached Bruck 24m late, at 1970-01-01 07:27:00
+          +24m  at Aby, leaving late
+      """
+    expect printed("UNEXPLAINED OCCUPANCY") == "none"
+  })
+}
+
+test "a departure that begins at a place comes before a run that only stops there" with scenarios {
+  spells = "B1 06:58-07:05:10, T2 07:05-07:08:10, C1 07:08-07:10"
+  on_short_line([spells], "{stopping_101}, 105 Bruck Carr 07:00", () => {
+    expect departures() == "105 5m late; {unseen_101}"
+    expect printed("UNEXPLAINED OCCUPANCY") == "none"
+  })
+}
+
+test "a train that starts at a booked stop is named in the timetable's order" with scenarios {
+  trains: List<Text> = [
+    "B1 -07:10:10, T2 07:10-07:13:10, C1 07:13-07:15",
+    "B2 07:18-07:20:10, T2 07:20-07:23:10, C2 07:23-07:25",
+  ]
+  on_short_line(trains, "{stopping_101}, 105 Bruck Carr 07:10", () => {
+    expect departures()
+      == "101 5m late, 105 10m late; not seen: 1970-01-01 07:00:00  101  Aby to Bruck"
+    expect printed("UNEXPLAINED OCCUPANCY") == "none"
+  })
+}
+
 test "each kind of failure has its exit code" with scenarios {
   with_files("Z 0-5", "", () => {
     expect run_command(files) == CommandResult {
