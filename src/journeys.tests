@@ -132,44 +132,57 @@ test "trains that leave in the same second are named in the order of the records
 }
 
 // The tests below draw a busy hour in one direction. Blocks are counted in that direction, and
-// trains start from the first or the second place, which are two blocks apart.
+// the places are two blocks apart.
 data Trip { from: Size, to: Size, departure: Time, turns_back: Bool }
-data Booking { from: Size, to: Size, departure: Time }
+data Booking { from: Size, to: Size, departure: Time, stops: List<Size> }
 data Hour { direction: Direction, trips: List<Trip>, bookings: List<Booking>, max_delay: Seconds }
 
 // A trip that ends between two places is lost there. Several trains may be due at once.
 fn busy_hour(seed: Int) -> Hour {
   var rng = random.new(seed), departure = 0
+  midway = if rng.chance(0.5) { 0.2 } else { 0.5 }
   trips = List.filled_by(rng.between(4, 12), _ => {
-    (from, to) = draw_route(edit rng)
+    (from, to) = draw_route(midway, edit rng)
     departure += 60 * rng.between(2, 9)
     Trip { from, to: to - Int(rng.chance(0.2)), departure, turns_back: rng.chance(0.3) }
   })
 
+  stopping = if rng.chance(0.3) { 0.0 } else { 0.7 }
   bookings = List.filled_by(rng.between(4, 12), _ => {
-    (from, to) = draw_route(edit rng)
-    Booking { from, to, departure: 300 * rng.below(10) }
+    (from, to) = draw_route(midway, edit rng)
+    var stops = List<Size>()
+    for place in from + 2..to by 2 {
+      if rng.chance(stopping) { stops.push(place) }
+    }
+
+    Booking { from, to, departure: 300 * rng.below(10), stops }
   })
 
   Hour { direction: Direction.all[rng.below(2)], trips, bookings, max_delay: 600 * rng.below(7) }
 }
 
-fn draw_route(edit rng: random.Rng) -> (Size, Size) {
-  start = Int(rng.chance(0.2))
+// `midway` is the chance that it starts beyond a place.
+fn draw_route(midway: F64, edit rng: random.Rng) -> (Size, Size) {
+  start = if rng.chance(midway) { 1 + Int(rng.chance(midway)) } else { 0 }
   (2 * start, 2 * rng.between(start + 1, 3))
 }
+
+fn Booking.due_at(self, place: Size) -> Time { @departure + 300 * (place - @from) }
 
 fn Hour.block(self, k: Int) -> Size {
   if @direction is :down { k } else { 6 - k }
 }
 
-// Each is named by its row's position.
+// Each is named by its booking's position.
 fn Hour.services(self) -> List<Service> {
   line = fixtures.line()
   var rows = ""
-  for row, booking in @bookings {
-    places = [booking.from, booking.to].filter_map(k => line.blocks[@block(k)].place)
-    rows.add("{row} {places.join(" ")} {booking.departure},")
+  for name, booking in @bookings {
+    calls = [booking.from] + booking.stops + [booking.to]
+    for i in 1..calls.size {
+      places = calls[i - 1..i + 1].filter_map(k => line.blocks[@block(k)].place)
+      rows.add("{name} {places.join(" ")} {booking.due_at(calls[i - 1])},")
+    }
   }
 
   timetable.read(fixtures.timetable_text(rows), line)
@@ -189,23 +202,43 @@ fn Hour.traffic(self) -> Traffic {
   identify(paths, @services(), line, @max_delay)
 }
 
-fn timetable_order(service: Service) -> (Int, Int) {
-  (service.departure(), service.name.to_int() else panic("it's named by its row"))
+// A departure as the report shows it. These compare in the timetable's order.
+data Booked { due: Time, name: Size, from: Size, to: Size }
+
+Booked is Ordered
+
+fn Hour.booked(self, service: Service) -> Booked {
+  Booked {
+    due: service.departure(),
+    name: service.name.to_int() else panic("it's named by its position"),
+    from: @block(service.origin),
+    to: @block(service.destination),
+  }
 }
 
 test "trains named for one origin and destination leave in the timetable's order" (seed: Int) {
   hour = busy_hour(seed)
-  named = hour.traffic().journeys.filter_map(journey => journey.service)
-  for _, route in named.group_by(service => (service.origin, service.destination)) {
-    expect route == route.sorted_by(service => timetable_order(service))
-  }
+  named = hour.traffic().journeys.filter_map(journey => hour.booked(try journey.service))
+  for _, route in named.group_by(each => (each.from, each.to)) { expect route.is_sorted() }
 }
 
-test "a departure is unseen, or names one journey that left its origin in time" (seed: Int) {
+test "a row is unseen, or is part of one journey that left its origin in time" (seed: Int) {
   hour = busy_hour(seed)
   traffic = hour.traffic()
   named = traffic.journeys.filter_map(journey => journey.service)
-  expect (named + traffic.unseen).sorted_by(service => timetable_order(service)) == hour.services()
+  for service in hour.services() {
+    match (traffic.unseen + named).filter(part => part.name == service.name) {
+      [whole] => expect whole == service
+      [missed, onward] => {
+        expect traffic.unseen.has(missed) and named.has(onward)
+        expect missed.origin == service.origin and onward.destination == service.destination
+        expect missed.destination == onward.origin and missed.due + onward.due == service.due
+        expect hour.bookings[hour.booked(service).name].stops.has(hour.booked(onward).from)
+      }
+      else => panic("{service.name} is lost, or is listed too often")
+    }
+  }
+
   for journey in traffic.journeys {
     service = journey.service else continue
     expect journey.origin() == service.origin
@@ -213,61 +246,106 @@ test "a departure is unseen, or names one journey that left its origin in time" 
   }
 }
 
-// A slow model of the names at the first place. It gives each trip's service.
-fn Hour.model(self) -> List<Service?> {
-  var names: List<Service?> = List.filled(@trips.size, none)
-  trips = List.filled_by(@trips.size, i => i).filter(i => @trips[i].from == 0)
-  due = @services().filter(service => service.origin == @block(0))
+// A slow model of the names. It gives the name of each journey in the hour's direction, by when it
+// left, and the departures that weren't seen.
+fn Hour.model(self) -> (Map<Time, Booked?>, List<Booked>) {
+  var trips = copy @trips, named = Map<Time, Booked?>(), unseen = List<Booked>()
+  for place in [0, 2, 4] {
+    var beginning = List<Booked>(), stopping = List<Booked>()
+    for name, booking in @bookings {
+      here = Booked { due: booking.due_at(place), name, from: place, to: booking.to }
+      if booking.from == place { beginning.push(here) }
+      if booking.stops.has(place) and not named.any((_, given) => given?.name == name) {
+        stopping.push(here)
+      }
+    }
 
-  // A tie between destinations goes to the one that's served first.
-  served = due.group_by(service => service.destination).values()
-  services = served.flat_map(group => group).sorted_by(service => service.departure())
+    leaving = trips.filter(trip => trip.from == place).sorted_by(trip => trip.departure)
+    names = @names_at(leaving, beginning.sorted(), stopping.sorted())
+    unseen.append(beginning.filter(each => not names.has(each)))
+    for i, trip in leaving {
+      named[trip.departure] = names[i]
+      given = names[i] else continue
+      for edit missed in unseen {
+        if missed.name == given.name { missed.to = place }
+      }
 
-  // Which trips are named and which departures are seen: by where they end, for as long as that
-  // could name another, and then by time.
-  ends: List<Int?> = trips.flat_map(_ => [some(2), some(4), some(6)]) + [none]
-  for end in ends {
-    open = trips.filter(i => names[i] is none and (end is none or end == @trips[i].to))
-    left = services.filter(
-      each => not names.has(each) and (end is none or end == @block(each.destination))
-    )
-    seen = open.map(i => @trips[i].departure)
-    for pair in pairing.pair_up(seen, left.map(each => each.departure()), @max_delay) {
-      names[open[pair.seen]] = left[pair.due]
+      if trip.to > given.to {
+        departure = trip.departure + 10 * (given.to - place)
+        trips.push(Trip { ..trip, from: given.to, departure })
+      }
     }
   }
 
-  short = trips.filter(
-    i => @trips[i].turns_back
-      and names[i] is some(service)
-      and @trips[i].to < @block(service.destination)
-  )
-  others = trips.filter(i => not short.has(i))
+  (named, unseen.sorted())
+}
+
+// Names the trips from one place: first from the departures that begin there, and then the rest of
+// them from the runs that stop there.
+fn Hour.names_at(self, trips: [Trip], beginning: [Booked], stopping: [Booked]) -> List<Booked?> {
+  // A tie between destinations goes to the one that's served first from here.
+  served = beginning.group_by(each => each.to).keys()
+  var names: List<Booked?> = List.filled(trips.size, none)
+  for group in [beginning, stopping] {
+    due = group.sorted_by(each => (each.due, served.find(each.to) else served.size))
+    had_names = names.map(name => name is not none)
+
+    // Which trips are named and which departures are seen: by where they end, for as long as that
+    // could name another, and then by time.
+    ends: List<Int?> = trips.flat_map(_ => [some(2), some(4), some(6)]) + [none]
+    for end in ends {
+      open = positions(trips).filter(i => names[i] is none and (end is none or end == trips[i].to))
+      left = due.filter(each => not names.has(each) and (end is none or end == each.to))
+      seen = open.map(i => trips[i].departure)
+      for pair in pairing.pair_up(seen, left.map(each => each.due), @max_delay) {
+        names[open[pair.seen]] = left[pair.due]
+      }
+    }
+
+    put_in_order(edit names, trips, had_names)
+  }
+
+  names
+}
+
+fn positions(trips: [Trip]) -> List<Int> { List.filled_by(trips.size, i => i) }
+
+// Those that turn back short keep their names if they can, beginning with any that had one before.
+fn put_in_order(edit names: List<Booked?>, trips: [Trip], had_names: [Bool]) {
+  short = positions(trips)
+    .filter(i => trips[i].turns_back and names[i] is some(name) and trips[i].to < name.to)
+  var others = positions(trips).filter(i => not short.has(i))
   for i in others {
     for j in others {
       if i < j and are_out_of_order(names[i], names[j]) { names.swap(i, j) }
     }
   }
 
-  for i in short {
+  for i in short.sorted_by(i => not had_names[i]) {
     if others.any(j => are_out_of_order(names[min(i, j)], names[max(i, j)])) { names[i] = none }
+    others.push(i)
   }
-
-  names
 }
 
-fn are_out_of_order(first: Service?, second: Service?) -> Bool {
+fn are_out_of_order(first: Booked?, second: Booked?) -> Bool {
   (some(a), some(b)) = (first, second) else return false
-  a.destination == b.destination and timetable_order(a) > timetable_order(b)
+  a.to == b.to and a > b
 }
 
-test "keeping the order costs no train its name, unless it turned back short" (seed: Int) {
+test "each place's trains get the names that the slow model gives them" (seed: Int) {
   hour = busy_hour(seed)
-  found = hour.traffic().journeys.filter(journey => journey.origin() == hour.block(0))
-  var expected = List<Service?>()
-  for i, service in hour.model() {
-    if hour.trips[i].from == 0 { expected.push(service) }
-  }
+  traffic = hour.traffic()
+  (names, unseen) = hour.model()
+  found = traffic.journeys.filter(each => each.direction() == hour.direction)
+  expect Map.of(found, each => (each.departure(), each.service.map(name => hour.booked(name))))
+    == names
+  expect traffic.unseen.map(service => hour.booked(service)).sorted() == unseen
 
-  expect found.map(journey => journey.service) == expected
+  // A train that appears in mid-line is explained only by a departure that begins there.
+  appearing = hour.trips.filter(
+    trip => trip.from > 0
+      and not (names.get(trip.departure) is some(some(given))
+        and hour.bookings[given.name].from == trip.from)
+  )
+  expect traffic.unexplained.map(stay => stay.start) == appearing.map(trip => trip.departure - 10)
 }
