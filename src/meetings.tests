@@ -2,7 +2,7 @@ import random
 import ./fixtures
 import ./journeys
 import ./railway { Railway, Train }
-import ./timetable { Service }
+import ./timetable { Leg, Service }
 import ./tracking
 
 fn met_on(line: Layout, spells: Str, rows: Str) -> Text {
@@ -140,13 +140,15 @@ fn book_in_pieces(day: Railway, train: Train, edit rng: random.Rng) -> List<Serv
   for last in 1..train.visits.size {
     is_cut = rng.chance(if day.blocks[train.visits[last].block].is_place { 0.1 } else { 0.8 })
     if last + 1 < train.visits.size and not is_cut { continue }
-    services.push(Service {
+    leg = Leg {
+      line: services.size,
       name: "piece",
       origin: train.visits[first].block,
       destination: train.visits[last].block,
       due: List.filled(last - first, train.visits[first + 1].entered),
-    })
+    }
 
+    services.push(Service([leg]))
     first = last
   }
 

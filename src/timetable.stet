@@ -3,60 +3,94 @@ import ./clock { Time }
 import ./layout { Direction, Layout }
 import ./sheet { Mistake, Row }
 
-// A train leaves a block when its front enters the next. So `due[0]` is its departure from its
-// origin, each later item is its leaving of the next block, and the last is its arrival.
-pub data Service { name: Text, origin: Size, destination: Size, due: List<Time> } where due.size > 0
+// One row of the timetable. A train leaves a block when its front enters the next. So `due[0]` is
+// its departure from its origin, each later item is its leaving of the next block, and the last is
+// its arrival.
+pub data Leg {
+  line: Int,
+  name: Text,
+  origin: Size,
+  destination: Size,
+  due: List<Time>,
+  is_onward: Bool = false,  // from a booked stop
+} where due.size > 0
+
+pub fn Leg.direction(self) -> Direction { layout.direction(@origin, @destination) }
+
+fn Leg.arrival(self) -> Time { @due[@due.size - 1] }
+
+// Some rows of one train, which are joined at booked stops.
+pub type Service {
+  pub readonly legs: List<Leg>,
+  pub readonly name: Text,
+  pub readonly origin: Size,
+  pub readonly destination: Size,
+  pub readonly due: List<Time>,
+} where legs.size > 0 and due.size > 0
+  claim @name == @legs[0].name and @origin == @legs[0].origin
+  claim @destination == @legs[@legs.size - 1].destination
+  claim @due == @legs.flat_map(leg => leg.due)
+
+pub fn Service.new(legs: [Leg]) -> Service {
+  require legs.size > 0
+
+  Service {
+    legs,
+    name: legs[0].name,
+    origin: legs[0].origin,
+    destination: legs[legs.size - 1].destination,
+    due: legs.flat_map(leg => leg.due),
+  }
+}
 
 pub fn Service.direction(self) -> Direction { layout.direction(@origin, @destination) }
 
 pub fn Service.departure(self) -> Time { @due[0] }
 
-pub fn Service.arrival(self) -> Time { @due[@due.size - 1] }
-
 // Reads a row for each departure, in any order. One that takes a train onward from where its last
 // left it is part of the same service, and any other begins a new one, as on the next day. Returns
 // the services in order of departure.
 pub fn read(text: Str, line: Layout) -> List<Service> {
-  var legs = List<(Service, Int)>()
+  var legs = List<Leg>()
   sheet.each_row(
     text,
     ["train", "from", "to", "departs"],
     ["arrives"],
-    row => legs.push((read_leg(row, line), row.line())),
+    row => legs.push(read_leg(row, line)),
   )
-  legs.sort_by_int(((leg, _)) => leg.departure())
+  legs.sort_by_int(leg => leg.due[0])
 
-  var services = List<Service>(), latest = Map<Text, Size>()
-  for (leg, line_number) in take legs {
-    if latest.get(leg.name) is some(index) and continues(services[index], leg) {
-      edit service = services[index]
-      if leg.departure() < service.arrival() {
-        arrival = clock.date_and_time(service.arrival())
+  var runs = List<List<Leg>>(), latest = Map<Text, Size>()
+  for leg in take legs {
+    if latest.get(leg.name) is some(index)
+        and runs[index].last() is some(last)
+        and continues(last, leg) {
+      if leg.due[0] < last.arrival() {
+        arrival = clock.date_and_time(last.arrival())
         message = "{leg.name} departs before it's due to arrive there, at {arrival}"
-        fail Mistake { line: line_number, message }
+        fail Mistake { line: leg.line, message }
       }
 
-      service.destination = leg.destination
-      service.due.extend(leg.due)
+      runs[index].push(Leg { ..leg, is_onward: true })
     } else {
-      latest[leg.name] = services.size
-      services.push(leg)
+      latest[leg.name] = runs.size
+      runs.push([leg])
     }
   }
 
-  services
+  runs.map(run => Service(run))
 }
 
 // A name comes around again every day, so after half of one, it's taken for the next day's train.
 const max_stop = 12 * 3600
 
-fn continues(service: Service, leg: Service) -> Bool {
-  leg.origin == service.destination
-    and leg.direction() == service.direction()
-    and leg.departure() - service.arrival() <= max_stop
+fn continues(last: Leg, leg: Leg) -> Bool {
+  leg.origin == last.destination
+    and leg.direction() == last.direction()
+    and leg.due[0] - last.arrival() <= max_stop
 }
 
-fn read_leg(row: Row, line: Layout) -> Service {
+fn read_leg(row: Row, line: Layout) -> Leg {
   origin = read_place(row, "from", line)
   destination = read_place(row, "to", line)
   if origin == destination { fail row.mistake("from and to are the same place") }
@@ -80,7 +114,7 @@ fn read_leg(row: Row, line: Layout) -> Service {
     stretch(edit due, arrives)
   }
 
-  Service { name: row.text("train"), origin, destination, due }
+  Leg { line: row.line(), name: row.text("train"), origin, destination, due }
 }
 
 fn read_place(row: Row, column: Str, line: Layout) -> Size {

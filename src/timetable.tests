@@ -53,7 +53,11 @@ fn Parts.rows(self, day: Int) -> Text {
   rows
 }
 
-fn services_in(rows: Str) -> List<Service> { read(fixtures.timetable_text(rows), fixtures.line()) }
+// The rows of each service, without their line numbers.
+fn services_in(rows: Str) -> List<List<Leg>> {
+  read(fixtures.timetable_text(rows), fixtures.line())
+    .map(service => service.legs.map(leg => Leg { ..leg, line: 0 }))
+}
 
 test "several days in one timetable are read as each would be alone" (days: List<Parts>) {
   rows = List.filled_by(days.size, day => days[day].rows(day))
