@@ -24,9 +24,6 @@
   - A section stays occupied behind it until after the next has cleared, or its last clear is lost.
   - The other track of a loop is occupied for longer than a flicker, just as it enters or leaves.
   - The section behind a mid-line origin flickers just before the train appears there.
-- **Should a train be named where it first appears at a booked stop?** It isn't today, as when the
-  first part of its run is canceled, or came before the records. It's unlisted, and the whole run is
-  listed as not seen. Nor is the row onward listed as not seen if the train stops short of it.
 - **Should a train that goes on under a new name have the first claim on both its departures?** It
   counts as ending where it finally stops. So an on-time Aby to Bruck that goes on to Carr takes the
   name of a canceled Aby to Carr from half an hour before, and its own two are listed as not seen.
@@ -40,8 +37,8 @@
    no train could have approached is always reported.
 4. The minutes that a train gained and lost add up to its change in lateness, to the second.
 5. A train is never blamed for more than the other lost, nor for time after it was out of the way.
-6. A departure in the timetable names at most one journey, which leaves its origin no more than
-   5 minutes early or `--max-delay` late.
+6. Every timetable row is part of exactly one named journey's booked run, or of one departure not
+   seen. A named journey leaves its origin no more than 5 minutes early or `--max-delay` late.
 7. In the finished report, trains named for the same origin and destination leave in the
    timetable's order.
 
@@ -63,7 +60,8 @@
 - A train is never carried across a section that didn't report it. Its journey stops there, and
   where it shows up again is unexplained, and is followed as an unlisted train.
 - A train may begin at an end of the line, at its timetabled origin or before the records. Any
-  other beginning is unexplained, and so is an occupation that never moves, wherever it is.
+  other beginning is unexplained, even at a booked stop of the run that it ends up named for. So is
+  an occupation that never moves, wherever it is.
 - A train that the timetable doesn't list isn't unexplained if it comes in at an end of the line.
   It's followed without a name, since others may wait for it.
 - Where the records allow two readings, the one with fewer trains appearing, vanishing and turning
@@ -85,6 +83,13 @@
 - A train that turns back short of the destination never changes another's name in that ordering.
   It keeps its leftover name only if that keeps the order. Otherwise it's unlisted, and that
   departure isn't seen.
+- If a run isn't seen at its origin, its rows onward from a booked stop are a departure from there.
+  That can name only a train that the departures which begin there leave unlisted, after their
+  ordering. The earliest stop with such a train counts, and the names are then put in order again.
+- The journey is then printed from that stop, and only the rows before it are not seen. A run that's
+  seen nowhere is listed once, whole. If a named train stops short, its other rows aren't listed.
+- If two that turn back short can't both keep their names, a departure that begins there comes
+  before one from a booked stop.
 
 **Waits and delays**
 - A train is due to arrive when the layout's running times say, unless the timetable gives an

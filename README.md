@@ -67,6 +67,10 @@ trains.** If the 07:00 is canceled, the 08:00 is on time and an extra leaves at 
 the 07:00 an hour late and the 08:00 half an hour late. To avoid that, lower `--max-delay`, or remove
 the canceled row from the timetable.
 
+**A train that runs only the later part of its booking** is named from the booked stop where it
+starts, as in "101, Bruck to Carr", and only "101 Aby to Bruck" is listed as not seen. The
+departures that begin at that place choose their trains first.
+
 ## What's proved, and what isn't
 The numbers are those of the rules in [NOTES.md](NOTES.md). The proofs begin once the records have
 been paired into occupations, and end before the report is worded.
@@ -80,8 +84,8 @@ been paired into occupations, and end before the report is worded.
   and that each journey is cut from just one of them is only tested.
 - (3) Each occupation is in a journey or is unexplained, and no two trains share one. One that no
   train could have moved into is unexplained, unless it's at an end of the line, dates from before
-  the records or is the origin of a named journey. That real movements aren't called unexplained is
-  only tested.
+  the records or is the origin of a named journey that was booked to begin there. That real
+  movements aren't called unexplained is only tested.
 - (4) A timetabled train's lateness at each section is the time that it left less the time that it
   was due to, and its gains and losses add up to that, to the second. The time lost less the time
   gained is the change in its lateness from its departure to its last section.
@@ -90,9 +94,10 @@ been paired into occupations, and end before the report is worded.
   no longer than from when the train was due until the cause was out of the way: until it cleared
   that section, entered the next if that clear was lost, or came in. That every hold is found, and
   that none is counted twice, is only tested.
-- (6) Each departure names exactly one journey, or is among those not seen. That journey leaves the
-  departure's origin in its direction, no more than 5 minutes early or `--max-delay` late. Rows that
-  are joined at booked stops count as one departure, and joining them is only tested.
+- (6) Each timetable row is part of exactly one named journey's booked run, or of one departure not
+  seen. A named journey leaves its first row's origin in its direction, no more than 5 minutes early
+  or `--max-delay` late. The proof begins once the rows have been read and joined at booked stops.
+  Joining them is only tested, and so is that a run is divided only where a train takes it up.
 - (7) Of two journeys that are named for the same origin and destination, the one that left first
   wasn't due later. Naming nothing would meet 6 and 7, so that the right trains get names is only
   tested. So is the order of those that leave in the same second, or are due at the same time.

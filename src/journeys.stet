@@ -1,10 +1,11 @@
 // Cuts the trains' paths into journeys, and names each from its origin.
+import ./bookings { Bookings, Departure, Start, rows_in, start_of }
 import ./clock { Seconds, Time }
 import ./layout { Direction, Layout }
 import ./moves { Path }
 import ./naming
 import ./records { Log, Occupation }
-import ./timetable { Service }
+import ./timetable { Leg, Service }
 import ./tracking
 
 // A train's run in one direction, under one name. Where it turns back or takes a new name, the
@@ -47,19 +48,21 @@ spec fn is_on_the_way(stay: Occupation, paths: [Path]) -> Bool {
   any path in paths { path.stays.size > 1 and path.stays.has(stay) }
 }
 
-// A train may come from beyond the line, from before the records or from the timetable.
+// A train may come from beyond the line, from before the records or from a row that begins a run.
 spec fn may_begin(stay: Occupation, journeys: [Journey], line: Layout) -> Bool {
   stay.section.block == 0
     or stay.section.block == line.blocks.size - 1
     or stay.is_initial
     or any journey in journeys {
-      journey.service is not none and journey.stays[0].id == stay.id
+      journey.service is some(service)
+        and not service.legs[0].is_onward
+        and journey.stays[0].id == stay.id
     }
 }
 
-// The journeys that have this service's name.
-spec fn uses(service: Service, journeys: [Journey]) -> Int {
-  journeys.count(journey => journey.service == service)
+// How many times these journeys' booked runs have a row.
+spec fn uses(row: Leg, journeys: [Journey]) -> Int {
+  journeys.sum(journey => journey.service?.legs.count_of(row) else 0)
 }
 
 // If it has a name, it left that service's origin, in its direction and within the limits.
@@ -100,34 +103,29 @@ pub fn identify(paths: [Path], services: [Service], line: Layout, max_delay: Sec
       or (path.stays.size > 1 and may_begin(path.stays[0], result.journeys, line))
   }
 
-  // Each departure names one journey, or is unseen.
-  claim every service: Service {
-    uses(service, result.journeys) + result.unseen.count_of(service) == services.count_of(service)
+  // Each row is part of one named journey's booked run, or of one departure that's unseen.
+  claim every row: Leg {
+    uses(row, result.journeys) + rows_in(result.unseen, row) == rows_in(services, row)
   }
 
   claim every journey in result.journeys { fits_its_name(journey, max_delay) }
   claim are_in_order(result.journeys)
 
   var waiting = all_runs(paths).group_by(run => run.start())
-  var booked = services.group_by(service => start_of(service))
-  var journeys = List<Journey>(), unseen = List<Service>()
+  var booked = bookings.by_start(services), left = Bookings(services)
+  var journeys = List<Journey>()
 
-  // Origins are taken in the order of travel, since a train may go on under a new name.
-  while (waiting.keys() + booked.keys()).min_by(each => travel_order(each)) is some(start) {
+  // Origins are taken in the order of travel, since a train may go on under a new name, and a run
+  // that isn't seen at one may be at its next stop.
+  while (waiting.keys() + booked.keys()).min_by(each => bookings.travel_order(each))
+      is some(start) {
     invariant every stay: Occupation {
       (is_in(stay, journeys) or is_waiting(stay, waiting)) == is_on_the_way(stay, paths)
     }
 
     invariant are_waiting(waiting)
-    invariant every key, group in booked {
-      every service in group { start_of(service) == key }
-    }
-
-    invariant every service: Service {
-      uses(service, journeys)
-          + unseen.count_of(service)
-          + (booked.get(start_of(service)) else []).count_of(service)
-        == services.count_of(service)
+    invariant every row: Leg {
+      uses(row, journeys) + left.rows_left(row) == rows_in(services, row)
     }
 
     invariant every journey in journeys {
@@ -137,26 +135,17 @@ pub fn identify(paths: [Path], services: [Service], line: Layout, max_delay: Sec
 
     invariant are_in_order(journeys)
 
-    departures =
-      depart(waiting.swap_remove(start) else [], booked.swap_remove(start) else [], max_delay)
-    journeys.append(take departures.journeys)
-    unseen.append(take departures.unseen)
-    wait_for_names(edit waiting, take departures.onward)
+    due = left.departures(booked.swap_remove(start) else [], start)
+    departed = depart(waiting.swap_remove(start) else [], due, edit left, max_delay)
+    journeys.append(take departed.journeys)
+    wait_for_names(edit waiting, take departed.onward)
   }
 
   journeys.sort_by_int(journey => journey.stays[1].id)
-  unseen.sort_by_int(service => service.departure())
-  Traffic { unexplained: unexplained(paths, journeys, line), journeys, unseen }
+  Traffic { unexplained: unexplained(paths, journeys, line), journeys, unseen: left.unseen() }
 }
 
-// Which way a train leaves, and from which block.
-type Start = (Direction, Size)
-
 fn Journey.start(self) -> Start { (@direction(), @origin()) }
-
-fn start_of(service: Service) -> Start { (service.direction(), service.origin) }
-
-fn travel_order(start: Start) -> (Int, Int) { (Int(start.0), start.0.step * start.1) }
 
 spec fn is_waiting(stay: Occupation, waiting: Map<Start, List<Journey>>) -> Bool {
   any _, runs in waiting { is_in(stay, runs) }
@@ -185,25 +174,32 @@ fn wait_for_names(edit waiting: Map<Start, List<Journey>>, take runs: List<Journ
   }
 }
 
-// What became of the runs and the services from one start.
-data Departures {
+// What became of the runs from one start.
+data Departed {
   journeys: List<Journey>,
   onward: List<Journey>,  // what's left of those that go on beyond their destinations
-  unseen: List<Service>,
 }
 
-fn depart(take leaving: List<Journey>, booked: [Service], max_delay: Seconds) -> Departures {
+fn depart(
+  take leaving: List<Journey>,
+  due: [Departure],
+  edit left: Bookings,
+  max_delay: Seconds,
+) -> Departed {
+  proved require bookings.are_in_order(due)
   proved require every run in leaving {
-    run.service is none and every service in booked { start_of(service) == run.start() }
+    run.service is none and every each in due { start_of(each.service) == run.start() }
   }
 
-  claim every service: Service {
-    uses(service, result.journeys) + result.unseen.count_of(service) == booked.count_of(service)
+  claim every row: Leg {
+    uses(row, result.journeys) + left.rows_left(row) == (old left).rows_left(row)
   }
 
   claim every journey in result.journeys {
     fits_its_name(journey, max_delay)
-      and if journey.service is some(service) { booked.has(service) }
+      and if journey.service is some(service) {
+        any each in due { each.service == service }
+      }
   }
 
   claim are_in_order(result.journeys)
@@ -213,12 +209,12 @@ fn depart(take leaving: List<Journey>, booked: [Service], max_delay: Seconds) ->
   }
 
   leaving.sort_by_int(run => run.departure())
-  unseen = name_departures(edit leaving, booked, max_delay)
+  name_departures(edit leaving, due, edit left, max_delay)
   spec named = leaving
   var journeys = List<Journey>(), onward = List<Journey>()
   for at, run in take leaving {
     invariant journeys.size == at and every i in 0..at { begin_alike(journeys[i], named[i]) }
-    invariant every service: Service { uses(service, journeys) == uses(service, named[..at]) }
+    invariant every row: Leg { uses(row, journeys) == uses(row, named[..at]) }
     invariant every stay: Occupation {
       (is_in(stay, journeys) or is_in(stay, onward)) == is_in(stay, named[..at])
     }
@@ -228,7 +224,7 @@ fn depart(take leaving: List<Journey>, booked: [Service], max_delay: Seconds) ->
     if rest is some(going_on) { onward.push(going_on) }
   }
 
-  Departures { journeys, onward, unseen }
+  Departed { journeys, onward }
 }
 
 fn all_runs(paths: [Path]) -> List<Journey> {
@@ -261,58 +257,43 @@ fn runs(path: Path) -> List<Journey> {
   found
 }
 
-// Gives each run its service, and returns the services that are left.
+// Gives each run its service, whose rows are then no longer left.
 fn name_departures(
   edit leaving: List<Journey>,
-  booked: [Service],
+  due: [Departure],
+  edit left: Bookings,
   max_delay: Seconds,
-) -> List<Service> {
-  proved require every run in leaving { run.service is none }
+) {
+  proved require bookings.are_in_order(due) and every run in leaving { run.service is none }
   claim leaving.size == (old leaving).size
   claim every i, run in leaving { run.stays == (old leaving)[i].stays }
-  claim every service: Service {
-    uses(service, leaving) + result.count_of(service) == booked.count_of(service)
+  claim every row: Leg {
+    uses(row, leaving) + left.rows_left(row) == (old left).rows_left(row)
   }
 
   claim every run in leaving {
-    if run.service is some(service) { booked.has(service) and is_in_time(run, service, max_delay) }
+    if run.service is some(service) {
+      is_in_time(run, service, max_delay) and any each in due { each.service == service }
+    }
   }
 
   claim are_in_order(leaving)
 
-  // Services that are due at once go by destination, and then by row.
-  destinations = Set.of(booked.map(service => service.destination)).keys()
-  due = booked.sorted_by(
-    service => (
-      service.departure(),
-      destinations.find(service.destination) else panic("it's one of them"),
-    )
-  )
-  names = naming.choose_names(leaving, due, max_delay)
-  var left: List<Service?> = due.map(service => some(service))
+  names = naming.choose_names(leaving, due.map(each => each.service), max_delay)
   for at, name in names {
-    invariant every i, service in left { service is none or service == due[i] }
     invariant every i, run in leaving {
       run.stays == (old leaving)[i].stays
         and if run.service is some(service) {
-          i < at and names[i] is some(index) and service == due[index]
+          i < at and names[i] is some(index) and service == due[index].service
         }
     }
 
-    invariant every service: Service {
-      uses(service, leaving) + left.count_of(some(service)) == due.count_of(service)
+    invariant every row: Leg {
+      uses(row, leaving) + left.rows_left(row) == (old left).rows_left(row)
     }
 
-    if name is some(index) { leaving[at].service = left[index].take() }
+    if name is some(index) { leaving[at].service = left.hand_out(due[index]) }
   }
-
-  prove every service: Service {
-    left.filter_map(each => each).count_of(service) == left.count_of(some(service))
-  } by {
-    unwrapping_keeps_the_count(left, service)
-  }
-
-  left.filter_map(service => service)
 }
 
 spec fn begin_alike(a: Journey, b: Journey) -> Bool {
@@ -335,13 +316,16 @@ fn cut_at_destination(take run: Journey) -> (Journey, Journey?) {
 }
 
 // Only the first stay of a path has no train approaching it. That's explained if it then moves, and
-// it came from beyond the line, from before the records or from the timetable.
+// it came from beyond the line, from before the records or from a row that begins a run.
 fn unexplained(paths: [Path], journeys: [Journey], line: Layout) -> List<Occupation> {
   claim every path in paths {
     result.has(path.stays[0]) or (path.stays.size > 1 and may_begin(path.stays[0], journeys, line))
   }
 
-  origins = Set.of(journeys.filter_map(each => each.service.map(_ => each.stays[0].id)))
+  origins = Set.of(journeys.filter_map(each => {
+    if (try each.service).is_onward() { none } else { each.stays[0].id }
+  }))
+
   paths.filter_map(path => {
     first = path.stays[0]
     has_source = line.is_end(first.section.block) or first.is_initial or origins.has(first.id)
@@ -366,8 +350,4 @@ pub proof fn no_occupancy_is_dropped(
             or any from in log.occupations { moves.is_possible(from, stay) }))
     }
   }
-}
-
-proof fn unwrapping_keeps_the_count(left: [Service?], service: Service) {
-  claim left.filter_map(each => each).count_of(service) == left.count_of(some(service))
 }

@@ -131,6 +131,36 @@ test "trains that leave in the same second are named in the order of the records
     == ["1: B2", "3: B1"]
 }
 
+const stopping_twice = "1 Aby Bruck 0, 1 Bruck Carr 600, 1 Carr Dale 1200"
+
+test "a run is taken up at the earliest stop that has a train for it, and only there" {
+  from_carr = dash(1200, "C1 CD D1")
+  expect identified(from_carr, stopping_twice) == "1: C1 CD D1, unseen 1, unexplained C1"
+  expect identified("{dash(900, "B1 BC C1")},{from_carr}", stopping_twice)
+    == "1: B1 BC C1, ?: C1 CD D1, unseen 1, unexplained B1, unexplained C1"
+}
+
+test "a run is taken up by a train that ends its service at the stop, but not by one that passes" {
+  through = dash(8000, "A1 AB B1 BC C1")
+  expect identified(through, "1 Aby Bruck 0, 1 Bruck Carr 8000") == "?: A1 AB B1 BC C1, unseen 1"
+  expect identified(through, "1 Aby Bruck 0, 1 Bruck Carr 8000, 3 Aby Bruck 8000")
+    == "3: A1 AB B1, 1: B1 BC C1, unseen 1"
+}
+
+test "a train that the order leaves unlisted can take up a run" {
+  spells = "{dash(1200, "B1 BC C1")},{dash(1500, "B1 BC B1")}"
+  rows = "1 Aby Bruck 0, 1 Bruck Carr 1500, 3 Bruck Carr 600, 5 Bruck Carr 1200"
+  expect identified(spells, rows)
+    == "5: B1 BC C1, 1: B1 BC, ?: BC B1, unseen 1, unseen 3, unexplained B1"
+}
+
+// The second train fits 3 best, and the first could be 1 only by leaving out of order.
+test "a train that takes up a run and turns back short costs no other its name" {
+  spells = "{dash(600, "B1 BC B1")},{dash(900, "B1 BC B1")}"
+  expect identified(spells, "1 Aby Bruck 0, 1 Bruck Carr 900, 3 Bruck Carr 850")
+    == "?: B1 BC, ?: BC B1, 3: B1 BC, ?: BC B1, unseen 1, unexplained B1"
+}
+
 // The tests below draw a busy hour in one direction. Blocks are counted in that direction, and
 // the places are two blocks apart.
 data Trip { from: Size, to: Size, departure: Time, turns_back: Bool }

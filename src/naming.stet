@@ -42,15 +42,57 @@ pub fn choose_names(leaving: [Journey], due: [Service], max_delay: Seconds) -> L
   proved require is_in_order_of_time(due)
   claim are_good_names(result, leaving, due, max_delay)
 
+  every_service = List.filled_by(due.size, i => i)
+  beginning = every_service.filter(i => not due[i].is_onward())
+  var pairs = pair_runs([], leaving, due, beginning, max_delay)
+  var names = put_in_order(pairs, leaving, due, max_delay, pair => is_short(pair, leaving, due))
+
+  // A run that's taken up at a booked stop gets only a train that those leave unlisted.
+  onward = every_service.filter(i => due[i].is_onward())
+  pairs = pair_runs(pairs_in(names), leaving, due, onward, max_delay)
+
+  // If that train turns back short, it's fitted in last, so that it costs no other its name.
+  firm = pairs.filter(pair => not is_short_onward(pair, leaving, due))
+  names = put_in_order(firm, leaving, due, max_delay, pair => is_short(pair, leaving, due))
+  pairs = pairs_in(names) + pairs.filter(pair => is_short_onward(pair, leaving, due))
+  put_in_order(pairs, leaving, due, max_delay, pair => is_short_onward(pair, leaving, due))
+}
+
+fn is_short(pair: Pair, leaving: [Journey], due: [Service]) -> Bool {
+  leaving[pair.seen].turns_back_short_of(due[pair.due])
+}
+
+fn is_short_onward(pair: Pair, leaving: [Journey], due: [Service]) -> Bool {
+  is_short(pair, leaving, due) and due[pair.due].is_onward()
+}
+
+fn pairs_in(names: [Size?]) -> List<Pair> {
+  claim every pair in result { names.get(pair.seen) == some(some(pair.due)) }
+
+  List.filled_by(names.size, i => i).filter_map(seen => Pair { seen, due: try names[seen] })
+}
+
+// Gives each destination's names to its runs in order. A pair that gives way takes no part in that,
+// and is kept only if it fits.
+fn put_in_order(
+  pairs: [Pair],
+  leaving: [Journey],
+  due: [Service],
+  max_delay: Seconds,
+  gives_way: fn(Pair) -> Bool,
+) -> List<Size?> {
+  proved require is_in_order_of_time(due) and are_in_time(pairs, leaving, due, max_delay)
+  claim are_good_names(result, leaving, due, max_delay)
+
   var names: List<Size?> = List.filled(leaving.size, none)
-  routes = pair_runs(leaving, due, max_delay).group_by(pair => due[pair.due].destination)
+  routes = pairs.group_by(pair => due[pair.due].destination)
   for _, route in routes {
     invariant are_good_names(names, leaving, due, max_delay)
     invariant every name in names {
       if name is some(index) { not _rest.has(due[index].destination) }
     }
 
-    name_route(edit names, route, leaving, due, max_delay)
+    name_route(edit names, route, leaving, due, max_delay, gives_way)
   }
 
   names
@@ -63,6 +105,7 @@ fn name_route(
   leaving: [Journey],
   due: [Service],
   max_delay: Seconds,
+  gives_way: fn(Pair) -> Bool,
 ) {
   proved require is_in_order_of_time(due) and are_in_time(pairs, leaving, due, max_delay)
   proved require are_good_names(names, leaving, due, max_delay)
@@ -83,10 +126,7 @@ fn name_route(
 
   // The ids also tell apart runs that left in the same second.
   route = pairs.sorted_by(pair => (leaving[pair.seen].departure(), leaving[pair.seen].stays[1].id))
-  trains = route.map(pair => order.Train {
-    name: pair.due,
-    turns_back_short: leaving[pair.seen].turns_back_short_of(due[pair.due]),
-  })
+  trains = route.map(pair => order.Train { name: pair.due, turns_back_short: gives_way(pair) })
 
   exchanged = order.exchange_names(trains)
   prove every j in 0..route.size {
@@ -122,16 +162,21 @@ spec fn are_in_time(pairs: [Pair], leaving: [Journey], due: [Service], max_delay
   }
 }
 
-// Chooses which runs are named and which services are seen, though the pairs may be out of order. A
-// run that ends where a service does has the first claim on it, which tells trains apart by where
-// they go.
-fn pair_runs(leaving: [Journey], due: [Service], max_delay: Seconds) -> List<Pair> {
+// Chooses which other runs are named and which of some services are seen, though the pairs may be
+// out of order. A run that ends where a service does has the first claim on it, which tells trains
+// apart by where they go.
+fn pair_runs(
+  take pairs: List<Pair>,
+  leaving: [Journey],
+  due: [Service],
+  some_services: [Int],
+  max_delay: Seconds,
+) -> List<Pair> {
+  proved require are_in_time(pairs, leaving, due, max_delay)
   claim are_in_time(result, leaving, due, max_delay)
 
   every_run = List.filled_by(leaving.size, i => i)
-  every_service = List.filled_by(due.size, i => i)
-  var pairs = List<Pair>()
-  for destination, route in every_service.group_by(i => due[i].destination) {
+  for destination, route in some_services.group_by(i => due[i].destination) {
     invariant are_in_time(pairs, leaving, due, max_delay)
 
     arriving = every_run.filter(i => leaving[i].last_stay().section.block == destination)
@@ -141,7 +186,7 @@ fn pair_runs(leaving: [Journey], due: [Service], max_delay: Seconds) -> List<Pai
     while pair_more(edit pairs, leaving, arriving, due, route, max_delay) {}
   }
 
-  _ = pair_more(edit pairs, leaving, every_run, due, every_service, max_delay)
+  _ = pair_more(edit pairs, leaving, every_run, due, some_services, max_delay)
   pairs
 }
 

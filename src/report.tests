@@ -43,8 +43,9 @@ test "no occupancy is dropped, and none without an approaching train is passed o
     is_reported = day.traffic.unexplained.has(each)
     expect is_reported or day.traffic.journeys.any(journey => journey.stays.has(each))
 
-    is_origin =
-      day.traffic.journeys.any(journey => journey.service is not none and journey.stays[0] == each)
+    is_origin = day.traffic.journeys.any(
+      journey => journey.service?.is_onward() == false and journey.stays[0] == each
+    )
     has_neighbor = all.any(
       other => (other.section.block - each.section.block).abs() == 1
         and other.start <= each.start <= (other.cleared() else each.start) + 30
@@ -63,14 +64,14 @@ test "with all its records, a day has nothing unexplained" (seed: Int) {
   expect day.log.repeats == []
 }
 
-test "each departure names one journey from its origin, or is listed as not seen" (
+test "each row is part of one journey from its origin, or of one departure not seen" (
   seed: Int,
   damage: Damage,
 ) {
   day = analyze(seed, each(Kind.all), damage)
   named = day.traffic.journeys.filter_map(journey => journey.service)
-  expect (named + day.traffic.unseen).sorted_by(service => service.name[..])
-    == day.services.sorted_by(service => service.name[..])
+  expect (named + day.traffic.unseen).flat_map(service => service.legs).sorted_by(leg => leg.line)
+    == day.services.flat_map(service => service.legs).sorted_by(leg => leg.line)
   for journey in day.traffic.journeys {
     service = journey.service else continue
     expect journey.origin() == service.origin and journey.direction() == service.direction()

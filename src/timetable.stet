@@ -26,7 +26,10 @@ pub type Service {
   pub readonly origin: Size,
   pub readonly destination: Size,
   pub readonly due: List<Time>,
-} where legs.size > 0 and due.size > 0
+}
+  where legs.size > 0
+    and due.size > 0
+    and legs[0].direction() == layout.direction(origin, destination)
   claim @name == @legs[0].name and @origin == @legs[0].origin
   claim @destination == @legs[@legs.size - 1].destination
   claim @due == @legs.flat_map(leg => leg.due)
@@ -46,6 +49,9 @@ pub fn Service.new(legs: [Leg]) -> Service {
 pub fn Service.direction(self) -> Direction { layout.direction(@origin, @destination) }
 
 pub fn Service.departure(self) -> Time { @due[0] }
+
+// It's the rest of a run from a booked stop, so nothing was booked to begin at its origin.
+pub fn Service.is_onward(self) -> Bool { @legs[0].is_onward }
 
 // Reads a row for each departure, in any order. One that takes a train onward from where its last
 // left it is part of the same service, and any other begins a new one, as on the next day. Returns

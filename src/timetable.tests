@@ -64,6 +64,16 @@ test "several days in one timetable are read as each would be alone" (days: List
   expect services_in(rows.join("")) == rows.flat_map(one_day => services_in(one_day))
 }
 
+test "each row is part of one service, and only a first row begins a run" (days: List<Parts>) {
+  rows = List.filled_by(days.size, day => days[day].rows(day)).join("")
+  services = read(fixtures.timetable_text(rows), fixtures.line())
+  expect services.flat_map(service => service.legs).map(leg => leg.line)
+    == List.filled_by(rows.count(","), i => i + 2)
+  for service in services {
+    for i, leg in service.legs { expect leg.is_onward == (i > 0) }
+  }
+}
+
 test planned {
   ""                                => ""
   "1 Aby Eke 0"                     => "2: the layout has no place called Eke"
