@@ -288,6 +288,16 @@ test "a train that starts at a booked stop is named in the timetable's order" wi
   })
 }
 
+test "a punctual train that goes on under a new name doesn't take a canceled one's" with scenarios {
+  spells = "A1 06:59-07:00:10, T1 07:00-07:03:10, B1 07:03-07:05:10, T2 07:05-07:08:10, "
+    + "C1 07:08-07:10"
+  on_short_line([spells], "901 Aby Carr 06:30, 101 Aby Bruck 07:00, 103 Bruck Carr 07:05", () => {
+    expect departures()
+      == "101 on time, 103 on time; not seen: 1970-01-01 06:30:00  901  Aby to Carr"
+    expect printed("LATE ARRIVALS") == "none"
+  })
+}
+
 test "each kind of failure has its exit code" with scenarios {
   with_files("Z 0-5", "", () => {
     expect run_command(files) == CommandResult {
