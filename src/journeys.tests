@@ -178,7 +178,7 @@ fn busy_hour(seed: Int) -> Hour {
   })
 
   stopping = if rng.chance(0.3) { 0.0 } else { 0.7 }
-  bookings = List.filled_by(rng.between(4, 12), _ => {
+  var bookings = List.filled_by(rng.between(4, 12), _ => {
     (from, to) = draw_route(midway, edit rng)
     var stops = List<Size>()
     for place in from + 2..to by 2 {
@@ -188,6 +188,18 @@ fn busy_hour(seed: Int) -> Hour {
     Booking { from, to, departure: 300 * rng.below(10), stops }
   })
 
+  // Some trips are also booked in pieces, at times on either side of the limits of being punctual.
+  for trip in trips {
+    if not rng.chance(0.25) { continue }
+    var from = trip.from
+    while from < trip.to {
+      to = if rng.chance(0.7) { from + 2 } else { min(from + 4, 6) }
+      late = [-61, -60, 0, 0, 180, 181][rng.below(6)]
+      bookings.push(Booking { from, to, departure: trip.leaves(from) - late, stops: [] })
+      from = to
+    }
+  }
+
   Hour { direction: Direction.all[rng.below(2)], trips, bookings, max_delay: 600 * rng.below(7) }
 }
 
@@ -196,6 +208,8 @@ fn draw_route(midway: F64, edit rng: random.Rng) -> (Size, Size) {
   start = if rng.chance(midway) { 1 + Int(rng.chance(midway)) } else { 0 }
   (2 * start, 2 * rng.between(start + 1, 3))
 }
+
+fn Trip.leaves(self, place: Size) -> Time { @departure + 10 * (place - @from) }
 
 fn Booking.due_at(self, place: Size) -> Time { @departure + 300 * (place - @from) }
 
@@ -301,8 +315,7 @@ fn Hour.model(self) -> (Map<Time, Booked?>, List<Booked>) {
       }
 
       if trip.to > given.to {
-        departure = trip.departure + 10 * (given.to - place)
-        trips.push(Trip { ..trip, from: given.to, departure })
+        trips.push(Trip { ..trip, from: given.to, departure: trip.leaves(given.to) })
       }
     }
   }
@@ -315,6 +328,7 @@ fn Hour.model(self) -> (Map<Time, Booked?>, List<Booked>) {
 fn Hour.names_at(self, trips: [Trip], beginning: [Booked], stopping: [Booked]) -> List<Booked?> {
   // A tie between destinations goes to the one that's served first from here.
   served = beginning.group_by(each => each.to).keys()
+  endings = trips.map(trip => @ending(trip, beginning + stopping))
   var names: List<Booked?> = List.filled(trips.size, none)
   for group in [beginning, stopping] {
     due = group.sorted_by(each => (each.due, served.find(each.to) else served.size))
@@ -324,7 +338,7 @@ fn Hour.names_at(self, trips: [Trip], beginning: [Booked], stopping: [Booked]) -
     // could name another, and then by time.
     ends: List<Int?> = trips.flat_map(_ => [some(2), some(4), some(6)]) + [none]
     for end in ends {
-      open = positions(trips).filter(i => names[i] is none and (end is none or end == trips[i].to))
+      open = positions(trips).filter(i => names[i] is none and (end is none or end == endings[i]))
       left = due.filter(each => not names.has(each) and (end is none or end == each.to))
       seen = open.map(i => trips[i].departure)
       for pair in pairing.pair_up(seen, left.map(each => each.due), @max_delay) {
@@ -336,6 +350,21 @@ fn Hour.names_at(self, trips: [Trip], beginning: [Booked], stopping: [Booked]) -
   }
 
   names
+}
+
+// Where a trip counts as ending, given the departures from its place.
+fn Hour.ending(self, trip: Trip, due: [Booked]) -> Size {
+  punctual_for = due.filter(each => -60 <= trip.departure - each.due <= 180).map(each => each.to)
+  if punctual_for.has(trip.to) { return trip.to }
+  punctual_for
+      .filter(
+        place => place < trip.to
+          and @bookings.any(
+            next => next.from == place and -60 <= trip.leaves(place) - next.departure <= 180
+          )
+      )
+      .min()
+    else trip.to
 }
 
 fn positions(trips: [Trip]) -> List<Int> { List.filled_by(trips.size, i => i) }
