@@ -24,9 +24,6 @@
   - A section stays occupied behind it until after the next has cleared, or its last clear is lost.
   - The other track of a loop is occupied for longer than a flicker, just as it enters or leaves.
   - The section behind a mid-line origin flickers just before the train appears there.
-- **Should a train that goes on under a new name have the first claim on both its departures?** It
-  counts as ending where it finally stops. So an on-time Aby to Bruck that goes on to Carr takes the
-  name of a canceled Aby to Carr from half an hour before, and its own two are listed as not seen.
 - **Should a timetable row that's given twice be refused, or ignored?** Today it's two departures,
   so the copy is listed as not seen, or gives its name to a later train.
 
@@ -77,6 +74,11 @@
   that it leaves after the next one's time. The departures that no such train can take go to the
   other trains from that origin, by time. That settles which journeys are named, for which
   destination, and which departures are seen.
+- Punctual means from 1 minute early to 3 minutes late. If a train leaves punctually for a departure
+  to some place, and goes on punctually for one that begins there, it counts as ending at that place
+  (the nearest, if several) for the first claim. That doesn't apply if it also left punctually for a
+  departure to where it finally stops. A departure from a booked stop counts as one that it left
+  for, but not as one that begins there.
 - For each origin and destination, those names go to those journeys in the timetable's order. That
   includes a train that's lost, is still running when the records end, or goes on beyond its
   destination. Departures due at the same time count in the order of their rows.

@@ -67,6 +67,14 @@ trains.** If the 07:00 is canceled, the 08:00 is on time and an extra leaves at 
 the 07:00 an hour late and the 08:00 half an hour late. To avoid that, lower `--max-delay`, or remove
 the canceled row from the timetable.
 
+**A train that goes on under a new name** looks just like a through train, so one rule decides. If it
+leaves punctually for a departure to some place, and goes on punctually for one that begins there,
+it counts as ending there, unless it also left punctually for one to where it finally stops.
+Punctual means from 1 minute early to 3 minutes late. The rule can be wrong either way:
+- A train that's over 3 minutes late or 1 minute early at either place still takes the name of a
+  canceled through train that was due up to `--max-delay` before it.
+- A late through train that happens to keep the times of two canceled departures gets their names.
+
 **A train that runs only the later part of its booking** is named from the booked stop where it
 starts, as in "101, Bruck to Carr", and only "101 Aby to Bruck" is listed as not seen. The
 departures that begin at that place choose their trains first.
@@ -116,7 +124,7 @@ the choice of moves and of names, the meetings and the printing.
 - Trains that go on under a new name have fixed cases, and a check that new names change no meeting.
 - The rules are also checked on crowded days, and with flickers and lost records, and so is that a
   flicker costs no train a move. The names are compared with a slow model, on random hours of close,
-  late running.
+  late running, with runs that are taken up at booked stops and trains that take new names.
 - **The choice of moves is a search, and the records can mislead it.** On about one crowded day in
   five, some train is followed wrongly, though by a reading that the records allow. That's mostly
   where a train joins or leaves the line just as another moves beside it.

@@ -1,6 +1,7 @@
 // Keeps the timetable's rows until a train is named for them.
 import ./clock { Time }
 import ./layout { Direction }
+import ./pairing
 import ./timetable { Leg, Service }
 
 // Which way a train leaves, and from which block.
@@ -28,8 +29,9 @@ pub spec fn rows_in(services: [Service], row: Leg) -> Int {
 }
 
 pub type Bookings {
-  rows: List<List<Leg>>,            // what's left of each service
-  routes: Map<(Size, Size), Size>,  // numbers each origin and destination, as it first comes up
+  rows: List<List<Leg>>,               // what's left of each service
+  routes: Map<(Size, Size), Size>,     // numbers each origin and destination, as it first comes up
+  beginnings: Map<Start, List<Time>>,  // when the services are due from each start, in order
 }
 
 pub spec fn Bookings.rows_left(self, row: Leg) -> Int { @rows.sum(legs => legs.count_of(row)) }
@@ -37,12 +39,19 @@ pub spec fn Bookings.rows_left(self, row: Leg) -> Int { @rows.sum(legs => legs.c
 pub fn Bookings.new(services: [Service]) -> Bookings {
   claim every row: Leg { result.rows_left(row) == rows_in(services, row) }
 
-  var routes = Map<(Size, Size), Size>()
+  var routes = Map<(Size, Size), Size>(), beginnings = Map<Start, List<Time>>()
   for service in services {
     _ = routes.get_or_insert((service.origin, service.destination), routes.size)
+    beginnings.get_or_insert(start_of(service), []).push(service.departure())
   }
 
-  Bookings { rows: services.map(service => service.legs), routes }
+  for _, edit times in beginnings { times.sort() }
+  Bookings { rows: services.map(service => service.legs), routes, beginnings }
+}
+
+// Whether a train that leaves at this time is punctual for a service that begins there.
+pub fn Bookings.is_punctual(self, start: Start, time: Time) -> Bool {
+  @beginnings.get(start) is some(due) and not pairing.punctual_for(time, due).is_empty()
 }
 
 // A service from its origin, or from a booked stop onward.

@@ -279,7 +279,7 @@ fn name_departures(
 
   claim are_in_order(leaving)
 
-  names = naming.choose_names(leaving, due.map(each => each.service), max_delay)
+  names = naming.choose_names(leaving, due.map(each => each.service), left, max_delay)
   for at, name in names {
     invariant every i, run in leaving {
       run.stays == (old leaving)[i].stays

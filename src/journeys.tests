@@ -161,6 +161,32 @@ test "a train that takes up a run and turns back short costs no other its name" 
     == "?: B1 BC, ?: BC B1, 3: B1 BC, ?: BC B1, unseen 1, unexplained B1"
 }
 
+// A train leaves Aby at 2000, Bruck at 2020 and Carr at 2040. The 9 to Dale was due long before.
+fn to_dale(rows: Str) -> Text {
+  identified(dash(2000, "A1 AB B1 BC C1 CD D1"), "9 Aby Dale 0, {rows}")
+}
+
+test "a train that leaves and goes on punctually counts as ending where it goes on" {
+  (at_aby, at_bruck) = (each(-60, 180), each(-60, 180))
+  expect to_dale("1 Aby Bruck {2000 - at_aby}, 3 Bruck Dale {2020 - at_bruck}")
+    == "1: A1 AB B1, 3: B1 BC C1 CD D1, unseen 9"
+  expect to_dale("1 Aby Carr 2000, 3 Carr Dale 2040, 5 Aby Bruck 2000, 7 Bruck Dale 2020")
+    == "5: A1 AB B1, 7: B1 BC C1 CD D1, unseen 9, unseen 1, unseen 3"
+}
+
+test "otherwise it counts as ending where it finally stops" {
+  rows = each(
+    "1 Aby Bruck 1819, 3 Bruck Dale 2020",
+    "1 Aby Bruck 2061, 3 Bruck Dale 2020",
+    "1 Aby Bruck 2000, 3 Bruck Dale 1839",
+    "1 Aby Bruck 2000, 3 Bruck Dale 2081",
+    "1 Aby Bruck 2000, 3 Bruck Aby 2020",
+  )
+  expect to_dale(rows).starts_with("9: A1 AB B1 BC C1 CD D1, ")
+  expect to_dale("1 Aby Bruck 2000, 3 Bruck Dale 2020, 5 Aby Dale 1820")
+    == "5: A1 AB B1 BC C1 CD D1, unseen 9, unseen 1, unseen 3"
+}
+
 // The tests below draw a busy hour in one direction. Blocks are counted in that direction, and
 // the places are two blocks apart.
 data Trip { from: Size, to: Size, departure: Time, turns_back: Bool }

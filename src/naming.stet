@@ -1,4 +1,5 @@
 // Chooses which of the services from one origin each run that left it was.
+import ./bookings { Bookings }
 import ./clock { Seconds }
 import ./journeys { Journey, is_in_time }
 import ./order
@@ -38,24 +39,52 @@ pub spec fn is_in_order_of_time(due: [Service]) -> Bool {
 }
 
 // Returns the position of each run's service.
-pub fn choose_names(leaving: [Journey], due: [Service], max_delay: Seconds) -> List<Size?> {
+pub fn choose_names(
+  leaving: [Journey],
+  due: [Service],
+  booked: Bookings,
+  max_delay: Seconds,
+) -> List<Size?> {
   proved require is_in_order_of_time(due)
   claim are_good_names(result, leaving, due, max_delay)
 
+  times = due.map(service => service.departure())
+  endings = leaving.map(run => {
+    punctual_to = pairing.punctual_for(run.departure(), times).map(i => due[i].destination)
+    ending(run, punctual_to, booked)
+  })
+
   every_service = List.filled_by(due.size, i => i)
   beginning = every_service.filter(i => not due[i].is_onward())
-  var pairs = pair_runs([], leaving, due, beginning, max_delay)
+  var pairs = pair_runs([], leaving, endings, due, beginning, max_delay)
   var names = put_in_order(pairs, leaving, due, max_delay, pair => is_short(pair, leaving, due))
 
   // A run that's taken up at a booked stop gets only a train that those leave unlisted.
   onward = every_service.filter(i => due[i].is_onward())
-  pairs = pair_runs(pairs_in(names), leaving, due, onward, max_delay)
+  pairs = pair_runs(pairs_in(names), leaving, endings, due, onward, max_delay)
 
   // If that train turns back short, it's fitted in last, so that it costs no other its name.
   firm = pairs.filter(pair => not is_short_onward(pair, leaving, due))
   names = put_in_order(firm, leaving, due, max_delay, pair => is_short(pair, leaving, due))
   pairs = pairs_in(names) + pairs.filter(pair => is_short_onward(pair, leaving, due))
   put_in_order(pairs, leaving, due, max_delay, pair => is_short_onward(pair, leaving, due))
+}
+
+// Where a run counts as ending, for the first claim. It left punctually for departures to the
+// blocks in `punctual_to`. If it goes on punctually from one, it has probably taken a new name.
+fn ending(run: Journey, punctual_to: [Size], booked: Bookings) -> Size {
+  last = run.last_stay().section.block
+  if punctual_to.has(last) { return last }
+
+  for k in 1..run.stays.size - 1 {
+    block = run.stays[k].section.block
+    goes_on = run.stays[k + 1].start
+    if punctual_to.has(block) and booked.is_punctual((run.direction(), block), goes_on) {
+      return block
+    }
+  }
+
+  last
 }
 
 fn is_short(pair: Pair, leaving: [Journey], due: [Service]) -> Bool {
@@ -168,6 +197,7 @@ spec fn are_in_time(pairs: [Pair], leaving: [Journey], due: [Service], max_delay
 fn pair_runs(
   take pairs: List<Pair>,
   leaving: [Journey],
+  endings: [Size],
   due: [Service],
   some_services: [Int],
   max_delay: Seconds,
@@ -179,7 +209,7 @@ fn pair_runs(
   for destination, route in some_services.group_by(i => due[i].destination) {
     invariant are_in_time(pairs, leaving, due, max_delay)
 
-    arriving = every_run.filter(i => leaving[i].last_stay().section.block == destination)
+    arriving = every_run.filter(i => endings[i] == destination)
 
     // One pairing keeps the order, so it can leave over a late run and a service that it could
     // take.

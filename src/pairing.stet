@@ -5,6 +5,7 @@
 import ./clock { Seconds, Time }
 
 const max_early = 300
+const min_punctual = -60
 const max_punctual = 180
 const least_worth = 3600
 
@@ -14,7 +15,14 @@ const least_worth = 3600
 fn fit(lateness: Int, max_delay: Seconds) -> Int? {
   if not -max_early <= lateness <= max_delay { return none }
   worth = least_worth + max_delay - lateness.abs()
-  if -60 <= lateness <= max_punctual { 2 * worth } else { worth }
+  if min_punctual <= lateness <= max_punctual { 2 * worth } else { worth }
+}
+
+// The positions of the due times that a train is punctual for. Those have to be in order.
+pub fn punctual_for(seen: Time, due: [Time]) -> List<Size> {
+  first = due.partition_point(each => seen - each > max_punctual)
+  end = due.partition_point(each => seen - each >= min_punctual)
+  List.filled_by(end - first, i => first + i)
 }
 
 // Positions in the two lists of times.
