@@ -298,6 +298,16 @@ test "a punctual train that goes on under a new name doesn't take a canceled one
   })
 }
 
+test "a timetable row that's given twice is refused" with scenarios {
+  rows = "101 Aby Carr 07:00, 101 Aby Carr 07:00:00, 103 Aby Carr 08:00"
+  on_short_line([to_carr(0), to_carr(60), to_carr(90)], rows, () => {
+    expect run_command(files) == CommandResult {
+      exit_code: 1,
+      stderr: "whowaited: timetable, line 3: 101 is given twice, first on line 2\n",
+    }
+  })
+}
+
 test "each kind of failure has its exit code" with scenarios {
   with_files("Z 0-5", "", () => {
     expect run_command(files) == CommandResult {
