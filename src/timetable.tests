@@ -74,6 +74,38 @@ test "each row is part of one service, and only a first row begins a run" (days:
   }
 }
 
+// A row that's drawn from so few that it often clashes with another. None continues another.
+type Spelling = u8 where it < 3
+data Drawn { train: Bool, from: Bool, hour: Bool, spelling: Spelling, to: Bool, arrives: Bool }
+
+fn Drawn.departure(self) -> (Bool, Bool, Bool) { (@train, @from, @hour) }
+
+fn Drawn.text(self) -> Text {
+  time = "0{Int(@hour)}:00"
+  departs = ["1970-01-01 {time}", "1970-01-01T{time}:00", " 1970-01-01 {time}:00.5"][@spelling]
+  route = "{["Aby", "Bruck"][Int(@from)]},{["Carr", "Dale"][Int(@to)]}"
+  "{Int(@train)},{route},{departs},{if @arrives { "1970-01-01 02:00" } else { "" }}\n"
+}
+
+fn refusal(text: Str) -> Text? {
+  _ = read(text, fixtures.line()) catch e { return "{e.line}: {e.message}" }
+  none
+}
+
+test "a timetable is refused just if two rows have the same train, from and departs" (
+  rows: List<Drawn>,
+) {
+  text = "train,from,to,departs,arrives\n" + rows.map(row => row.text()).join("")
+  for i, row in rows {
+    if rows[..i].find_where(other => other.departure() == row.departure()) is some(first) {
+      expect refusal(text) == "{i + 2}: {Int(row.train)} is given twice, first on line {first + 2}"
+      return
+    }
+  }
+
+  expect read(text, fixtures.line()).sum(service => service.legs.size) == rows.size
+}
+
 test planned {
   ""                                => ""
   "1 Aby Eke 0"                     => "2: the layout has no place called Eke"
