@@ -24,8 +24,6 @@
   - A section stays occupied behind it until after the next has cleared, or its last clear is lost.
   - The other track of a loop is occupied for longer than a flicker, just as it enters or leaves.
   - The section behind a mid-line origin flickers just before the train appears there.
-- **Should a timetable row that's given twice be refused, or ignored?** Today it's two departures,
-  so the copy is listed as not seen, or gives its name to a later train.
 
 ## Rules that must always hold
 1. A train moves only between connected sections.

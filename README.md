@@ -51,6 +51,7 @@ Each is CSV with a header, and its rows' times look like `2027-01-08 07:05` or
 **The timetable** has `train`, `from`, `to` and `departs`, and may have `arrives`. Without an
 arrival, a train is due when the layout's running times say. With one, they're scaled to fit. For a
 booked stop, give the train a row to that place and another row onward from it within 12 hours.
+Two rows with the same `train`, `from` and `departs` are a mistake, whatever else they hold.
 
 **The records** have `time`, `section` and `state`, which is `occupied` or `clear`.
 

@@ -57,13 +57,18 @@ pub fn Service.is_onward(self) -> Bool { @legs[0].is_onward }
 // left it is part of the same service, and any other begins a new one, as on the next day. Returns
 // the services in order of departure.
 pub fn read(text: Str, line: Layout) -> List<Service> {
-  var legs = List<Leg>()
-  sheet.each_row(
-    text,
-    ["train", "from", "to", "departs"],
-    ["arrives"],
-    row => legs.push(read_leg(row, line)),
-  )
+  var legs = List<Leg>(), first_lines = Map<Key, Int>()
+  sheet.each_row(text, ["train", "from", "to", "departs"], ["arrives"], row => {
+    if key_of(row) is some(key) {
+      first = first_lines.get_or_insert(key, row.line())
+      if first != row.line() {
+        fail row.mistake("{key.train} is given twice, first on line {first}")
+      }
+    }
+
+    legs.push(read_leg(row, line))
+  })
+
   legs.sort_by_int(leg => leg.due[0])
 
   var runs = List<List<Leg>>(), latest = Map<Text, Size>()
@@ -85,6 +90,18 @@ pub fn read(text: Str, line: Layout) -> List<Service> {
   }
 
   runs.map(run => Service(run))
+}
+
+// No two rows may share these, whatever else they hold.
+data Key { train: Text, from: Text, departs: Time }
+
+// Returns none if one is blank or isn't a time, which read_leg reports.
+fn key_of(row: Row) -> Key? {
+  Key {
+    train: try row.optional("train"),
+    from: try row.optional("from"),
+    departs: try clock.parse(try row.optional("departs")),
+  }
 }
 
 // A name comes around again every day, so after half of one, it's taken for the next day's train.

@@ -112,6 +112,8 @@ test planned {
   "1 Aby Aby 0"                     => "2: from and to are the same place"
   "1 Aby Bruck 60 59"               => "2: the train arrives before it departs"
   "1 Aby Bruck 253402300799"        => "2: the train would arrive after the year 9999"
+  "1 Aby Bruck 0, 1 Aby Eke 0"      => "3: 1 is given twice, first on line 2"
+  "1 Bruck Carr 600, 1 Aby Bruck 0, 1 Bruck Dale 600" => "4: 1 is given twice, first on line 2"
   "1 Aby Bruck 0, 1 Bruck Carr 239" => "3: 1 departs before it's due to arrive there, at 1970-01-01 00:04:00"
 }
 
