@@ -308,6 +308,21 @@ test "a timetable row that's given twice is refused" with scenarios {
   })
 }
 
+test "a train that's still in a loop when the records end has its meetings listed" with scenarios {
+  trains: List<Text> = [
+    "A1 06:59-07:00:10, T1 07:00-07:03:10, B2 07:03-",
+    "C1 07:04-07:05:10, T2 07:05-07:08:10, B1 07:08-07:09:10, T1 07:09-07:12:10, A2 07:12-07:14",
+    to_carr(20),
+  ]
+  on_short_line(trains, "{due_at([0, 20])}, 202 Carr Aby 07:05", () => {
+    expect printed("MEETINGS") == """
+      1970-01-01 07:08:00  Bruck  101 on the side track B2 crossed 202, and is still there when the records end
+      1970-01-01 07:23:00  Bruck  101 on the side track B2 was overtaken by 103, and is still there when the records end
+      """
+    expect not printed("JOURNEYS").contains("waiting") and printed("LATE ARRIVALS") == "none"
+  })
+}
+
 test "each kind of failure has its exit code" with scenarios {
   with_files("Z 0-5", "", () => {
     expect run_command(files) == CommandResult {
