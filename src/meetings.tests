@@ -1,9 +1,11 @@
 import random
+import ./clock
 import ./fixtures
 import ./journeys
 import ./railway { Railway, Train }
 import ./timetable { Leg, Service }
 import ./tracking
+import ./truth { Truth }
 
 fn met_on(line: Layout, spells: Str, rows: Str) -> Text {
   log = records.read(fixtures.records_text(spells), line)
@@ -180,4 +182,59 @@ test "a meeting and its wait are the same wherever trains take new names" (seed:
     == find(unnamed, line)
       .filter(met => not origins.has(unnamed.stay(met.first)))
       .map(met => by_occupation(unnamed, met))
+}
+
+// Times at which the records could end with two trains side by side, or just after. While a train
+// is in two sections, the records can't yet say which one moved, so those times are left out.
+fn Truth.cuts(self) -> List<Int> {
+  @meetings()
+    .flat_map(met => [0, 50, 120, 240].map(later => @visit(met.second).entered + later))
+    .filter(
+      cut => @runs.all(
+        run => run.visits.count(visit => visit.entered <= cut < (visit.cleared else cut + 1)) <= 1
+      )
+    )
+}
+
+// The meetings that had happened by then, and whose first train hadn't left. Each is given by when
+// the two trains came in, and whether they crossed.
+fn Truth.unfinished(self, cut: Int) -> List<(Int, Int, Bool)> {
+  @meetings()
+    .filter(met => {
+      second = @runs[met.second.run]
+      happened = if met.is_crossing {
+        @visit(met.second).entered
+      } else {
+        second.left(met.second.visit)
+      }
+
+      happened <= cut < @runs[met.first.run].left(met.first.visit)
+    })
+    .map(met => (@visit(met.first).entered, @visit(met.second).entered, met.is_crossing))
+}
+
+test "wherever the records end, a named train that's on its way has all its meetings" (seed: Int) {
+  real = truth.finished_day(seed)
+  line = layout.read(real.day.layout_text())
+  services = timetable.read(real.day.timetable_text(), line)
+  rows = real.day.records_text().lines().map(row => "{row}\n")
+  for cut in real.cuts() {
+    recorded = rows.filter(row => (clock.parse(row.cut(',').0) else 0) <= cut)
+    log = records.read(recorded.join(""), line)
+    all = journeys.identify(tracking.follow(log.occupations, line), services, line, 7200).journeys
+    movements = Movements(log.occupations, all)
+    found: List<(Int, Int, Bool)> = find(movements, line)
+      .filter(met => met.first.stay + 1 == all[met.first.journey].stays.size)
+      .map(
+        met => (
+          movements.stay(met.first).start,
+          movements.stay(met.second).start,
+          met.kind is :crossing,
+        )
+      )
+    on_the_way = all
+      .filter(each => each.service is some(service) and each.stays.size <= service.due.size)
+      .map(each => each.last_stay().start)
+    expect found == real.unfinished(cut).filter(met => on_the_way.has(met.0))
+  }
 }

@@ -2,7 +2,7 @@
 import ./holds { Hold, Step }
 import ./railway { Kind }
 import ./tracking
-import ./truth { Point, Reason, Truth }
+import ./truth { Point, Reason, Truth, finished_day }
 
 type Day { line: Layout, services: List<Service>, log: Log, traffic: Traffic }
 
@@ -205,13 +205,7 @@ test "the figures that are printed add up" (seed: Int, damage: Damage) {
   }
 }
 
-// The tests below compare the printed report with what really happened. If the signals brought the
-// line to a standstill, nothing says where its trains were going, and so the next day is taken.
-fn finished_day(seed: Int) -> Truth {
-  day = railway.simulate_day(seed, :mixed)
-  if day.trains.all(train => train.is_done) { Truth(day) } else { finished_day(seed +% 1) }
-}
-
+// The tests below compare the printed report with what really happened.
 fn Truth.printed(self, title: Str) -> List<Text> { @paragraphs(title, 60).flat_map(lines => lines) }
 
 // Returns the lines of one part of the day's report, with single spaces between the words.

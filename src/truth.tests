@@ -39,6 +39,13 @@ pub fn Truth.new(day: Railway) -> Truth {
   Truth { day, runs }
 }
 
+// If the signals brought the line to a standstill, nothing says where its trains were going, and so
+// the next day is taken.
+pub fn finished_day(seed: Int) -> Truth {
+  day = railway.simulate_day(seed, :mixed)
+  if day.trains.all(train => train.is_done) { Truth(day) } else { finished_day(seed +% 1) }
+}
+
 // One visit of one run, by their positions.
 pub data Point { run: Size, visit: Size }
 
