@@ -9,11 +9,6 @@
   They compete for the leftover departures by time alone, since the journeys that get names have to
   stay the same. So the one that turns back may take a departure that the other would have had
   without it. Giving way would change which journeys are named.
-- **Should a meeting be listed if the train that was there first is never seen to leave?** It isn't
-  today, as when the records end with that train still in the loop. A wait is measured by the
-  section that the train enters next, and one that stays may have ended its run there. Nor is it
-  listed if the first train is unlisted and begins its journey in that loop, as when it was there
-  before the records, since it has no booked time to wait from.
 - **Should the timetable help to choose between two readings of the records?** Say that one train
   turns back at a loop, and another that ended there is taken off the line while the first is still
   in the next section. That also reads as one train going on and the other vanishing, which is
@@ -99,6 +94,13 @@
 - A meeting's wait runs from when the first train could have gone on without stopping until the
   other cleared its way. It's reported on either track. At an origin, it runs from the booked
   departure, and a meeting with no wait isn't listed.
+- If a named train is short of its destination, and is still on either track of a two-track stretch
+  when the records end, each train that came in beside it and crossed or overtook it is listed, with
+  no wait or blame. A crossing counts once the other has come in, and an overtaking once it has gone
+  on.
+- No other meeting is listed if the train that was there first is never seen to leave, since it may
+  have ended its run there. Nor is one if that train is unlisted and begins its journey there, since
+  it has no booked time to wait from.
 - A wait is a delay only as far as it makes the train later. Time that an early train spends
   getting back to its booked time is blamed on nobody.
 - A train that leaves within 3 minutes of its way being clear, or of its time if that's later, was

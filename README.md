@@ -25,6 +25,10 @@ in [example/report.txt](example/report.txt), and this is part of it:
          +9m  at Aby, leaving late
         -30s  gained on the way, on balance
 
+If the records end with a named train still in a loop, short of its destination, its meetings there
+are listed with no wait, as in "101 on the side track B2 crossed 202, and is still there when the
+records end".
+
 | Option | Default | Meaning |
 |-|-|-|
 | `--late TIME` | `1m` | how late an arrival has to be for it to be traced |
@@ -122,6 +126,7 @@ the choice of moves and of names, the meetings and the printing.
   stops, and trains that start, end and turn back in mid-line. On days when every train finishes and
   none move too close together to tell apart, each printed name, wait, blame and link of a trace is
   compared with what really happened. A wait to be overtaken comes up on only about one day in 25.
+  Those days are also cut short at each meeting, to check the meetings of trains that are still there.
 - Trains that go on under a new name have fixed cases, and a check that new names change no meeting.
 - The rules are also checked on crowded days, and with flickers and lost records, and so is that a
   flicker costs no train a move. The names are compared with a slow model, on random hours of close,

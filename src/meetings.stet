@@ -9,7 +9,9 @@ pub data Meeting {
   kind: Kind,
   first: Step,   // the train that was there first
   second: Step,  // the one that came in beside it
-  waited: Int,   // the seconds for which the second kept the first standing
+  // The seconds for which the second kept the first standing, or none if the first is still there
+  // when the records end.
+  waited: Int?,
 }
 
 // The seconds that a train stood for each occupation of the section ahead.
@@ -23,14 +25,16 @@ pub fn find(movements: Movements, line: Layout) -> List<Meeting> {
     section = occupation.section
     other_track: Track = if section.track is :main { :side } else { :main }
     if latest.get((section.block, other_track)) is some(beside)
-        and movements.departure(beside) is some(first)
+        and (movements.departure(beside) else still_on_its_way(movements, beside)) is some(first)
         and movements.arrival(occupation.id) is some(second)
         and kind_of(movements, first, second) is some(kind) {
-      stood = waits.get_or_insert_by(first, () => waits_in(movements, line, first))
-      waited = way_through(movements, second).sum(id => stood.get(id) else 0)
+      waited = movements.departure(beside).map(_ => {
+        stood = waits.get_or_insert_by(first, () => waits_in(movements, line, first))
+        way_through(movements, second).sum(id => stood.get(id) else 0)
+      })
 
       // A train may stand at its origin for hours while others come and go.
-      if first.stay > 0 or waited > 0 { found.push(Meeting { kind, first, second, waited }) }
+      if first.stay > 0 or waited != 0 { found.push(Meeting { kind, first, second, waited }) }
     }
 
     latest[(section.block, section.track)] = occupation.id
@@ -39,9 +43,17 @@ pub fn find(movements: Movements, line: Layout) -> List<Meeting> {
   found
 }
 
+// The step of a named train that's short of its destination, and is in this occupation when the
+// records end. Any other train that never leaves may have ended its run there.
+fn still_on_its_way(movements: Movements, id: Id) -> Step? {
+  step = try movements.arrival(id)
+  journey = movements.journeys[step.journey]
+  is_short = journey.service is not none and not journey.has_arrived()
+  if is_short and movements.stay(step).end is :still_occupied { step } else { none }
+}
+
 fn kind_of(movements: Movements, first: Step, second: Step) -> Kind? {
-  first_left = movements.next_stay(first).id
-  if first_left < movements.stay(second).id { return none }
+  if has_left(movements, first, movements.stay(second).id) { return none }
 
   passing = movements.journeys[second.journey]
   if passing.direction() != movements.journeys[first.journey].direction() { return :crossing }
@@ -49,7 +61,16 @@ fn kind_of(movements: Movements, first: Step, second: Step) -> Kind? {
   // The train may go on under another name, but not back.
   onward = try movements.departure(movements.stay(second).id)
   goes_on = movements.journeys[onward.journey].direction() == passing.direction()
-  if goes_on and movements.next_stay(onward).id < first_left { :overtaking } else { none }
+  if goes_on and not has_left(movements, first, movements.next_stay(onward).id) {
+    :overtaking
+  } else {
+    none
+  }
+}
+
+// Whether a train had moved on from this stay once an occupation had begun.
+fn has_left(movements: Movements, step: Step, moment: Id) -> Bool {
+  movements.following(movements.stay(step)) is some(next) and next.id <= moment
 }
 
 // Counts from when the train could have gone on, had it not stopped. At its origin, that's when it

@@ -15,7 +15,8 @@ fn met_on(line: Layout, spells: Str, rows: Str) -> Text {
   find(movements, line)
     .map(each => {
       names = [each.first, each.second].map(step => all[step.journey].service?.name else "?")
-      "{each.kind.name} {line.name(movements.stay(each.first).section)} {names[0]} {names[1]} {each.waited}"
+      wait = each.waited.map(seconds => "{seconds}") else "still there"
+      "{each.kind.name} {line.name(movements.stay(each.first).section)} {names[0]} {names[1]} {wait}"
     })
     .join(", ")
 }
@@ -67,10 +68,28 @@ test "a train at its origin meets another only if it's kept past its time" {
   expect met(spells, "1 Aby Carr 600") == ""
 }
 
-test "a meeting is listed once the train that was there first has moved on" {
+test "an unlisted train's meeting is listed once it has moved on, if it was there first" {
   arriving = "A1 0-75, AB 60-315, C2 500-675, BC 660-915"
   expect met("{arriving}, B2 300-, B1 900-975, AB 960-", "") == ""
   expect met("{arriving}, B2 300-945, B1 900-, BC 930-", "") == "crossing B2 ? ? 555"
+}
+
+test "a train that never leaves has meetings only if it's short of its destination and still there" {
+  arriving = "A1 0-75, AB 60-315, C2 500-675, BC 660-915"
+  passed = "{arriving}, B1 900-975, AB 960-"
+  expect met("{passed}, B2 300-", "1 Aby Carr 60") == "crossing B2 1 ? still there"
+  expect met("{arriving}, B1 300-, B2 900-", "1 Aby Carr 60, 2 Carr Aby 660")
+    == "crossing B1 1 2 still there"
+  expect met("{passed}, B2 300-", "1 Aby Bruck 60") == ""
+  expect met("{passed}, B2 300-2000", "1 Aby Carr 60") == ""
+  expect met("{passed}, B2 300-, B2 2000-", "1 Aby Carr 60") == ""
+}
+
+test "a train that's still there is overtaken only by one that has gone on" {
+  arriving = "A1 0-75, AB 60-315, B2 300-, A2 300-415, AB 400-655"
+  expect met("{arriving}, B1 640-715, BC 700-", "1 Aby Carr 60") == "overtaking B2 1 ? still there"
+  expect met("{arriving}, B1 640-", "1 Aby Carr 60") == ""
+  expect met("{arriving}, B1 640-715, AB 700-", "1 Aby Carr 60") == ""
 }
 
 test "on double track, trains cross without waiting" {
@@ -88,7 +107,8 @@ fn block_at(train: Train, time: Int) -> Int? {
   visits.last_where(visit => visit.entered <= time)?.block
 }
 
-// If a train never moves again, those that come in beside it later aren't listed as meeting it.
+// If an unlisted train never moves again, those that come in beside it later aren't listed as
+// meeting it.
 fn last_listed(train: Train, other: Train) -> Int {
   head = train.visits[train.visits.size - 1]
   comes_later =
@@ -158,7 +178,7 @@ fn book_in_pieces(day: Railway, train: Train, edit rng: random.Rng) -> List<Serv
 }
 
 // A meeting, by the occupations that the two trains were in.
-fn by_occupation(movements: Movements, met: Meeting) -> (Id, Id, Kind, Int) {
+fn by_occupation(movements: Movements, met: Meeting) -> (Id, Id, Kind, Int?) {
   (movements.stay(met.first).id, movements.stay(met.second).id, met.kind, met.waited)
 }
 
@@ -196,25 +216,28 @@ fn Truth.cuts(self) -> List<Int> {
     )
 }
 
-// The meetings that had happened by then, and whose first train hadn't left. Each is given by when
-// the two trains came in, and whether they crossed.
+// The trains that had crossed or overtaken one which was still there at the cut. Each is given by
+// when the two came in, and whether they crossed. The records can't say if the first will go on.
 fn Truth.unfinished(self, cut: Int) -> List<(Int, Int, Bool)> {
-  @meetings()
-    .filter(met => {
-      second = @runs[met.second.run]
-      happened = if met.is_crossing {
-        @visit(met.second).entered
-      } else {
-        second.left(met.second.visit)
-      }
+  arrivals = @points().filter(point => point.visit > 0 and @visit(point).entered <= cut)
+  standing = arrivals.filter(point => (@visit(point).cleared else cut + 1) > cut)
+  var found = List<(Int, Int, Bool)>()
+  for second in arrivals.sorted_by(point => @visit(point).entered) {
+    for first in standing {
+      (here, beside) = (@visit(first), @visit(second))
+      if here.block != beside.block or here.entered >= beside.entered { continue }
 
-      happened <= cut < @runs[met.first.run].left(met.first.visit)
-    })
-    .map(met => (@visit(met.first).entered, @visit(met.second).entered, met.is_crossing))
+      passing = @runs[second.run]
+      is_crossing = @runs[first.run].trip.step() != passing.trip.step()
+      has_gone_on = passing.visits.get(second.visit + 1) is some(next) and next.entered <= cut
+      if is_crossing or has_gone_on { found.push((here.entered, beside.entered, is_crossing)) }
+    }
+  }
+
+  found
 }
 
-test "wherever the records end, a named train that's on its way has all its meetings" (seed: Int) {
-  real = truth.finished_day(seed)
+fn expect_unfinished_meetings(real: Truth) {
   line = layout.read(real.day.layout_text())
   services = timetable.read(real.day.timetable_text(), line)
   rows = real.day.records_text().lines().map(row => "{row}\n")
@@ -237,4 +260,12 @@ test "wherever the records end, a named train that's on its way has all its meet
       .map(each => each.last_stay().start)
     expect found == real.unfinished(cut).filter(met => on_the_way.has(met.0))
   }
+}
+
+test "wherever the records end, a named train that's on its way has all its meetings" (seed: Int) {
+  expect_unfinished_meetings(truth.finished_day(seed))
+}
+
+test "a train that really ended there has them too, if it's named for a place beyond" {
+  expect_unfinished_meetings(truth.finished_day(261))
 }

@@ -155,12 +155,15 @@ fn Report.meeting(self, meeting: Meeting) -> List<Text> {
   first = @names[meeting.first.journey]
   second = @names[meeting.second.journey]
   track = "on the {stay.section.track.name} track {@section(stay)}"
-  wait = clock.length(meeting.waited)
-  words = match (meeting.kind, meeting.waited > 0) {
-    (:crossing, true) => "{first} waited {wait} {track} for {second} to cross"
-    (:overtaking, true) => "{first} waited {wait} {track} for {second} to overtake"
-    (:crossing, false) => "{first} {track} crossed {second} without waiting for it"
-    (:overtaking, false) => "{first} {track} was overtaken by {second} without waiting for it"
+  (passed, to_pass) = match meeting.kind {
+    :crossing => ("crossed", "cross")
+    :overtaking => ("was overtaken by", "overtake")
+  }
+
+  words = match meeting.waited {
+    none => "{first} {track} {passed} {second}, and is still there when the records end"
+    some(0) => "{first} {track} {passed} {second} without waiting for it"
+    some(wait) => "{first} waited {clock.length(wait)} {track} for {second} to {to_pass}"
   }
 
   [clock.date_and_time(@movements.stay(meeting.second).start), @place(stay.section.block), words]

@@ -51,4 +51,13 @@ try 'an unlisted train on its way' 34000 '' "$comes" "$goes"
 try 'a named train on its way' 34000 '1,Aby,Carr,2027-01-01 00:01' "$comes" "$goes"
 try 'a named train at its origin' 2 '1,Bruck,Carr,2027-12-21 03:40' "$goes"
 try 'a stuck section' 0 '' ''
+
+# Without its clear, a named train is still there when the records end. The short --max-delay keeps
+# its name from the trains that reach Carr.
+printf '%s\n' train,from,to,departs '1,Aby,Carr,2027-01-01 00:01' > timetable.csv
+{ sed '$d' records.csv; echo "$comes"; } > all.csv
+timeout 20 "$PROGRAM" --max-delay 1m layout.csv timetable.csv all.csv > report
+count=$(grep -c 'B2 .*, and is still there when the records end' report || true)
+[ "$count" = 34000 ] || { echo "expected 34000 unfinished meetings, but got $count"; exit 1; }
+
 [ "$failures" = 0 ]
