@@ -31,6 +31,7 @@
    seen. A named journey leaves its origin no more than 5 minutes early or `--max-delay` late.
 7. In the finished report, trains named for the same origin and destination leave in the
    timetable's order.
+8. Trains are listed as meeting only on the two tracks of one stretch.
 
 ## Other rules that a user would notice
 **Records**

@@ -114,6 +114,8 @@ been paired into occupations, and end before the report is worded.
 - (7) Of two journeys that are named for the same origin and destination, the one that left first
   wasn't due later. Naming nothing would meet 6 and 7, so that the right trains get names is only
   tested. So is the order of those that leave in the same second, or are due at the same time.
+- (8) The two trains of each meeting were on the two tracks of one stretch. That they were there at
+  the same time and got past each other, and that every meeting is found, is only tested.
 - Each link of a trace after the first is about a train that delayed a link above it, and follows
   that train as far as the place where it did. That no cause is left out is only tested.
 
@@ -121,7 +123,7 @@ been paired into occupations, and end before the report is worded.
 or merges. Rules 1 and 2 rest on the first of those checks.
 
 **Only tested:** everything else, including reading the files, pairing the records, the due times,
-the choice of moves and of names, the meetings and the printing.
+the choice of moves and of names, the waits at meetings and the printing.
 - A simulated railway knows where its trains went. It has loops, double track, crossovers, booked
   stops, and trains that start, end and turn back in mid-line. On days when every train finishes and
   none move too close together to tell apart, each printed name, wait, blame and link of a trace is

@@ -39,7 +39,7 @@ pub spec fn are_from(all: [Journey], occupations: [Occupation]) -> Bool {
   }
 }
 
-spec fn stay_at(all: [Journey], journey: Int, stay: Int) -> Occupation? {
+pub spec fn stay_at(all: [Journey], journey: Int, stay: Int) -> Occupation? {
   try (try all.get(journey)).stays.get(stay)
 }
 

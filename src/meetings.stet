@@ -1,5 +1,6 @@
 // Finds where two trains stood side by side and got past each other.
 import ./holds { Movements, Step }
+import ./journeys { Journey }
 import ./layout { Layout, Track }
 import ./records { Id }
 
@@ -17,11 +18,27 @@ pub data Meeting {
 // The seconds that a train stood for each occupation of the section ahead.
 type Waits = Map<Id, Int>
 
+// The two trains were on the two tracks of one block.
+spec fn is_side_by_side(met: Meeting, all: [Journey]) -> Bool {
+  holds.stay_at(all, met.first.journey, met.first.stay) is some(first)
+    and holds.stay_at(all, met.second.journey, met.second.stay) is some(second)
+    and first.section.block == second.section.block
+    and first.section.track != second.section.track
+}
+
 // Returns the meetings in order of time.
 pub fn find(movements: Movements, line: Layout) -> List<Meeting> {
+  claim every met in result { is_side_by_side(met, movements.journeys) }
+
   var found = List<Meeting>(), latest = Map<(Size, Track), Id>()
   var waits = Map<Step, Waits>()  // kept, since a stabled train may meet thousands in one stay
   for occupation in movements.occupations {
+    invariant every met in found { is_side_by_side(met, movements.journeys) }
+    invariant every key, id in latest {
+      movements.occupations.get(id) is some(each)
+        and (each.section.block, each.section.track) == key
+    }
+
     section = occupation.section
     other_track: Track = if section.track is :main { :side } else { :main }
     if latest.get((section.block, other_track)) is some(beside)
