@@ -105,8 +105,9 @@ been paired into occupations, and end before the report is worded.
 - (5) In each section, the delays put down to others come to no more than the train lost there. Each
   delay's cause had been in the section ahead, or was the train's own incoming journey. The delay is
   no longer than from when the train was due until the cause was out of the way: until it cleared
-  that section, entered the next if that clear was lost, or came in. That every hold is found, and
-  that none is counted twice, is only tested.
+  that section, entered the next if that clear was lost, or came in. Each cause's last hold on the
+  train ends exactly then. That every hold is found, that it begins when it should, and that its
+  seconds are all blamed and none twice, is only tested.
 - (6) Each timetable row is part of exactly one named journey's booked run, or of one departure not
   seen. A named journey leaves its first row's origin in its direction, no more than 5 minutes early
   or `--max-delay` late. The proof begins once the rows have been read and joined at booked stops.

@@ -135,6 +135,11 @@ pub fn Movements.holds(self, step: Step) -> List<Hold> {
     @release(step, hold.cause) is some(time) and hold.until <= time
   }
 
+  // A fault may divide a wait, but each cause's last hold ends exactly when it got out of the way.
+  claim every i, hold in result {
+    if is_last_for_its_cause(result, i) { @release(step, hold.cause) == hold.until }
+  }
+
   claim every hold in result { hold.cause is :inbound(_) or @stay(step).start <= hold.from }
 
   stay = @stay(step)
@@ -156,6 +161,12 @@ pub fn Movements.holds(self, step: Step) -> List<Hold> {
   holds + spread(obstacles, stay.start, was_waiting)
 }
 
+spec fn is_last_for_its_cause(holds: [Hold], at: Int) -> Bool {
+  require 0 <= at < holds.size
+
+  every later in at + 1..holds.size { holds[later].cause != holds[at].cause }
+}
+
 spec fn is_part_of(hold: Hold, obstacles: [Hold]) -> Bool {
   any obstacle in obstacles {
     hold.cause == obstacle.cause and hold.until <= obstacle.until
@@ -167,10 +178,24 @@ spec fn is_part_of(hold: Hold, obstacles: [Hold]) -> Bool {
 fn spread(obstacles: [Hold], arrived: Time, was_waiting: Bool) -> List<Hold> {
   proved require every obstacle in obstacles { obstacle.until > arrived }
   claim every hold in result { arrived <= hold.from and is_part_of(hold, obstacles) }
+  claim every i, hold in result {
+    if is_last_for_its_cause(result, i) {
+      any obstacle in obstacles {
+        hold.cause == obstacle.cause and hold.until == obstacle.until
+      }
+    }
+  }
 
   var holds = List<Hold>(), awaited: Hold? = none
   for i, obstacle in reverse obstacles {
-    invariant if awaited is some(train) { obstacles.has(train) }
+    invariant if awaited is some(train) {
+      obstacles.has(train) and any hold in holds { hold.cause == train.cause }
+    }
+
+    invariant every j, hold in holds {
+      (any k in 0..j { holds[k].cause == hold.cause })
+        or any each in obstacles { hold.cause == each.cause and hold.until == each.until }
+    }
 
     since = if i == 0 { arrived } else { obstacles[i - 1].until }
     if was_waiting and obstacle.cause is :train(_) {

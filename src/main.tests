@@ -323,6 +323,33 @@ test "a train that's still in a loop when the records end has its meetings liste
   })
 }
 
+test "a wait around a fault lasts until the other train has cleared the way" with scenarios {
+  trains: List<Text> = [
+    "A1 06:59-07:00:10, T1 07:00-07:03:10, B2 07:03-07:13:40, T2 07:13:30-07:16:40, "
+      + "C2 07:16:30-07:18:30",
+    "T2 07:08-07:08:05",
+    "C1 07:09-07:10:10, T2 07:10-07:13:10, B1 07:13-07:14:10, T1 07:14-07:17:10, A1 07:17-07:19",
+  ]
+  on_short_line(trains, "101 Aby Carr 07:00, 202 Carr Aby 07:00", () => {
+    expect printed("MEETINGS")
+      == "1970-01-01 07:13:00  Bruck  101 waited 9m05s on the side track B2 for 202 to cross"
+    expect printed("LATE ARRIVALS") == """
+      101 reached Carr 9m30s late, at 1970-01-01 07:16:30
+           +4m  at Bruck, waiting for 202
+           +5s  at Bruck, held by unexplained occupancy of T2
+        +5m05s  at Bruck, waiting for 202
+          +20s  lost on the way, on balance
+        202 reached Bruck 10m late, at 1970-01-01 07:13:00
+          +10m  at Carr, leaving late
+
+      202 reached Aby 10m late, at 1970-01-01 07:17:00
+        +10m  at Carr, leaving late
+      """
+    expect printed("UNEXPLAINED OCCUPANCY")
+      == "1970-01-01 07:08:00  T2  occupied until 1970-01-01 07:08:05"
+  })
+}
+
 test "each kind of failure has its exit code" with scenarios {
   with_files("Z 0-5", "", () => {
     expect run_command(files) == CommandResult {
