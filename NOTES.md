@@ -1,24 +1,7 @@
 # Notes
 
 ## Open questions about the spec
-- **Does the first claim on a departure come before keeping the named journeys the same?** It does
-  now. A late train that ended at its booked destination used to lose its name at times to one that
-  went somewhere else. Mending that can change which journeys are named, but only on days with such
-  a train.
-- **Should a train that turns back short give way to one that's lost, still running or goes on?**
-  They compete for the leftover departures by time alone, since the journeys that get names have to
-  stay the same. So the one that turns back may take a departure that the other would have had
-  without it. Giving way would change which journeys are named.
-- **Should the timetable help to choose between two readings of the records?** Say that one train
-  turns back at a loop, and another that ended there is taken off the line while the first is still
-  in the next section. That also reads as one train going on and the other vanishing, which is
-  what's printed, even if the timetable books the turn.
-- **Should a train be followed through a faulty section?** These faults lose it today, and the rest
-  of its run is unlisted and unexplained. Bridging them would be a guess, with limits to choose.
-  - A section clears for a moment under the train, even within one second.
-  - A section stays occupied behind it until after the next has cleared, or its last clear is lost.
-  - The other track of a loop is occupied for longer than a flicker, just as it enters or leaves.
-  - The section behind a mid-line origin flickers just before the train appears there.
+None.
 
 ## Rules that must always hold
 1. A train moves only between connected sections.
@@ -50,13 +33,21 @@
   joined to its start or end.
 - A train is never carried across a section that didn't report it. Its journey stops there, and
   where it shows up again is unexplained, and is followed as an unlisted train.
+- A train isn't followed through a faulty section. These faults lose it, and the rest of its run is
+  unlisted and unexplained:
+  - A section clears for a moment under the train, even within one second.
+  - A section stays occupied behind it until after the next has cleared, or its last clear is lost.
+  - The other track of a loop is occupied for longer than a flicker, just as it enters or leaves.
+  - The section behind a mid-line origin flickers just before the train appears there.
 - A train may begin at an end of the line, at its timetabled origin or before the records. Any
   other beginning is unexplained, even at a booked stop of the run that it ends up named for. So is
   an occupation that never moves, wherever it is.
 - A train that the timetable doesn't list isn't unexplained if it comes in at an end of the line.
   It's followed without a name, since others may wait for it.
 - Where the records allow two readings, the one with fewer trains appearing, vanishing and turning
-  back is printed, as far as a search finds it. The timetable has no say in that.
+  back is printed, as far as a search finds it. The timetable has no say in that, even if it books
+  a turn. So a train that turns back just as another is taken off the line beside it may be printed
+  as going on, and the other as vanishing.
 - If two trains enter a loop together and leave it together, the records can't say which took which
   track. The closer fit in time is printed. The same goes for two that pass a crossover side by
   side, and those may get each other's journeys from there on.
@@ -67,7 +58,10 @@
 - A train that ends at a departure's destination has the first claim on it, even if it's so late
   that it leaves after the next one's time. The departures that no such train can take go to the
   other trains from that origin, by time. That settles which journeys are named, for which
-  destination, and which departures are seen.
+  destination, and which departures are seen. The first claim holds even if it leaves unlisted a
+  train that went somewhere else.
+- A train that turns back short doesn't give way to one that's lost, still running or goes on. They
+  compete for the leftover departures by time alone.
 - Punctual means from 1 minute early to 3 minutes late. If a train leaves punctually for a departure
   to some place, and goes on punctually for one that begins there, it counts as ending at that place
   (the nearest, if several) for the first claim. That doesn't apply if it also left punctually for a
