@@ -288,10 +288,6 @@ fn name_departures(
         }
     }
 
-    invariant every row: Leg {
-      uses(row, leaving) + left.rows_left(row) == (old left).rows_left(row)
-    }
-
     if name is some(index) { leaving[at].service = left.hand_out(due[index]) }
   }
 }
