@@ -72,11 +72,11 @@ trains.** If the 07:00 is canceled, the 08:00 is on time and an extra leaves at 
 the 07:00 an hour late and the 08:00 half an hour late. To avoid that, lower `--max-delay`, or remove
 the canceled row from the timetable.
 
-**A train that goes on under a new name** looks just like a through train, so one rule decides. If it
-leaves punctually for a departure to some place, and goes on punctually for one that begins there,
-it counts as ending there, unless it also left punctually for one to where it finally stops.
+**A train that goes on under a new name** looks just like a through train, so one rule decides. If
+it leaves punctually for a departure to some place, and goes on punctually for one that begins
+there, it counts as ending there, unless it also left punctually for one to where it finally stops.
 Punctual means from 1 minute early to 3 minutes late. The rule can be wrong either way:
-- A train that's over 3 minutes late or 1 minute early at either place still takes the name of a
+- A train that's over 3 minutes late or 1 minute early at either place can still take the name of a
   canceled through train that was due up to `--max-delay` before it.
 - A late through train that happens to keep the times of two canceled departures gets their names.
 
@@ -120,8 +120,9 @@ been paired into occupations, and end before the report is worded.
 - Each link of a trace after the first is about a train that delayed a link above it, and follows
   that train as far as the place where it did. That no cause is left out is only tested.
 
-**Checked on every run:** each move that's chosen for a train is a possible one, and no train splits
-or merges. Rules 1 and 2 rest on the first of those checks.
+**Checked on every run:** each move that's chosen for a train is a possible one, no train splits or
+merges, and a booked run goes the way that its first row does. Rules 1 and 2 rest on the first of
+those checks, and the direction in rule 6 on the last.
 
 **Only tested:** everything else, including reading the files, pairing the records, the due times,
 the choice of moves and of names, the waits at meetings and the printing.
@@ -129,7 +130,7 @@ the choice of moves and of names, the waits at meetings and the printing.
   stops, and trains that start, end and turn back in mid-line. On days when every train finishes and
   none move too close together to tell apart, each printed name, wait, blame and link of a trace is
   compared with what really happened. A wait to be overtaken comes up on only about one day in 25.
-  Those days are also cut short at each meeting, to check the meetings of trains that are still there.
+  Those days are also cut short at each meeting, to check the trains that are still there.
 - Trains that go on under a new name have fixed cases, and a check that new names change no meeting.
 - The rules are also checked on crowded days, and with flickers and lost records, and so is that a
   flicker costs no train a move. The names are compared with a slow model, on random hours of close,
