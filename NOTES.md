@@ -1,7 +1,10 @@
 # Notes
 
 ## Open questions about the spec
-None.
+- **Is a wait that a fault divides one wait or two, for `--causes`?** The journey prints it as two
+  changes, so it's taken as two, and each copies the other train's largest shares afresh. A flicker
+  in mid-wait can therefore hand on a share twice, where an undivided wait would have moved on to
+  the smaller shares, the train's own or a new cause. The totals add up either way.
 
 ## Rules that must always hold
 1. A train moves only between connected sections.
@@ -15,6 +18,10 @@ None.
 7. In the finished report, trains named for the same origin and destination leave in the
    timetable's order.
 8. Trains are listed as meeting only on the two tracks of one stretch.
+9. Every second of a late arrival goes to exactly one original cause. So its shares add up to its
+   lateness, and all four parts of `--causes` give the same total.
+10. A train gets a share in a cause only by being delayed by it directly, or by waiting for a train
+    that carried it.
 
 ## Other rules that a user would notice
 **Records**
@@ -107,3 +114,31 @@ None.
   The time to turn around, like the time to restart after any wait, is the departing train's own.
 - A trace stops at an unlisted train, or at one that was less late than `--late`. After ten links,
   it refers to an earlier trace where it can.
+
+**Shares of lateness (`--causes`)**
+- A named train's lateness is always divided into shares, one for each original cause. On time or
+  early, it has none. Its changes are taken in the order that its journey prints them.
+- Leaving late, losing time in a section and a wait for an unlisted train are each a new cause.
+- A gain comes off the smallest shares first. Using up early running changes none.
+- Time held by unexplained occupancy goes to that occupation, one cause however many trains it held.
+- A wait for a named train goes first to that train's causes, as they stood when it left the section
+  that was needed, or ended its journey there. The rest goes to the waiting train's own, as they
+  stood before this wait. From each train, the largest shares are copied first, none for more than
+  its size, and nothing if it was then less late than `--late`. What's still left is a new cause.
+- "Coming in as" a train counts as a wait for it, whether it's named or unlisted.
+- A cause's time is when its train left that section, or when the occupation began. Causes with the
+  same wording and time are one. Of equal shares or totals, the earlier cause counts as larger, and
+  then the wording that's first in character order.
+
+**The ranking (`--causes`)**
+- Only the shares on arrival of the arrivals that the report traces are counted, and a cause with
+  none there is left out. A named journey that didn't reach its destination is unfinished, and still
+  hands on its causes.
+- Knock-on is the part that fell on journeys which the cause didn't itself delay directly. If it did
+  delay one directly, none of that journey's share in it is knock-on, however it came.
+- A train's row covers its name on all days, and has only its leaving late and losing time. Other
+  causes go in `(unexplained)`, `(unlisted)` for waits for unlisted trains, and `(other waits)`.
+- A cause's place is as a trace gives it: its row's place in the layout, or else that row's main
+  section. That holds for an occupation too, even of the side track.
+- Both tables go by largest total, and then by character order. The causes go by largest total, each
+  with its shares in order of arrival. An empty part says "none".
