@@ -10,21 +10,27 @@ import ./records { Log, Occupation, Record }
 import ./timetable { Service }
 import ./traces { Link, Trace }
 
-type Report {
+pub type Report {
   line: read Layout,
-  movements: Movements,
-  names: List<Text>,       // for each journey
-  ledgers: List<Ledger?>,  // the same
+  pub readonly movements: Movements,
+  pub readonly names: List<Text>,       // for each journey
+  pub readonly ledgers: List<Ledger?>,  // the same
+}
+
+pub fn Report.new(line: Layout, traffic: Traffic, log: Log) -> Report {
+  proved require holds.are_from(traffic.journeys, log.occupations)
+
+  movements = Movements(log.occupations, traffic.journeys)
+  ledgers = List.filled_by(traffic.journeys.size, i => ledger.of_journey(movements, i))
+  Report { line, movements, names: names(traffic.journeys), ledgers }
 }
 
 pub fn text(line: Layout, traffic: Traffic, log: Log, late: Int) -> Text {
   proved require holds.are_from(traffic.journeys, log.occupations)
 
-  movements = Movements(log.occupations, traffic.journeys)
-  met = meetings.find(movements, line)
-  ledgers = List.filled_by(traffic.journeys.size, i => ledger.of_journey(movements, i))
-  late_arrivals = traces.late_arrivals(traffic.journeys, ledgers, late)
-  report = Report { line, movements, names: names(traffic.journeys), ledgers }
+  report = Report(line, traffic, log)
+  met = meetings.find(report.movements, line)
+  late_arrivals = traces.late_arrivals(traffic.journeys, report.ledgers, late)
   parts = [
     part("JOURNEYS", List.filled_by(traffic.journeys.size, i => report.journey(i)).join("\n")),
     part("MEETINGS", table_of(met.map(each => report.meeting(each)))),
@@ -62,11 +68,11 @@ fn table_of(rows: [List<Text>]) -> Text { unicode.format_table(rows, []) }
 fn indented(lines: Str) -> Text { lines.lines().map(each => "  {each}\n").join("") }
 
 // The block's place, or else its main section.
-fn Report.place(self, block: Size) -> Str {
+pub fn Report.place(self, block: Size) -> Str {
   @line.blocks[block].place else @line.blocks[block].main
 }
 
-fn Report.section(self, stay: Occupation) -> Text { @line.name(stay.section) }
+pub fn Report.section(self, stay: Occupation) -> Text { @line.name(stay.section) }
 
 fn Report.journey(self, index: Size) -> Text {
   journey = @movements.journeys[index]
@@ -115,7 +121,7 @@ fn Report.changes(self, entry: Entry, is_origin: Bool) -> Text {
   parts.join(", ")
 }
 
-fn Report.reason(self, cause: Cause) -> Text {
+pub fn Report.reason(self, cause: Cause) -> Text {
   match cause {
     :train(step) => "waiting for {@names[step.journey]}"
     :inbound(step) => "coming in as {@names[step.journey]}"
