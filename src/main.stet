@@ -5,6 +5,7 @@ import system
 import ./clock { Seconds }
 import ./journeys
 import ./layout
+import ./ranking
 import ./records
 import ./report
 import ./sheet { Mistake }
@@ -20,6 +21,7 @@ data Options {
   records: cli.File,      // CSV with the columns time, section and state
   late: Limit = 1m,       // how late an arrival has to be for it to be traced
   max_delay: Limit = 2h,  // how late a train can leave its origin and still be named
+  causes: Bool,           // rank the original causes of lateness, in place of the report
 }
 
 Options is cli.Cli {
@@ -43,7 +45,13 @@ fn run(options: Options) {
   paths = tracking.follow(log.occupations, line)
   traffic = journeys.identify(paths, services, line, Seconds(options.max_delay.seconds()))
   late = max(options.late.seconds(), 1)  // With --late 0s, a train that's on time still isn't late.
-  io.with_stdout(print => print(report.text(line, traffic, log, late))) catch e {
+  text = if options.causes {
+    ranking.text(line, traffic, log, late)
+  } else {
+    report.text(line, traffic, log, late)
+  }
+
+  io.with_stdout(print => print(text)) catch e {
     fail Failure { exit_code: 3, message: "the report is incomplete: {e.text()}" }
   }
 }

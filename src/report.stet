@@ -59,7 +59,7 @@ fn names(all: [Journey]) -> List<Text> {
   })
 }
 
-fn part(title: Str, body: Str) -> Text {
+pub fn part(title: Str, body: Str) -> Text {
   "{title}\n{if body.is_empty() { "none\n" } else { body }}"
 }
 
@@ -179,14 +179,20 @@ fn Report.late_arrival(self, chain: Trace) -> Text {
   @link(chain.links[0]) + indented(chain.links[1..].map(link => @link(link)).join(""))
 }
 
+// Says where a named train got to with this many of its ledger's entries, when, and how late.
+pub fn Report.reached(self, journey: Size, entries: Size) -> Text {
+  account = @ledgers[journey] else panic("only a train from the timetable can be late")
+  stay = @movements.journeys[journey].stays[entries]
+  "{@names[journey]} reached {@place(stay.section.block)} "
+    + "{lateness(account.entries[entries - 1].lateness)}, at {clock.date_and_time(stay.start)}\n"
+}
+
 // Says how late a train was by some point, with the gains and losses that add up to that.
 fn Report.link(self, link: Link) -> Text {
   journey = @movements.journeys[link.journey]
   account = @ledgers[link.journey] else panic("a trace has only trains from the timetable")
   entries = account.entries[..link.entries]
-  reached = journey.stays[link.entries]
-  heading = "{@names[link.journey]} reached {@place(reached.section.block)} "
-    + "{lateness(entries[link.entries - 1].lateness)}, at {clock.date_and_time(reached.start)}\n"
+  heading = @reached(link.journey, link.entries)
   if not link.is_late { return heading }
 
   var rows = List<List<Text>>()

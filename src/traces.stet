@@ -47,18 +47,22 @@ spec fn is_chain(links: [Link], ledgers: [Ledger?]) -> Bool {
   }
 }
 
-// Returns a trace for each train that arrived at least `late` seconds late, in order of arrival.
-pub fn late_arrivals(all: [Journey], ledgers: [Ledger?], late: Int) -> List<Trace> {
-  claim every each in result { is_chain(each.links, ledgers) }
-
-  arrivals = List
-    .filled_by(all.size, i => i)
+// Lists the journeys that arrived at least `late` seconds late, in order of arrival.
+pub fn arrived_late(all: [Journey], ledgers: [Ledger?], late: Int) -> List<Size> {
+  List
+    .filled_by(all.size, i => Size(i))
     .filter(
       i => all[i].has_arrived() and ledgers[i] is some(each) and each.final_lateness() >= late
     )
     .sorted_by(i => all[i].last_stay().id)
+}
+
+// Returns a trace for each of those.
+pub fn late_arrivals(all: [Journey], ledgers: [Ledger?], late: Int) -> List<Trace> {
+  claim every each in result { is_chain(each.links, ledgers) }
+
   var traced = Map<Size, Traced>()
-  arrivals.map(
+  arrived_late(all, ledgers, late).map(
     i => follow_back(Step { journey: i, stay: all[i].stays.size - 1 }, ledgers, late, edit traced)
   )
 }
