@@ -1,6 +1,8 @@
 // These tests check the rules in NOTES.md on whole simulated days, whose records may be damaged.
+import ./convention
 import ./holds { Hold, Step }
 import ./railway { Kind }
+import ./ranking
 import ./tracking
 import ./truth { Point, Reason, Truth, finished_day }
 
@@ -203,6 +205,17 @@ test "the figures that are printed add up" (seed: Int, damage: Damage) {
   for block in blocks {
     expect if block[0] > 0 { block[1..].sum() == block[0] } else { block.size == 1 }
   }
+}
+
+test "the ranking of causes is that of a slow model, which follows each second" (
+  seed: Int,
+  damage: Damage,
+) {
+  day = analyze(seed, each(Kind.all), damage)
+  late = each(1, 300)
+  printed = ranking.text(day.line, day.traffic, day.log, late)
+  expect printed.lines().map(line => line.words().list().join(" "))
+    == convention.ranking(day.line, day.traffic, day.log, late)
 }
 
 // The tests below compare the printed report with what really happened.
