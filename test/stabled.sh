@@ -52,6 +52,13 @@ try 'a named train on its way' 34000 '1,Aby,Carr,2027-01-01 00:01' "$comes" "$go
 try 'a named train at its origin' 2 '1,Bruck,Carr,2027-12-21 03:40' "$goes"
 try 'a stuck section' 0 '' ''
 
+# A named train on its way collects a share from each of the unlisted trains that it waits for.
+printf '%s\n' train,from,to,departs '1,Aby,Carr,2027-01-01 00:01' > timetable.csv
+printf '%s\n' "$comes" "$goes" | cat records.csv - > all.csv
+timeout 20 "$PROGRAM" --causes --max-delay 1m layout.csv timetable.csv all.csv > report
+count=$(grep -c 'from 1 at Bruck, waiting for unlisted' report || true)
+[ "$count" = 34000 ] || { echo "expected 34000 causes, but got $count"; exit 1; }
+
 # Without its clear, a named train is still there when the records end. The short --max-delay keeps
 # its name from the trains that reach Carr.
 printf '%s\n' train,from,to,departs '1,Aby,Carr,2027-01-01 00:01' > timetable.csv

@@ -50,3 +50,34 @@ expect_count 17000 'P10 .* on the side track S10 for .* to cross'
 expect_count 34000 '^[0-9]* reached '
 expect_count 3 '^none$'
 expect_count 1 'traced farther above, under 33996 at 2027-12-21 03:54:10'
+
+# The first day's late starts are handed on all year. Ranking them takes about as long as the
+# report, unless the work for each arrival grows with the chain behind it.
+timeout 60 "$PROGRAM" layout.csv timetable.csv records.csv --causes > report
+expect_count 1 '^34000 of 34000 arrivals late, by 10483h20m in all'
+expect_count 1 '^2243h07m30s from 0 at P20, leaving late, at 2027-01-01 00:28:20$'
+
+# Every arrival is 18m30s late, and its shares add up to that. So does each part, for them all.
+awk '
+function seconds(text,   total, unit) {
+  while (match(text, /[hms]/)) {
+    unit = substr(text, RSTART, 1)
+    total += substr(text, 1, RSTART - 1) * (unit == "h" ? 3600 : unit == "m" ? 60 : 1)
+    text = substr(text, RSTART + 1)
+  }
+  return total
+}
+
+/^(BY|CAUSES)/ { part = $0; next }
+part ~ /^BY/ && NF == 4 && $3 != "total" { totals[part] += seconds($3) }
+part == "CAUSES" && $2 == "from" { totals[part] += seconds($1) }
+part == "CAUSES" && $3 == "reached" { shares[$2] += seconds($1) }
+
+END {
+  for (train in shares) if (shares[train] == 1110) arrivals++
+  for (part in totals) if (totals[part] == 34000 * 1110) parts++
+  if (arrivals != 34000 || parts != 3) {
+    print "only " arrivals + 0 " arrivals and " parts + 0 " parts add up"
+    exit 1
+  }
+}' report
