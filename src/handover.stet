@@ -1,8 +1,8 @@
 // Follows every named train's shares of lateness, as its waits hand them from one to another.
 import ./holds { Movements, Step }
 import ./ledger { Entry, Ledger }
-import ./roots { Roots }
-import ./shares { Share, Shares }
+import ./roots { Loss, Roots }
+import ./shares { RootId, Share, Shares }
 
 // A journey's shares after this many of its ledger's entries.
 pub data Progress { entries: Size, shares: Shares }
@@ -10,23 +10,103 @@ pub data Progress { entries: Size, shares: Shares }
 pub type Handover {
   pub readonly journeys: List<Progress>,
   // What a train offered as it left a stay. Only as much is kept as its longest wait can copy.
+  pub readonly offers: Map<Step, List<Share>>,
+}
+
+// How late a train was after this many entries, or 0 if it was early.
+spec fn late_by(account: Ledger, entries: Int) -> Int {
+  max(account.entries.get(entries - 1)?.lateness else 0, 0)
+}
+
+// In this stay, the cause delayed the train directly, or was offered by one that it waited for.
+spec fn came_in_stay(
+  root: RootId,
+  step: Step,
+  entry: Entry,
   offers: Map<Step, List<Share>>,
+  ledgers: [Ledger?],
+  roots: Roots,
+) -> Bool {
+  (entry.own > 0 and roots.ids.get(Loss { step, held_by: none }) == root)
+    or any delay in entry.delays {
+      (delay.cause is not :booked_time
+          and roots.ids.get(Loss { step, held_by: delay.cause }) == root)
+        or (delay.cause is :train(other) | :inbound(other)
+          and ledgers.get(other.journey) is some(some(theirs))
+          and offers.get(Step { ..other, stay: min(other.stay, theirs.entries.size - 1) })
+            is some(offered)
+          and shares.has_share(offered, root))
+    }
+}
+
+spec fn came_by(
+  root: RootId,
+  journey: Size,
+  entries: Int,
+  offers: Map<Step, List<Share>>,
+  ledgers: [Ledger?],
+  roots: Roots,
+) -> Bool {
+  ledgers.get(journey) is some(some(account)) and any stay, entry in account.entries {
+    stay < entries and came_in_stay(root, Step { journey, stay }, entry, offers, ledgers, roots)
+  }
+}
+
+// Every share that a train has, or offered on its way, had come to it by then.
+spec fn Handover.is_earned(self, ledgers: [Ledger?], roots: Roots) -> Bool {
+  (every journey, progress in @journeys {
+    every root, _ in progress.shares.sizes {
+      came_by(root, journey, progress.entries, @offers, ledgers, roots)
+    }
+  })
+    and every step, offered in @offers {
+      every share in offered {
+        came_by(share.root, step.journey, step.stay + 1, @offers, ledgers, roots)
+      }
+    }
+}
+
+spec fn Handover.adds_up(self, ledgers: [Ledger?]) -> Bool {
+  @journeys.size == ledgers.size and every journey, progress in @journeys {
+    if ledgers[journey] is some(account) {
+      progress.entries <= account.entries.size
+        and progress.shares.total == late_by(account, progress.entries)
+    }
+  }
 }
 
 // Takes each named journey to its end.
 pub fn follow(movements: Movements, ledgers: [Ledger?], roots: Roots, late: Int) -> Handover {
+  claim result.journeys.size == ledgers.size and every journey, progress in result.journeys {
+    if ledgers[journey] is some(account) {
+      progress.entries == account.entries.size
+        and progress.shares.total == max(account.final_lateness(), 0)
+    }
+  }
+
+  claim result.is_earned(ledgers, roots)
+
   start = Progress { entries: 0, shares: Shares() }
   var handover = Handover { journeys: List.filled(ledgers.size, start), offers: Map() }
 
   // Two trains may each wait for the other in turn, so they can't be taken one by one. But a train
   // is always out of the way before the one that waited goes on, so the order of time will do.
   waits = longest_waits(ledgers)
-  for step in waits.keys().sorted_by(step => movements.next_stay(step).id) {
+  steps = waits.keys().sorted_by(step => movements.next_stay(step).id)
+  for at, step in steps {
+    invariant handover.adds_up(ledgers) and handover.is_earned(ledgers, roots)
+    invariant every k in at..steps.size { not handover.offers.has(steps[k]) }
+
     handover.advance(step.journey, step.stay + 1, ledgers, roots, late)
     handover.offers[step] = handover.journeys[step.journey].shares.offer(waits[step], late)
   }
 
   for journey, listed in ledgers {
+    invariant handover.adds_up(ledgers) and handover.is_earned(ledgers, roots)
+    invariant every done in 0..journey {
+      if ledgers[done] is some(account) { handover.journeys[done].entries == account.entries.size }
+    }
+
     if listed is some(account) {
       handover.advance(journey, account.entries.size, ledgers, roots, late)
     }
@@ -66,10 +146,20 @@ fn Handover.advance(
   late: Int,
 ) {
   require @journeys[journey].entries <= entries
+  proved require @adds_up(ledgers) and @is_earned(ledgers, roots)
+  claim @adds_up(ledgers) and @is_earned(ledgers, roots) and identical(@offers, old @offers)
+  claim every each, progress in @journeys {
+    progress.entries == if each == journey { entries } else { (old @journeys)[each].entries }
+  }
 
   account = ledgers[journey] else panic("only a named train has shares")
   edit progress = @journeys[journey]
   for stay in progress.entries..entries {
+    invariant stay <= account.entries.size and progress.shares.total == late_by(account, stay)
+    invariant every root, _ in progress.shares.sizes {
+      came_by(root, journey, stay, @offers, ledgers, roots)
+    }
+
     step = Step { journey, stay }
     share_out(edit progress.shares, step, account.entries[stay], @offers, ledgers, roots, late)
   }
@@ -87,7 +177,17 @@ fn share_out(
   roots: Roots,
   late: Int,
 ) {
-  for delay in entry.delays {
+  claim shares.total == max(old shares.total + ledger.time_held(entry.delays) + entry.own, 0)
+  claim every root, _ in shares.sizes {
+    (old shares.sizes).has(root) or came_in_stay(root, step, entry, offers, ledgers, roots)
+  }
+
+  for at, delay in entry.delays {
+    invariant shares.total == old shares.total + ledger.time_held(entry.delays[..at])
+    invariant every root, _ in shares.sizes {
+      (old shares.sizes).has(root) or came_in_stay(root, step, entry, offers, ledgers, roots)
+    }
+
     if delay.cause is :booked_time { continue }
 
     root = roots.id(step, delay.cause)

@@ -24,8 +24,20 @@ pub type Ledger { pub readonly entries: List<Entry> }
   claim every k in 1..@entries.size {
     @entries[k - 1].lateness + change_of(@entries[k]) == @entries[k].lateness
   }
+  claim every k, entry in @entries {
+    adds_up_while_late(entry, if k == 0 { 0 } else { @entries[k - 1].lateness })
+  }
 
 spec fn change_of(entry: Entry) -> Int { entry.own + entry.delays.sum(delay => delay.seconds) }
+
+// Using up early running never makes a train late, and comes before anything that does.
+pub spec fn adds_up_while_late(entry: Entry, lateness_before: Int) -> Bool {
+  max(max(lateness_before, 0) + time_held(entry.delays) + entry.own, 0) == max(entry.lateness, 0)
+}
+
+pub spec fn time_held(delays: [Delay]) -> Int {
+  delays.sum(delay => if delay.cause is :booked_time { 0 } else { delay.seconds })
+}
 
 // The delays in a stay come to no more than was lost there. Each one's cause was in the train's
 // way, and is blamed only for time while it was, after the train was due to leave.
@@ -116,9 +128,11 @@ pub fn Ledger.totals(self) -> Totals {
 // time from then until it did leave is shared out in order: to the timetable if it was early, then
 // to each hold, and what's left to the train itself.
 fn settle(passage: Passage, lateness_before: Int) -> Entry {
+  proved require every hold in passage.holds { hold.cause is not :booked_time }
   spec lost = passage.left - passage.due - lateness_before
   claim result.lateness == passage.left - passage.due
   claim result.own + result.delays.sum(delay => delay.seconds) == lost
+  claim adds_up_while_late(result, lateness_before)
 
   // Others are blamed for no more than was lost, and never for a gain.
   claim result.delays.sum(delay => delay.seconds) <= max(lost, 0)
@@ -139,7 +153,10 @@ fn settle(passage: Passage, lateness_before: Int) -> Entry {
     delays.push(Delay { cause: :booked_time, seconds: settled - on_pace })
   }
 
+  spec early_running = settled - on_pace
   for hold in passage.holds {
+    invariant time_held(delays) == delays.sum(delay => delay.seconds) - early_running
+
     from = max(hold.from, settled)
     until = min(hold.until, passage.left)
     if from < until {
