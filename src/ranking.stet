@@ -5,9 +5,10 @@ import ./handover
 import ./holds
 import ./journeys { Traffic }
 import ./layout { Layout }
+import ./ledger { Ledger }
 import ./records { Log }
 import ./report { Report, part }
-import ./roots { Owner, Root }
+import ./roots { Owner, Root, Roots }
 import ./shares { RootId, Shares }
 import ./traces
 
@@ -21,36 +22,96 @@ data Ranked { root: RootId, total: Int = 0, knock_on: Int = 0, portions: List<Po
 
 data Row { label: Text, causes: Int = 0, total: Int = 0, knock_on: Int = 0 }
 
+data Ranking {
+  arrivals: List<Size>,  // the late ones' journeys
+  total: Int,
+  by_train: List<Row>,
+  by_place: List<Row>,
+  causes: List<Ranked>,
+}
+
 pub fn text(line: Layout, traffic: Traffic, log: Log, late: Int) -> Text {
   proved require holds.are_from(traffic.journeys, log.occupations)
 
   findings = Report(line, traffic, log)
   found = roots.find(findings)
-  followed = handover.follow(findings.movements, findings.ledgers, found, late)
-  arrivals = traces.arrived_late(traffic.journeys, findings.ledgers, late)
-    .map(journey => Arrival { journey, shares: followed.journeys[journey].shares })
-  causes = rank(arrivals, found.all)
-  reached =
-    arrivals.map(each => findings.reached(each.journey, followed.journeys[each.journey].entries))
+  ranking = Ranking(findings, found, late)
+  reached = ranking.arrivals.map(i => findings.reached(i, traffic.journeys[i].stays.size - 1))
+  paragraphs = ranking.causes.map(each => paragraph(each, found.all[each.root], reached))
   parts = [
-    summary(arrivals, traffic),
-    part("BY TRAIN", table_of("train", add_up(causes, id => label(found.all[id].owner)))),
-    part("BY PLACE", table_of("place", add_up(causes, id => found.all[id].place))),
-    part("CAUSES", causes.map(each => paragraph(each, found.all[each.root], reached)).join("\n")),
+    summary(ranking, traffic),
+    part("BY TRAIN", table_of("train", ranking.by_train)),
+    part("BY PLACE", table_of("place", ranking.by_place)),
+    part("CAUSES", paragraphs.join("\n")),
   ]
   parts.join("\n")
 }
 
+spec fn lateness_of(journey: Size, ledgers: [Ledger?]) -> Int {
+  if ledgers.get(journey) is some(some(account)) {
+    max(account.entries[account.entries.size - 1].lateness, 0)
+  } else {
+    0
+  }
+}
+
+// How much of one late arrival is listed under this cause.
+spec fn share_in(cause: Ranked, arrival: Int) -> Int {
+  cause.portions.sum(portion => if portion.arrival == arrival { portion.seconds } else { 0 })
+}
+
+spec fn adds_up(cause: Ranked) -> Bool {
+  cause.total == cause.portions.sum(portion => portion.seconds)
+    and 0 <= cause.knock_on <= cause.total
+}
+
+fn Ranking.new(findings: Report, found: Roots, late: Int) -> Ranking {
+  // Every second of each late arrival is listed under one cause.
+  claim every at, journey in result.arrivals {
+    result.causes.sum(cause => share_in(cause, at)) == lateness_of(journey, findings.ledgers)
+  }
+
+  // All four parts give the same total.
+  claim result.total == result.arrivals.sum(journey => lateness_of(journey, findings.ledgers))
+  claim result.by_train.sum(row => row.total) == result.total
+  claim result.by_place.sum(row => row.total) == result.total
+  claim result.causes.sum(cause => cause.total) == result.total
+  claim every cause in result.causes { adds_up(cause) }
+
+  followed = handover.follow(findings.movements, findings.ledgers, found, late)
+  late_journeys = traces.arrived_late(findings.movements.journeys, findings.ledgers, late)
+  arrivals =
+    late_journeys.map(journey => Arrival { journey, shares: followed.journeys[journey].shares })
+  causes = rank(arrivals, found.all)
+  Ranking {
+    arrivals: late_journeys,
+    total: arrivals.sum(each => each.shares.total),
+    by_train: add_up(causes, id => label(found.all[id].owner)),
+    by_place: add_up(causes, id => found.all[id].place),
+    causes,
+  }
+}
+
 // Lists the causes that have a share in these arrivals, largest total first.
 fn rank(arrivals: [Arrival], all: [Root]) -> List<Ranked> {
+  claim result.sum(cause => cause.total) == arrivals.sum(each => each.shares.total)
+  claim every at, arrival in arrivals {
+    result.sum(cause => share_in(cause, at)) == arrival.shares.total
+  }
+
+  claim every cause in result { adds_up(cause) }
+
   var causes = Map<RootId, Ranked>()
   for at, arrival in arrivals {
-    for root, seconds in arrival.shares.sizes {
-      edit cause = causes.get_or_insert(root, Ranked { root })
-      cause.portions.push(Portion { arrival: at, seconds })
-      cause.total += seconds
-      if not all[root].delayed.has(arrival.journey) { cause.knock_on += seconds }
+    invariant causes.values().sum(cause => cause.total)
+      == arrivals[..at].sum(each => each.shares.total)
+    invariant every k, each in arrivals {
+      causes.values().sum(cause => share_in(cause, k)) == if k < at { each.shares.total } else { 0 }
     }
+
+    invariant every _, cause in causes { adds_up(cause) }
+
+    count_in(edit causes, at, arrival, all)
   }
 
   var ranked = causes.values()
@@ -58,10 +119,45 @@ fn rank(arrivals: [Arrival], all: [Root]) -> List<Ranked> {
   ranked
 }
 
+fn count_in(edit causes: Map<RootId, Ranked>, at: Size, arrival: Arrival, all: [Root]) {
+  proved require every _, cause in causes { adds_up(cause) }
+  claim every _, cause in causes { adds_up(cause) }
+  claim causes.values().sum(cause => cause.total)
+    == (old causes).values().sum(cause => cause.total) + arrival.shares.total
+  claim every k: Int {
+    causes.values().sum(cause => share_in(cause, k))
+      == (old causes).values().sum(cause => share_in(cause, k))
+        + if k == at { arrival.shares.total } else { 0 }
+  }
+
+  for root, seconds in arrival.shares.sizes {
+    invariant causes.values().sum(cause => cause.total) + _rest.entry_list().sum(each => each.value)
+      == (old causes).values().sum(cause => cause.total) + arrival.shares.total
+    invariant every k: Int {
+      causes.values().sum(cause => share_in(cause, k))
+        == (old causes).values().sum(cause => share_in(cause, k))
+          + if k == at {
+            arrival.shares.total - _rest.entry_list().sum(each => each.value)
+          } else {
+            0
+          }
+    }
+
+    edit cause = causes.get_or_insert(root, Ranked { root })
+    cause.portions.push(Portion { arrival: at, seconds })
+    cause.total += seconds
+    if not all[root].delayed.has(arrival.journey) { cause.knock_on += seconds }
+  }
+}
+
 // Makes a row for each label, largest total first.
 fn add_up(causes: [Ranked], label_of: fn(RootId) -> Text) -> List<Row> {
+  claim result.sum(row => row.total) == causes.sum(cause => cause.total)
+
   var rows = Map<Text, Row>()
-  for cause in causes {
+  for at, cause in causes {
+    invariant rows.values().sum(row => row.total) == causes[..at].sum(each => each.total)
+
     name = label_of(cause.root)
     edit row = rows.get_or_insert(name, Row { label: name })
     row.causes += 1
@@ -81,11 +177,10 @@ fn label(owner: Owner) -> Text {
   }
 }
 
-fn summary(late: [Arrival], traffic: Traffic) -> Text {
+fn summary(ranking: Ranking, traffic: Traffic) -> Text {
   arrived = traffic.journeys.count(each => each.has_arrived())
   unfinished = traffic.journeys.count(each => each.service is not none) - arrived
-  total = late.sum(each => each.shares.total)
-  "{late.size} of {arrived} arrivals late, by {clock.length(total)} in all. "
+  "{ranking.arrivals.size} of {arrived} arrivals late, by {clock.length(ranking.total)} in all. "
     + "Not counted: {unfinished} unfinished, {traffic.unseen.size} not seen.\n"
 }
 
