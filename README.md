@@ -33,10 +33,48 @@ records end".
 |-|-|-|
 | `--late TIME` | `1m` | how late an arrival has to be for it to be traced |
 | `--max-delay TIME` | `2h` | how late a train can leave its origin and still be named |
+| `--causes` | | rank the original causes of lateness, in place of the report |
 
 It exits with 0 after a report, 1 for a mistake in a file, 2 for a wrong option or a file that
 can't be read, and 3 if the report can't be written. A year of 1.4 million records takes about
-3 seconds and 420 MB.
+3 seconds and 420 MB, and about the same with `--causes`.
+
+## Which delays cost the most
+With `--causes`, each late arrival's lateness is divided among its original causes, and those are
+added up and ranked. For the example, it prints:
+
+    3 of 3 arrivals late, by 17m40s in all. Not counted: 0 unfinished, 1 not seen.
+
+    BY TRAIN
+    train  causes   total  knock-on
+    101         1  17m12s     8m52s
+    103         1     28s        0s
+
+    BY PLACE
+    place  causes   total  knock-on
+    Aby         1  17m12s     8m52s
+    Bruck       1     28s        0s
+
+    CAUSES
+    17m12s from 101 at Aby, leaving late, at 2027-01-08 07:09:00
+      8m20s  101 reached Dale 8m20s late, at 2027-01-08 07:25:20
+      7m40s  202 reached Aby 7m40s late, at 2027-01-08 07:32:40
+      1m12s  103 reached Dale 1m40s late, at 2027-01-08 07:36:40
+
+    28s from 103 at Bruck, losing time, at 2027-01-08 07:26:40
+      28s  103 reached Dale 1m40s late, at 2027-01-08 07:36:40
+
+Leaving late, losing time in a section, an unexplained occupation and a wait for an unlisted train
+are each a cause. A wait for a named train goes to that train's causes, then to the waiting train's
+own, since it had lost its path, and what's left is a new cause. A gain comes off the smallest shares
+first. [NOTES.md](NOTES.md) has the exact rules.
+
+Only the arrivals that the report traces are counted. *Knock-on* is the part that fell on journeys
+which the cause didn't itself delay directly. A train's row has only its leaving late and losing
+time, and other causes go in the rows `(unexplained)`, `(unlisted)` and `(other waits)`.
+
+**This sharing is a convention. It doesn't tell what would have happened without a cause.** Had 101
+left on time, the trains might have met elsewhere, and lost more time or less.
 
 ## The three files
 Each is CSV with a header, and its rows' times look like `2027-01-08 07:05` or
@@ -119,10 +157,19 @@ been paired into occupations, and end before the report is worded.
   the same time and got past each other, and that every meeting is found, is only tested.
 - Each link of a trace after the first is about a train that delayed a link above it, and follows
   that train as far as the place where it did. That no cause is left out is only tested.
+- (9) A named train's shares add up to its lateness at the end of its journey, or to nothing if it's
+  early. Each counted arrival's shares under CAUSES add up to its lateness, each cause's total is the
+  sum of its shares, and the first line, both tables and the causes have the same total. Which
+  arrivals are counted, how large each share is, the rows, the knock-on and the order are only tested.
+- (10) A train has a share in a cause only if it lost time to it directly, or waited for a train that
+  handed it on. That train had itself come by it in one of those ways, by the time that it was out of
+  the way. That it still carried it then, that each loss gets the right wording and time, and that
+  each share is listed under its own cause, is only tested.
 
 **Checked on every run:** each move that's chosen for a train is a possible one, no train splits or
 merges, and a booked run goes the way that its first row does. Rules 1 and 2 rest on the first of
-those checks, and the direction in rule 6 on the last.
+those checks, and the direction in rule 6 on the last. With `--causes`, it's also checked that each
+train's shares are worked out in order, and before those of any train that waited for it.
 
 **Only tested:** everything else, including reading the files, pairing the records, the due times,
 the choice of moves and of names, the waits at meetings and the printing.
@@ -135,6 +182,8 @@ the choice of moves and of names, the waits at meetings and the printing.
 - The rules are also checked on crowded days, and with flickers and lost records, and so is that a
   flicker costs no train a move. The names are compared with a slow model, on random hours of close,
   late running, with runs that are taken up at booked stops and trains that take new names.
+- All that `--causes` prints is compared with a slow model that follows each second of lateness, on
+  simulated days with flickers and lost records. The model starts from the journeys' own changes.
 - **The choice of moves is a search, and the records can mislead it.** On about one crowded day in
   five, some train is followed wrongly, though by a reading that the records allow. That's mostly
   where a train joins or leaves the line just as another moves beside it.
