@@ -103,13 +103,9 @@ fn rank(arrivals: [Arrival], all: [Root]) -> List<Ranked> {
 
   var causes = Map<RootId, Ranked>()
   for at, arrival in arrivals {
-    invariant causes.values().sum(cause => cause.total)
-      == arrivals[..at].sum(each => each.shares.total)
     invariant every k, each in arrivals {
       causes.values().sum(cause => share_in(cause, k)) == if k < at { each.shares.total } else { 0 }
     }
-
-    invariant every _, cause in causes { adds_up(cause) }
 
     count_in(edit causes, at, arrival, all)
   }

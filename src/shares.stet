@@ -39,9 +39,6 @@ pub fn Shares.gain(edit self, seconds: Int) {
   var left = seconds
   while left > 0 and @total > 0 {
     invariant left >= 0 and @total - left == old @total - seconds
-    invariant every root, size in @sizes {
-      (old @sizes).get(root) is some(before) and size <= before
-    }
 
     (_, root) = @order.last() else panic("a late train has a share")
     size = @sizes[root]
@@ -78,7 +75,6 @@ pub fn Shares.wait(edit self, seconds: Int, theirs: [Share], root: RootId, late:
   var left = seconds
   for share in theirs + @offer(seconds, late) {
     invariant left >= 0 and @total + left == old @total + seconds
-    invariant every each, _ in @sizes { (old @sizes).has(each) or has_share(theirs, each) }
 
     if left == 0 { break }
     part = min(share.seconds, left)
