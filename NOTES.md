@@ -1,10 +1,11 @@
 # Notes
 
 ## Open questions about the spec
-- **Is a wait that a fault divides one wait or two, for `--causes`?** The journey prints it as two
-  changes, so it's taken as two, and each copies the other train's largest shares afresh. A flicker
-  in mid-wait can therefore hand on a share twice, where an undivided wait would have moved on to
-  the smaller shares, the train's own or a new cause. The totals add up either way.
+- **With `--minutes`, may the figures fail to add up?** The ticket rounds each to the nearest minute,
+  but that can break rule 9, which it doesn't mention. Two trains that are each 1m30s late would be
+  `3m` in the first line, and `2m` and `2m` in every other part. So rule 9 is kept, and one of them
+  is shown as `1m`. If the returns need the nearest minute even then, rule 9 has to be limited to
+  the exact seconds.
 
 ## Rules that must always hold
 1. A train moves only between connected sections.
@@ -19,7 +20,8 @@
    timetable's order.
 8. Trains are listed as meeting only on the two tracks of one stretch.
 9. Every second of a late arrival goes to exactly one original cause. So its shares add up to its
-   lateness, and all four parts of `--causes` give the same total.
+   lateness, and all four parts of `--causes` give the same total. That holds for the printed
+   figures, with `--minutes` too.
 10. A train gets a share in a cause only by being delayed by it directly, or by waiting for a train
     that carried it.
 
@@ -125,6 +127,8 @@
   that was needed, or ended its journey there. The rest goes to the waiting train's own, as they
   stood before this wait. From each train, the largest shares are copied first, none for more than
   its size, and nothing if it was then less late than `--late`. What's still left is a new cause.
+- A wait that a fault divides is one wait. Its parts are added together, and taken where the first
+  is printed, so before the fault. The journey still prints each part.
 - "Coming in as" a train counts as a wait for it, whether it's named or unlisted.
 - A cause's time is when its train left that section, or when the occupation began. Causes with the
   same wording and time are one. Of equal shares or totals, the earlier cause counts as larger, and
@@ -142,3 +146,16 @@
   section. That holds for an occupation too, even of the side track.
 - Both tables go by largest total, and then by character order. The causes go by largest total, each
   with its shares in order of arrival. An empty part says "none".
+
+**Whole minutes (`--minutes`)**
+- It's a wrong option without `--causes`.
+- Each length of time in the ranking is in minutes, such as `110m`. Times of day keep their seconds.
+- The same rows, causes and arrivals are listed as without it, in the same order, even at `0m`.
+  What's late, the shares and the order all go by the exact seconds.
+- Figures go to the nearest minute, with half a minute going up, as long as they then meet rule 9
+  and each cause is the sum of its shares. The first line always does.
+- Otherwise some are rounded the other way, so each is still less than a minute from the exact time.
+  Under CAUSES, those nearest to half a minute go first. In a table, the rows that this brings
+  closer to the sum of their causes go first, and then those nearest to half a minute.
+- A row is rounded from its own exact total, so it can differ from the sum of its rounded causes.
+- Knock-on goes to the nearest minute, but is never shown as more than its row's total.
