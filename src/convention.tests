@@ -4,7 +4,7 @@ import ./clock
 import ./holds { Cause, Movements }
 import ./journeys { Traffic }
 import ./layout { Layout }
-import ./ledger { Ledger }
+import ./ledger { Delay, Ledger }
 import ./records { Log }
 
 data Original { time: Int, wording: Text, place: Text, row: Text }
@@ -58,6 +58,23 @@ fn Model.copies(self, train: Carried) -> List<Original> {
   if train.lateness < @late { [] } else { largest_first(train.seconds) }
 }
 
+// A wait that has only faults between it and a wait for the same train is a part of that one.
+fn rejoined(delays: [Delay]) -> List<Delay> {
+  var changes = List<Delay>()
+  for delay in delays {
+    if delay.cause is :train(other)
+        and changes.find_last_where(each => each.cause is not :unexplained(_)) is some(at)
+        and changes[at].cause is :train(earlier)
+        and earlier.journey == other.journey {
+      changes[at].seconds += delay.seconds
+    } else {
+      changes.push(delay)
+    }
+  }
+
+  changes
+}
+
 // A named train as it entered one of its stays.
 fn Model.entering(edit self, journey: Int, next: Int) -> Carried {
   if next == 0 { return Carried {} }
@@ -66,7 +83,10 @@ fn Model.entering(edit self, journey: Int, next: Int) -> Carried {
   stay = next - 1
   entry = copy (@ledgers[journey] else panic("it's named")).entries[stay]
   var train = @entering(journey, stay)
-  for delay in entry.delays { @hold(edit train, journey, stay, delay.cause, delay.seconds) }
+  for delay in rejoined(entry.delays) {
+    @hold(edit train, journey, stay, delay.cause, delay.seconds)
+  }
+
   if entry.own > 0 {
     what = if stay == 0 { "leaving late" } else { "losing time" }
     train.lose(entry.own, @original(journey, stay, what, @name(journey)))

@@ -126,7 +126,7 @@ fn longest_waits(ledgers: [Ledger?]) -> Map<Step, Int> {
   var waits = Map<Step, Int>()
   for listed in ledgers {
     account = listed else continue
-    for delay in account.entries.flat_map(entry => entry.delays) {
+    for delay in account.entries.flat_map(entry => entry.whole_delays()) {
       if delay.cause is :train(other) | :inbound(other)
           and last_left(other, ledgers) is some(step) {
         waits[step] = max(waits.get(step) else 0, delay.seconds)
@@ -167,7 +167,7 @@ fn Handover.advance(
   progress.entries = entries
 }
 
-// Takes one stay's changes in the order that they're printed.
+// Takes one stay's changes in the order that they're printed, with a divided wait as one.
 fn share_out(
   edit shares: Shares,
   step: Step,
@@ -182,8 +182,9 @@ fn share_out(
     (old shares.sizes).has(root) or came_in_stay(root, step, entry, offers, ledgers, roots)
   }
 
-  for at, delay in entry.delays {
-    invariant shares.total == old shares.total + ledger.time_held(entry.delays[..at])
+  delays = entry.whole_delays()
+  for at, delay in delays {
+    invariant shares.total == old shares.total + ledger.time_held(delays[..at])
     invariant every root, _ in shares.sizes {
       (old shares.sizes).has(root) or came_in_stay(root, step, entry, offers, ledgers, roots)
     }

@@ -48,9 +48,34 @@ test "an early train's shares begin once it's due" {
 }
 
 // 1 waits 240s, is held 5s and waits 310s. 2 carries 295s of its own, and 5s from the same fault.
-test "each part of a wait that a fault divides copies the shares afresh" {
+test "a wait that a fault divides copies each share once" {
   expect carried("{fixtures.crossing}, BC 600-605", "1 Aby Carr 60, 2 Carr Aby 360", "1") == [
-    "545 2 at Carr, leaving late",
+    "295 2 at Carr, leaving late",
+    "250 1 at Bruck, waiting for 2",
+    "15 1 at Bruck, losing time",
+    "10 unexplained occupancy of BC",
+  ]
+}
+
+// 2 is on time, so the wait goes to 1's own causes. The 100s of the faults aren't yet among them.
+test "a divided wait is taken where its first part is, before the faults" {
+  spells = "{fixtures.crossing}, BC 500-505, BC 520-615"
+  expect carried(spells, "1 Aby Carr 0, 2 Carr Aby 660", "1") == [
+    "395 1 at Bruck, waiting for 2",
+    "120 1 at Aby, leaving late",
+    "95 unexplained occupancy of BC",
+    "15 1 at Bruck, losing time",
+    "5 unexplained occupancy of BC",
+  ]
+}
+
+// 1 waits 245s and 305s, and 2's largest share is 325s.
+test "a divided wait copies shares that neither of its parts would reach" {
+  spells = fixtures.crossing.replace("C2 500-675, BC 660-", "BC 605-610, C2 500-635, BC 620-")
+  expect carried(spells, "1 Aby Carr 60, 2 Carr Aby 290", "1") == [
+    "325 2 at Carr, leaving late",
+    "180 1 at Bruck, waiting for 2",
+    "40 2 at BC, losing time",
     "15 1 at Bruck, losing time",
     "10 unexplained occupancy of BC",
   ]

@@ -14,6 +14,22 @@ pub data Entry {
 
 pub fn Entry.change(self) -> Int { @own + @delays.sum(delay => delay.seconds) }
 
+// Adds together the parts of each wait that a fault divided, in the place of its first part.
+pub fn Entry.whole_delays(self) -> List<Delay> {
+  claim time_held(result) == time_held(@delays)
+  claim every whole in result {
+    any delay in @delays { delay.cause == whole.cause }
+  }
+
+  var wholes = Map<Cause, Delay>()
+  for delay in @delays {
+    edit whole = wholes.get_or_insert(delay.cause, Delay { ..delay, seconds: 0 })
+    whole.seconds += delay.seconds
+  }
+
+  wholes.values()
+}
+
 // When a train left a stay, when it was due to, and what held it there.
 data Passage { left: Time, due: Time, holds: List<Hold> }
 

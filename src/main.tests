@@ -579,6 +579,42 @@ test "with no late arrival, each part of the ranking says none" with scenarios {
   expect_causes(spells, "101 Aby Carr 07:00", expected)
 }
 
+test "a flicker in mid-wait doesn't hand a cause on twice" with scenarios {
+  spells: List<Text> = [
+    "C2 06:52-06:54:10, T2 06:54-06:57:10, B2 06:57-07:05:20, A1 06:58-07:02:10",
+    "T1 07:00:30-07:00:33, T1 07:02-07:05:10, B1 07:05-07:06:10, T1 07:05:10-07:08:20",
+    "T2 07:06-07:09:10, A2 07:08:10-07:10:10, C1 07:09-07:11",
+  ]
+  expected = """
+    2 of 2 arrivals late, by 9m10s in all. Not counted: 0 unfinished, 0 not seen.
+
+    BY TRAIN
+    train          causes  total  knock-on
+    (other waits)       1  5m07s        0s
+    101                 1  3m54s     1m57s
+    (unexplained)       1     9s        0s
+
+    BY PLACE
+    place  causes  total  knock-on
+    Bruck       1  5m07s        0s
+    Aby         1  3m54s     1m57s
+    T1          1     9s        0s
+
+    CAUSES
+    5m07s from 202 at Bruck, waiting for 101, at 1970-01-01 07:05:10
+      5m07s  202 reached Aby 7m10s late, at 1970-01-01 07:08:10
+
+    3m54s from 101 at Aby, leaving late, at 1970-01-01 07:02:00
+      1m57s  202 reached Aby 7m10s late, at 1970-01-01 07:08:10
+      1m57s  101 reached Carr 2m late, at 1970-01-01 07:09:00
+
+    9s from unexplained occupancy of T1, at 1970-01-01 07:00:30
+      6s  202 reached Aby 7m10s late, at 1970-01-01 07:08:10
+      3s  101 reached Carr 2m late, at 1970-01-01 07:09:00
+    """
+  expect_causes(spells, "101 Aby Carr 07:00, 202 Carr Aby 06:54", expected)
+}
+
 test "each kind of failure has its exit code" with scenarios {
   with_files("Z 0-5", "", () => {
     expect run_command(files) == CommandResult {
