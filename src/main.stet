@@ -22,7 +22,8 @@ data Options {
   late: Limit = 1m,       // how late an arrival has to be for it to be traced
   max_delay: Limit = 2h,  // how late a train can leave its origin and still be named
   causes: Bool,           // rank the original causes of lateness, in place of the report
-}
+  minutes: Bool,          // with --causes, give each length of time in whole minutes
+} where causes or not minutes, "--minutes is only for use with --causes"
 
 Options is cli.Cli {
   layout as "LAYOUT", timetable as "TIMETABLE", records as "RECORDS"
@@ -46,7 +47,7 @@ fn run(options: Options) {
   traffic = journeys.identify(paths, services, line, Seconds(options.max_delay.seconds()))
   late = max(options.late.seconds(), 1)  // With --late 0s, a train that's on time still isn't late.
   text = if options.causes {
-    ranking.text(line, traffic, log, late)
+    ranking.text(line, traffic, log, late, if options.minutes { :minutes } else { :seconds })
   } else {
     report.text(line, traffic, log, late)
   }

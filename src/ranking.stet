@@ -9,6 +9,7 @@ import ./ledger { Ledger }
 import ./records { Log }
 import ./report { Report, part }
 import ./roots { Owner, Root, Roots }
+import ./rounding { Flow }
 import ./shares { RootId, Shares }
 import ./traces
 
@@ -24,24 +25,42 @@ data Row { label: Text, causes: Int = 0, total: Int = 0, knock_on: Int = 0 }
 
 data Ranking {
   arrivals: List<Size>,  // the late ones' journeys
+  lateness: List<Int>,   // for each of those
   total: Int,
   by_train: List<Row>,
   by_place: List<Row>,
   causes: List<Ranked>,
 }
 
-pub fn text(line: Layout, traffic: Traffic, log: Log, late: Int) -> Text {
+pub type Unit = seconds | minutes
+
+fn Unit.length(self, seconds: Int) -> Text {
+  require self is :seconds or seconds % 60 == 0
+
+  match self {
+    :seconds => clock.length(seconds)
+    :minutes => "{seconds / 60}m"
+  }
+}
+
+pub fn text(line: Layout, traffic: Traffic, log: Log, late: Int, unit: Unit) -> Text {
   proved require holds.are_from(traffic.journeys, log.occupations)
 
   findings = Report(line, traffic, log)
   found = roots.find(findings)
-  ranking = Ranking(findings, found, late)
-  reached = ranking.arrivals.map(i => findings.reached(i, traffic.journeys[i].stays.size - 1))
-  paragraphs = ranking.causes.map(each => paragraph(each, found.all[each.root], reached))
+  var ranking = Ranking(findings, found, late)
+  if unit is :minutes { ranking = ranking.rounded(found.all) }
+  reached = List.filled_by(ranking.arrivals.size, at => {
+    journey = ranking.arrivals[at]
+    how_late = "{unit.length(ranking.lateness[at])} late"
+    findings.reached(journey, traffic.journeys[journey].stays.size - 1, how_late)
+  })
+
+  paragraphs = ranking.causes.map(each => paragraph(each, found.all[each.root], reached, unit))
   parts = [
-    summary(ranking, traffic),
-    part("BY TRAIN", table_of("train", ranking.by_train)),
-    part("BY PLACE", table_of("place", ranking.by_place)),
+    summary(ranking, traffic, unit),
+    part("BY TRAIN", table_of("train", ranking.by_train, unit)),
+    part("BY PLACE", table_of("place", ranking.by_place, unit)),
     part("CAUSES", paragraphs.join("\n")),
   ]
   parts.join("\n")
@@ -71,6 +90,10 @@ fn Ranking.new(findings: Report, found: Roots, late: Int) -> Ranking {
     result.causes.sum(cause => share_in(cause, at)) == lateness_of(journey, findings.ledgers)
   }
 
+  claim result.lateness.size == result.arrivals.size and every at, journey in result.arrivals {
+    result.lateness[at] == lateness_of(journey, findings.ledgers)
+  }
+
   // All four parts give the same total.
   claim result.total == result.arrivals.sum(journey => lateness_of(journey, findings.ledgers))
   claim result.by_train.sum(row => row.total) == result.total
@@ -85,6 +108,7 @@ fn Ranking.new(findings: Report, found: Roots, late: Int) -> Ranking {
   causes = rank(arrivals, found.all)
   Ranking {
     arrivals: late_journeys,
+    lateness: arrivals.map(each => each.shares.total),
     total: arrivals.sum(each => each.shares.total),
     by_train: add_up(causes, id => label(found.all[id].owner)),
     by_place: add_up(causes, id => found.all[id].place),
@@ -164,6 +188,81 @@ fn add_up(causes: [Ranked], label_of: fn(RootId) -> Text) -> List<Row> {
   rows.values().sorted_by(row => (-row.total, row.label[..]))
 }
 
+// Rounds every figure that's printed to whole minutes, which are still given in seconds. If each
+// went to the nearest by itself, shares might not add up, nor the four parts agree.
+fn Ranking.rounded(self, all: [Root]) -> Ranking {
+  var rounded = copy self
+  minutes = rounding.balance(@flows(), 2 + @arrivals.size + @causes.size)
+  var figures = Deque.of(minutes.map(each => 60 * each))
+  rounded.total = next_figure(edit figures)
+  for edit seconds in rounded.lateness { seconds = next_figure(edit figures) }
+  for edit cause in rounded.causes {
+    cause.total = next_figure(edit figures)
+    for edit portion in cause.portions { portion.seconds = next_figure(edit figures) }
+  }
+
+  by_train = add_up(rounded.causes, id => label(all[id].owner))
+  by_place = add_up(rounded.causes, id => all[id].place)
+  rounded.by_train = round_rows(@by_train, by_train)
+  rounded.by_place = round_rows(@by_place, by_place)
+  if not rounded.is_consistent() { panic("there's always a rounding that adds up") }
+  rounded
+}
+
+fn next_figure(edit figures: Deque<Int>) -> Int {
+  figures.pop_front() else panic("each figure has a flow")
+}
+
+// The total flows out to the arrivals, on through their shares to the causes, and back.
+fn Ranking.flows(self) -> List<Flow> {
+  (start, end, first_arrival, first_cause) = (0, 1, 2, 2 + @arrivals.size)
+  var flows: List<Flow> = [Flow { from: end, to: start, seconds: @total }]
+  for at, seconds in @lateness {
+    flows.push(Flow { from: start, to: first_arrival + at, seconds })
+  }
+
+  for at, cause in @causes {
+    node = first_cause + at
+    flows.push(Flow { from: node, to: end, seconds: cause.total })
+    for portion in cause.portions {
+      flows.push(Flow { from: first_arrival + portion.arrival, to: node, seconds: portion.seconds })
+    }
+  }
+
+  flows
+}
+
+// Rounds a table to the same total as `of_causes`, which has its rows as sums of rounded causes.
+fn round_rows(rows: [Row], of_causes: [Row]) -> List<Row> {
+  sums = Map.of(of_causes, row => (row.label, row.total))
+  var rounded = rows.map(row => Row { ..row, total: row.total - row.total % 60 })
+  missing = (of_causes.sum(row => row.total) - rounded.sum(row => row.total)) / 60
+
+  // Those that are nearer to the next minute go up first, so none goes the other way needlessly.
+  order = List.filled_by(rows.size, i => i).filter(i => rows[i].total % 60 > 0).sorted_by(i => {
+    rest = rows[i].total % 60
+    (rest < 30, sums[rows[i].label] < rows[i].total, -rest)
+  })
+
+  for i in order[..missing] { rounded[i].total += 60 }
+
+  // Knock-on is a part of the total, so it follows one that had to go down.
+  rounded.map(row => Row { ..row, knock_on: min(60 * rounding.nearest(row.knock_on), row.total) })
+}
+
+fn Ranking.is_consistent(self) -> Bool {
+  var listed = List.filled(@arrivals.size, 0)
+  for cause in @causes {
+    for portion in cause.portions { listed[portion.arrival] += portion.seconds }
+  }
+
+  listed == @lateness
+    and @causes.all(cause => cause.total == cause.portions.sum(portion => portion.seconds))
+    and @causes.sum(cause => cause.total) == @total
+    and @by_train.sum(row => row.total) == @total
+    and @by_place.sum(row => row.total) == @total
+}
+
 fn label(owner: Owner) -> Text {
   match owner {
     :train(name) => name
@@ -173,28 +272,28 @@ fn label(owner: Owner) -> Text {
   }
 }
 
-fn summary(ranking: Ranking, traffic: Traffic) -> Text {
+fn summary(ranking: Ranking, traffic: Traffic, unit: Unit) -> Text {
   arrived = traffic.journeys.count(each => each.has_arrived())
   unfinished = traffic.journeys.count(each => each.service is not none) - arrived
-  "{ranking.arrivals.size} of {arrived} arrivals late, by {clock.length(ranking.total)} in all. "
+  "{ranking.arrivals.size} of {arrived} arrivals late, by {unit.length(ranking.total)} in all. "
     + "Not counted: {unfinished} unfinished, {traffic.unseen.size} not seen.\n"
 }
 
-fn table_of(heading: Str, rows: [Row]) -> Text {
+fn table_of(heading: Str, rows: [Row], unit: Unit) -> Text {
   if rows.is_empty() { return "" }
   var cells: List<List<Text>> = [[heading, "causes", "total", "knock-on"]]
   for row in rows {
-    cells.push([row.label, "{row.causes}", clock.length(row.total), clock.length(row.knock_on)])
+    cells.push([row.label, "{row.causes}", unit.length(row.total), unit.length(row.knock_on)])
   }
 
   unicode.format_table(cells, [:left, :right, :right, :right])
 }
 
 // `reached` has a line for each late arrival.
-fn paragraph(cause: Ranked, root: Root, reached: [Text]) -> Text {
+fn paragraph(cause: Ranked, root: Root, reached: [Text], unit: Unit) -> Text {
   var lines =
-    "{clock.length(cause.total)} from {root.wording}, at {clock.date_and_time(root.time)}\n"
-  lengths = cause.portions.map(portion => clock.length(portion.seconds))
+    "{unit.length(cause.total)} from {root.wording}, at {clock.date_and_time(root.time)}\n"
+  lengths = cause.portions.map(portion => unit.length(portion.seconds))
   width = lengths.map(length => length.size).max() else panic("a ranked cause has a share")
   for i, portion in cause.portions {
     lines.add("  {lengths[i].pad_start(width)}  {reached[portion.arrival]}")

@@ -180,11 +180,10 @@ fn Report.late_arrival(self, chain: Trace) -> Text {
 }
 
 // Says where a named train got to with this many of its ledger's entries, when, and how late.
-pub fn Report.reached(self, journey: Size, entries: Size) -> Text {
-  account = @ledgers[journey] else panic("only a train from the timetable can be late")
+pub fn Report.reached(self, journey: Size, entries: Size, how_late: Str) -> Text {
   stay = @movements.journeys[journey].stays[entries]
   "{@names[journey]} reached {@place(stay.section.block)} "
-    + "{lateness(account.entries[entries - 1].lateness)}, at {clock.date_and_time(stay.start)}\n"
+    + "{how_late}, at {clock.date_and_time(stay.start)}\n"
 }
 
 // Says how late a train was by some point, with the gains and losses that add up to that.
@@ -192,7 +191,7 @@ fn Report.link(self, link: Link) -> Text {
   journey = @movements.journeys[link.journey]
   account = @ledgers[link.journey] else panic("a trace has only trains from the timetable")
   entries = account.entries[..link.entries]
-  heading = @reached(link.journey, link.entries)
+  heading = @reached(link.journey, link.entries, lateness(entries[link.entries - 1].lateness))
   if not link.is_late { return heading }
 
   var rows = List<List<Text>>()

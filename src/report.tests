@@ -213,7 +213,7 @@ test "the ranking of causes is that of a slow model, which follows each second" 
 ) {
   day = analyze(seed, each(Kind.all), damage)
   late = each(1, 300)
-  printed = ranking.text(day.line, day.traffic, day.log, late)
+  printed = ranking.text(day.line, day.traffic, day.log, late, :seconds)
   expect printed.lines().map(line => line.words().list().join(" "))
     == convention.ranking(day.line, day.traffic, day.log, late)
 }
