@@ -218,6 +218,72 @@ test "the ranking of causes is that of a slow model, which follows each second" 
     == convention.ranking(day.line, day.traffic, day.log, late)
 }
 
+// A ranking's words, with a "_" for each length of time, and those lengths by line.
+data Worded { words: List<Text>, figures: List<List<Int>> }
+
+fn Day.worded(self, late: Int, unit: ranking.Unit) -> Worded {
+  lines = ranking.text(@line, @traffic, @log, late, unit).lines().map(line => "{line}")
+  words = lines.map(
+    line => line.words()
+      .map(word => {
+        seconds = seconds_in(word) else return "{word}"
+        if unit is :minutes { expect word == "{seconds / 60}m" }
+        "_"
+      })
+      .join(" ")
+  )
+
+  Worded { words, figures: lines.map(line => figures(line)) }
+}
+
+// Each arrival and each cause is the sum of its shares, and the four parts have the same total.
+fn Worded.adds_up(self) -> Bool {
+  var part = "", totals = Map<Text, Int>(), left_over = Map<Text, Int>(), cause = ""
+  for i, line in @words {
+    if line is "BY TRAIN" | "BY PLACE" | "CAUSES" { part = line }
+    match @figures[i] {
+      [] => {}
+      [share, lateness] if part == "CAUSES" => {
+        left_over[cause] -= share
+        left_over.get_or_insert(line, lateness) -= share
+      }
+      [total, ..] => {
+        totals.get_or_insert(part, 0) += total
+        if part == "CAUSES" {
+          cause = line
+          left_over[cause] = total
+        }
+      }
+    }
+  }
+
+  left_over.all((_, seconds) => seconds == 0) and totals.all((_, total) => total == totals[""])
+}
+
+test "in minutes, the ranking lists the same, adds up, and has the nearest figures if they do" (
+  seed: Int,
+  damage: Damage,
+) {
+  day = analyze(seed, each(Kind.all), damage)
+  late = each(1, 300)
+  (exact, rounded) = (day.worded(late, :seconds), day.worded(late, :minutes))
+  expect rounded.words == exact.words and exact.adds_up() and rounded.adds_up()
+  for i, line in exact.figures {
+    for k, seconds in line { expect (rounded.figures[i][k] - seconds).abs() < 60 }
+  }
+
+  // Neither a knock-on nor a share is more than what it's a part of.
+  for i, line in rounded.figures {
+    if line is [first, second] {
+      expect if rounded.words[i].contains(" reached ") { first <= second } else { second <= first }
+    }
+  }
+
+  nearest = exact.figures.map(line => line.map(seconds => (seconds + 30) / 60 * 60))
+  expect rounded.figures[0] == nearest[0]
+  if Worded { ..exact, figures: nearest }.adds_up() { expect rounded.figures == nearest }
+}
+
 // The tests below compare the printed report with what really happened.
 fn Truth.printed(self, title: Str) -> List<Text> { @paragraphs(title, 60).flat_map(lines => lines) }
 
