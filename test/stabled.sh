@@ -59,6 +59,10 @@ timeout 20 "$PROGRAM" --causes --max-delay 1m layout.csv timetable.csv all.csv >
 count=$(grep -c 'from 1 at Bruck, waiting for unlisted' report || true)
 [ "$count" = 34000 ] || { echo "expected 34000 causes, but got $count"; exit 1; }
 
+timeout 20 "$PROGRAM" --causes --minutes --max-delay 1m layout.csv timetable.csv all.csv > report
+count=$(grep -c '^[0-9]*m from 1 at Bruck, waiting for unlisted' report || true)
+[ "$count" = 34000 ] || { echo "expected 34000 causes in minutes, but got $count"; exit 1; }
+
 # Without its clear, a named train is still there when the records end. The short --max-delay keeps
 # its name from the trains that reach Carr.
 printf '%s\n' train,from,to,departs '1,Aby,Carr,2027-01-01 00:01' > timetable.csv

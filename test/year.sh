@@ -57,27 +57,40 @@ timeout 60 "$PROGRAM" layout.csv timetable.csv records.csv --causes > report
 expect_count 1 '^34000 of 34000 arrivals late, by 10483h20m in all'
 expect_count 1 '^2243h07m30s from 0 at P20, leaving late, at 2027-01-01 00:28:20$'
 
-# Every arrival is 18m30s late, and its shares add up to that. So does each part, for them all.
-awk '
-function seconds(text,   total, unit) {
-  while (match(text, /[hms]/)) {
-    unit = substr(text, RSTART, 1)
-    total += substr(text, 1, RSTART - 1) * (unit == "h" ? 3600 : unit == "m" ? 60 : 1)
-    text = substr(text, RSTART + 1)
+# Each arrival's shares add up to its lateness, and each part to the first line's total. It takes
+# that total in seconds, and the least and the most that an arrival may show.
+expect_sums() {
+  awk -v expected="$1" -v least="$2" -v most="$3" '
+  function seconds(text,   total, unit) {
+    while (match(text, /[hms]/)) {
+      unit = substr(text, RSTART, 1)
+      total += substr(text, 1, RSTART - 1) * (unit == "h" ? 3600 : unit == "m" ? 60 : 1)
+      text = substr(text, RSTART + 1)
+    }
+    return total
   }
-  return total
+
+  /^(BY|CAUSES)/ { part = $0; next }
+  part ~ /^BY/ && NF == 4 && $3 != "total" { totals[part] += seconds($3) }
+  part == "CAUSES" && $2 == "from" { totals[part] += seconds($1) }
+  part == "CAUSES" && $3 == "reached" { shares[$2] += seconds($1); late[$2] = seconds($5) }
+
+  END {
+    for (train in shares) {
+      if (shares[train] == late[train] && least <= late[train] && late[train] <= most) arrivals++
+    }
+    for (part in totals) if (totals[part] == expected) parts++
+    if (arrivals != 34000 || parts != 3) {
+      print "only " arrivals + 0 " arrivals and " parts + 0 " parts add up"
+      exit 1
+    }
+  }' report
 }
 
-/^(BY|CAUSES)/ { part = $0; next }
-part ~ /^BY/ && NF == 4 && $3 != "total" { totals[part] += seconds($3) }
-part == "CAUSES" && $2 == "from" { totals[part] += seconds($1) }
-part == "CAUSES" && $3 == "reached" { shares[$2] += seconds($1) }
+# Every arrival is 18m30s late.
+expect_sums $((34000 * 1110)) 1110 1110
 
-END {
-  for (train in shares) if (shares[train] == 1110) arrivals++
-  for (part in totals) if (totals[part] == 34000 * 1110) parts++
-  if (arrivals != 34000 || parts != 3) {
-    print "only " arrivals + 0 " arrivals and " parts + 0 " parts add up"
-    exit 1
-  }
-}' report
+# So to the nearest minute they'd come to 17,000 minutes too many, and half have to go down.
+timeout 60 "$PROGRAM" layout.csv timetable.csv records.csv --causes --minutes > report
+expect_count 1 '^34000 of 34000 arrivals late, by 629000m in all'
+expect_sums $((34000 * 1110)) 1080 1140
