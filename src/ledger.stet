@@ -14,6 +14,10 @@ pub data Entry {
 
 pub fn Entry.change(self) -> Int { @own + @delays.sum(delay => delay.seconds) }
 
+spec fn time_for(cause: Cause, delays: [Delay]) -> Int {
+  delays.sum(delay => if delay.cause == cause { delay.seconds } else { 0 })
+}
+
 // Adds together the parts of each wait that a fault divided, in the place of its first part.
 pub fn Entry.whole_delays(self) -> List<Delay> {
   claim time_held(result) == time_held(@delays)
@@ -21,8 +25,20 @@ pub fn Entry.whole_delays(self) -> List<Delay> {
     any delay in @delays { delay.cause == whole.cause }
   }
 
+  // Each cause comes once, with all of its time.
+  claim every i, whole in result {
+    whole.seconds == time_for(whole.cause, @delays)
+      and every k in 0..i { result[k].cause != whole.cause }
+  }
+
   var wholes = Map<Cause, Delay>()
-  for delay in @delays {
+  for at, delay in @delays {
+    invariant time_held(wholes.values()) == time_held(@delays[..at])
+    invariant every cause, whole in wholes { whole.cause == cause }
+    invariant every cause: Cause {
+      (wholes.get(cause)?.seconds else 0) == time_for(cause, @delays[..at])
+    }
+
     edit whole = wholes.get_or_insert(delay.cause, Delay { ..delay, seconds: 0 })
     whole.seconds += delay.seconds
   }

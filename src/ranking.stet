@@ -188,9 +188,29 @@ fn add_up(causes: [Ranked], label_of: fn(RootId) -> Text) -> List<Row> {
   rows.values().sorted_by(row => (-row.total, row.label[..]))
 }
 
+spec fn have_same_rows(rounded: [Row], exact: [Row]) -> Bool {
+  rounded.size == exact.size and every at, row in exact {
+    rounded[at].label == row.label and rounded[at].causes == row.causes
+  }
+}
+
+spec fn is_same_cause(rounded: Ranked, exact: Ranked) -> Bool {
+  rounded.root == exact.root
+    and rounded.portions.size == exact.portions.size
+    and every at, portion in exact.portions { rounded.portions[at].arrival == portion.arrival }
+}
+
 // Rounds every figure that's printed to whole minutes, which are still given in seconds. If each
 // went to the nearest by itself, shares might not add up, nor the four parts agree.
 fn Ranking.rounded(self, all: [Root]) -> Ranking {
+  claim result.is_consistent()
+
+  // The same arrivals, rows, causes and shares are listed, in the same order.
+  claim result.arrivals == @arrivals
+  claim have_same_rows(result.by_train, @by_train) and have_same_rows(result.by_place, @by_place)
+  claim result.causes.size == @causes.size
+    and every at, cause in @causes { is_same_cause(result.causes[at], cause) }
+
   var rounded = copy self
   minutes = rounding.balance(@flows(), 2 + @arrivals.size + @causes.size)
   var figures = Deque.of(minutes.map(each => 60 * each))
@@ -234,6 +254,9 @@ fn Ranking.flows(self) -> List<Flow> {
 
 // Rounds a table to the same total as `of_causes`, which has its rows as sums of rounded causes.
 fn round_rows(rows: [Row], of_causes: [Row]) -> List<Row> {
+  claim have_same_rows(result, rows)
+  claim every row in result { row.knock_on <= row.total }
+
   sums = Map.of(of_causes, row => (row.label, row.total))
   var rounded = rows.map(row => Row { ..row, total: row.total - row.total % 60 })
   missing = (of_causes.sum(row => row.total) - rounded.sum(row => row.total)) / 60
