@@ -218,6 +218,22 @@ test "the ranking of causes is that of a slow model, which follows each second" 
     == convention.ranking(day.line, day.traffic, day.log, late)
 }
 
+// A few flickers seldom fall in mid-wait, so these days have one before every third visit.
+test "waits that faults divide are ranked as in the slow model" {
+  var divided = 0
+  for seed in 0..40 {
+    day = analyze(seed, :plain, Damage { flickers: List.filled_by(40, i => u8(3 * i)) })
+    printed = ranking.text(day.line, day.traffic, day.log, 1, :seconds)
+    expect printed.lines().map(line => line.words().list().join(" "))
+      == convention.ranking(day.line, day.traffic, day.log, 1)
+    for account in Report(day.line, day.traffic, day.log).ledgers.filter_map(each => each) {
+      divided += account.entries.count(entry => entry.whole_delays().size < entry.delays.size)
+    }
+  }
+
+  expect divided >= 10
+}
+
 // A ranking's words, with a "_" for each length of time, and those lengths by line.
 data Worded { words: List<Text>, figures: List<List<Int>> }
 
