@@ -4,8 +4,9 @@
 - **With `--minutes`, may the figures fail to add up?** The ticket rounds each to the nearest minute,
   but that can break rule 9, which it doesn't mention. Two trains that are each 1m30s late would be
   `3m` in the first line, and `2m` and `2m` in every other part. So rule 9 is kept, and one of them
-  is shown as `1m`. If the returns need the nearest minute even then, rule 9 has to be limited to
-  the exact seconds.
+  is shown as `1m`. Most real months will have such figures, and in README.md's example a `28s` is
+  `1m`. If the returns need the nearest minute even then, rule 9 has to be limited to the exact
+  seconds.
 
 ## Rules that must always hold
 1. A train moves only between connected sections.

@@ -34,10 +34,12 @@ records end".
 | `--late TIME` | `1m` | how late an arrival has to be for it to be traced |
 | `--max-delay TIME` | `2h` | how late a train can leave its origin and still be named |
 | `--causes` | | rank the original causes of lateness, in place of the report |
+| `--minutes` | | with `--causes`, give each length of time in whole minutes |
 
 It exits with 0 after a report, 1 for a mistake in a file, 2 for a wrong option or a file that
 can't be read, and 3 if the report can't be written. A year of 1.4 million records takes about
-3 seconds and 420 MB, and about the same with `--causes`.
+3 seconds and 420 MB, and about the same with `--causes`. `--minutes` can add 4 seconds, if the
+ranking has a million figures.
 
 ## Which delays cost the most
 With `--causes`, each late arrival's lateness is divided among its original causes, and those are
@@ -66,8 +68,8 @@ added up and ranked. For the example, it prints:
 
 Leaving late, losing time in a section, an unexplained occupation and a wait for an unlisted train
 are each a cause. A wait for a named train goes to that train's causes, then to the waiting train's
-own, since it had lost its path, and what's left is a new cause. A gain comes off the smallest shares
-first. [NOTES.md](NOTES.md) has the exact rules.
+own, since it had lost its path, and what's left is a new cause. A wait that a fault divides is one
+wait. A gain comes off the smallest shares first. [NOTES.md](NOTES.md) has the exact rules.
 
 Only the arrivals that the report traces are counted. *Knock-on* is the part that fell on journeys
 which the cause didn't itself delay directly. A train's row has only its leaving late and losing
@@ -75,6 +77,24 @@ time, and other causes go in the rows `(unexplained)`, `(unlisted)` and `(other 
 
 **This sharing is a convention. It doesn't tell what would have happened without a cause.** Had 101
 left on time, the trains might have met elsewhere, and lost more time or less.
+
+### In whole minutes
+With `--minutes`, the same lines are listed in the same order, and each length of time goes to the
+nearest minute, with half a minute going up. So `1h49m34s` is `110m`.
+
+**Where the figures then wouldn't add up, some are rounded the other way.** An arrival's shares
+always add up to its lateness, and all four parts give the same total. The first line is always the
+nearest minute, and no figure is out by a minute or more. In the
+[example](example/minutes.txt), 17m40s is `18m` and 17m12s is `17m`, so the other 28s is `1m`:
+
+    3 of 3 arrivals late, by 18m in all. Not counted: 0 unfinished, 1 not seen.
+
+    BY TRAIN
+    train  causes  total  knock-on
+    101         1    17m        9m
+    103         1     1m        0m
+
+A row is rounded from its own exact total, so it can differ from the sum of its rounded causes.
 
 ## The three files
 Each is CSV with a header, and its rows' times look like `2027-01-08 07:05` or
@@ -161,6 +181,11 @@ been paired into occupations, and end before the report is worded.
   early. Each counted arrival's shares under CAUSES add up to its lateness, each cause's total is the
   sum of its shares, and the first line, both tables and the causes have the same total. Which
   arrivals are counted, how large each share is, the rows, the knock-on and the order are only tested.
+  This proof is about the exact seconds. In minutes, the sums are checked on every run.
+- The parts of a wait that a fault divides are added into one, with all of their time. That it's
+  then taken in its first part's place is only tested.
+- Rounding to minutes keeps the same rows, causes and arrivals, in the same order. That each printed
+  figure is within a minute of its exact time, and is the nearest if those add up, is only tested.
 - (10) A train has a share in a cause only if it lost time to it directly, or waited for a train that
   handed it on. That train had itself come by it in one of those ways, by the time that it was out of
   the way. That it still carried it then, that each loss gets the right wording and time, and that
@@ -169,7 +194,9 @@ been paired into occupations, and end before the report is worded.
 **Checked on every run:** each move that's chosen for a train is a possible one, no train splits or
 merges, and a booked run goes the way that its first row does. Rules 1 and 2 rest on the first of
 those checks, and the direction in rule 6 on the last. With `--causes`, it's also checked that each
-train's shares are worked out in order, and before those of any train that waited for it.
+train's shares are worked out in order, and before those of any train that waited for it. With
+`--minutes`, it's checked that each arrival and each cause is the sum of its rounded shares, and that
+the four parts agree.
 
 **Only tested:** everything else, including reading the files, pairing the records, the due times,
 the choice of moves and of names, the waits at meetings and the printing.
@@ -184,6 +211,7 @@ the choice of moves and of names, the waits at meetings and the printing.
   late running, with runs that are taken up at booked stops and trains that take new names.
 - All that `--causes` prints is compared with a slow model that follows each second of lateness, on
   simulated days with flickers and lost records. The model starts from the journeys' own changes.
+  What `--minutes` prints on such days is compared with the exact ranking, figure by figure.
 - **The choice of moves is a search, and the records can mislead it.** On about one crowded day in
   five, some train is followed wrongly, though by a reading that the records allow. That's mostly
   where a train joins or leaves the line just as another moves beside it.

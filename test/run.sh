@@ -25,6 +25,9 @@ diff report.txt out
 expect_exit 0 "$PROGRAM" layout.csv timetable.csv records.csv --causes
 diff causes.txt out
 
+expect_exit 0 "$PROGRAM" layout.csv timetable.csv records.csv --causes --minutes
+diff minutes.txt out
+
 expect_exit 1 "$PROGRAM" layout.csv records.csv timetable.csv
 expect_text err "records.csv, line 1: there's no column called train"
 
