@@ -143,60 +143,69 @@ starts, as in "101, Bruck to Carr", and only "101 Aby to Bruck" is listed as not
 departures that begin at that place choose their trains first.
 
 ## What's proved, and what isn't
-The numbers are those of the rules in [NOTES.md](NOTES.md). The proofs begin once the records have
-been paired into occupations, and end before the report is worded.
+The numbers are those of the rules in [NOTES.md](NOTES.md). A *stretch* is a row of the layout, and
+an *occupation* is one spell of a section being occupied. Three limits apply to all of the proofs:
+- They begin once the files are read, the records are paired into occupations and the timetable's
+  rows are joined at booked stops. They end before the report is worded.
+- They show that what's found obeys the rules, and not that it's complete or is what really happened.
+  That the right moves, names, meetings, waits and late arrivals are found is only tested.
+- Where rules 2 and 3 compare trains, they mean a train's whole path, through any turns and new
+  names. That each journey is cut from just one path is only tested.
 
-**Proved**
+**Proved about movements**
 - (1) Each move in a journey goes to the next stretch, and changes tracks only over points. Working
   out from the layout where the points are is only tested.
-- (2) If one train is behind another and later ahead of it, by crossing or by overtaking, then in
-  between they were in different sections of the same stretch. That covers each train from when it
-  appears until something else enters the last section that it was seen in. It's about whole trains,
-  and that each journey is cut from just one of them is only tested.
-- (3) Each occupation is in a journey or is unexplained, and no two trains share one. One that no
-  train could have moved into is unexplained, unless it's at an end of the line, dates from before
-  the records or is the origin of a named journey that was booked to begin there. That real
-  movements aren't called unexplained is only tested.
-- (4) A timetabled train's lateness at each section is the time that it left less the time that it
-  was due to, and its gains and losses add up to that, to the second. The time lost less the time
-  gained is the change in its lateness from its departure to its last section.
-- (5) In each section, the delays put down to others come to no more than the train lost there. Each
-  delay's cause had been in the section ahead, or was the train's own incoming journey. The delay is
-  no longer than from when the train was due until the cause was out of the way: until it cleared
-  that section, entered the next if that clear was lost, or came in. Each cause's last hold on the
-  train ends exactly then. That every hold is found, that it begins when it should, and that its
-  seconds are all blamed and none twice, is only tested.
-- (6) Each timetable row is part of exactly one named journey's booked run, or of one departure not
-  seen. A named journey leaves its first row's origin in its direction, no more than 5 minutes early
-  or `--max-delay` late. The proof begins once the rows have been read and joined at booked stops.
-  Joining them is only tested, and so is that a run is divided only where a train takes it up.
-- (7) Of two journeys that are named for the same origin and destination, the one that left first
-  wasn't due later. Naming nothing would meet 6 and 7, so that the right trains get names is only
-  tested. So is the order of those that leave in the same second, or are due at the same time.
+- (2) If one train gets past another, by crossing or by overtaking, then at some moment they were on
+  the two tracks of one stretch. That covers a train from when it appears until something else
+  enters the last section that it was seen in.
+- (3) Each occupation is in a journey or is unexplained, and no two trains share one.
+- (3) An occupation that no train could have moved into is unexplained, unless it's at an end of the
+  line, dates from before the records or starts a named journey that was booked to begin there. The
+  limits of time on such a move, such as the 30 seconds between sections, are only tested.
 - (8) The two trains of each meeting were on the two tracks of one stretch. That they were there at
-  the same time and got past each other, and that every meeting is found, is only tested.
-- Each link of a trace after the first is about a train that delayed a link above it, and follows
-  that train as far as the place where it did. That no cause is left out is only tested.
-- (9) A named train's shares add up to its lateness at the end of its journey, or to nothing if it's
-  early. Each counted arrival's shares under CAUSES add up to its lateness, each cause's total is the
-  sum of its shares, and the first line, both tables and the causes have the same total. Which
-  arrivals are counted, how large each share is, the rows, the knock-on and the order are only tested.
-  This proof is about the exact seconds. In minutes, the sums are checked on every run.
-- The parts of a wait that a fault divides are added into one, with all of their time. That it's
-  then taken in its first part's place is only tested.
-- Rounding to minutes keeps the same rows, causes and arrivals, in the same order. That each printed
-  figure is within a minute of its exact time, and is the nearest if those add up, is only tested.
-- (10) A train has a share in a cause only if it lost time to it directly, or waited for a train that
-  handed it on. That train had itself come by it in one of those ways, by the time that it was out of
-  the way. That it still carried it then, that each loss gets the right wording and time, and that
-  each share is listed under its own cause, is only tested.
+  the same time, and got past each other, is only tested.
 
-**Checked on every run:** each move that's chosen for a train is a possible one, no train splits or
-merges, and a booked run goes the way that its first row does. Rules 1 and 2 rest on the first of
-those checks, and the direction in rule 6 on the last. With `--causes`, it's also checked that each
-train's shares are worked out in order, and before those of any train that waited for it. With
-`--minutes`, it's checked that each arrival and each cause is the sum of its rounded shares, and that
-the four parts agree.
+**Proved about names**
+- (6) Each timetable row belongs to exactly one named journey, or to one departure not seen. That a
+  run's rows are divided between those only where a train takes it up is only tested.
+- (6) A named journey leaves its booked origin in the booked direction, no more than 5 minutes early
+  or `--max-delay` late.
+- (7) Journeys that are named for the same origin and destination leave in the timetable's order.
+  The order of those that leave in the same second, or are due at the same time, is only tested.
+
+**Proved about delays**
+- (4) A named train's lateness at each section is the time that it left less the time that it was
+  due to. Its gains and losses add up to its change in lateness, to the second.
+- (5) In each section, the delays put down to others come to no more than the train lost there.
+- (5) A delay is blamed only on something that had been in the section ahead, or on the train's own
+  incoming journey. It's no longer than from when the train was due until that was out of the way,
+  which is when it cleared the section, entered the next if that clear was lost, or came in.
+- (5) The wait behind each delay ends exactly when its cause was out of the way. When it begins, and
+  that its seconds are all blamed and none twice, is only tested.
+- In a trace, each train after the first delayed one that's listed above it, and is followed as far
+  as the place where it did.
+
+**Proved about `--causes`**
+- (9) A named train's shares add up to its lateness at the end of its journey, or to nothing if it's
+  early.
+- (9) In exact seconds, each counted arrival's shares under CAUSES add up to its lateness, and each
+  cause is the sum of its shares. The first line, both tables and the causes have the same total.
+  The size of each share, each row's own figures, the knock-on and the order are only tested.
+- (10) A train has a share in a cause only if it lost time to it directly, or waited for a train that
+  had already come by it in one of those ways. That the other train still carried it then, and that
+  each share is listed under the right cause, wording and time, is only tested.
+- Adding together the parts of a wait that a fault divides loses none of their time. That `--causes`
+  then shares it out as one wait, in its first part's place, is only tested.
+- `--minutes` keeps the same rows, causes and arrivals, in the same order. That each figure is within
+  a minute of its exact time, and is the nearest if those add up, is only tested.
+
+**Checked on every run,** which stops if one of these fails:
+- Each chosen move is a possible one, and no train splits or merges. Rules 1 and 2 rest on this.
+- A booked run goes the way that its first row does. The direction in rule 6 rests on this.
+- With `--causes`, a train's shares are worked out in order, and before those of any train that
+  waited for it.
+- With `--minutes`, each arrival and each cause is the sum of its rounded shares, and the first line,
+  both tables and the causes have the same total.
 
 **Only tested:** everything else, including reading the files, pairing the records, the due times,
 the choice of moves and of names, the waits at meetings and the printing.
