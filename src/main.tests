@@ -856,6 +856,85 @@ test "an arrival that's late by 0m isn't called on time" with scenarios {
   })
 }
 
+const long_layout = """
+  main,side,place,seconds
+  A1,A2,Aby,60
+  T1,,,180
+  T2,,,180
+  B1,B2,Bruck,60
+  T3,,,300
+  C1,C2,Carr,60
+  T4,,,240
+  D1,D2,Dale,60
+  """
+
+fn on_long_line(trains: [Text], rows: Str, scene: fn()) {
+  with_files(trains.join(","), rows, () => {
+    write_file("layout", long_layout)
+    scene()
+  })
+}
+
+// 101 leaves Aby 10m late and reaches Bruck at 07:16, where 202 holds it until 07:30:10.
+fn held_at_a_booked_stop(departs: Str, scene: fn()) {
+  trains: List<Text> = [
+    "A1 06:55-07:10, T1 07:10-07:13, T2 07:13-07:16, B2 07:16-07:30:20, T3 07:30:20-07:35:20",
+    "C1 07:35:20-07:36:20, T4 07:36:20-07:40:20, D1 07:40:20-",
+    "D2 06:55-07:20:10, T4 07:20-07:24:10, C1 07:24-07:25:10, T3 07:25-07:30:10",
+    "B1 07:30-07:31:10, T2 07:31-07:34:10, T1 07:34-07:37:10, A2 07:37-",
+  ]
+  on_long_line(trains, "101 Aby Bruck 07:00, 101 Bruck Dale {departs}, 202 Dale Aby 07:00", scene)
+}
+
+test "a late train that's in time for its booked stop waits from its booked time" with scenarios {
+  held_at_a_booked_stop("07:21", () => {
+    expect printed("JOURNEYS").split_text("\n\n").first() == """
+      101, Aby to Dale, 1970-01-01
+        section  place         in        out         late  change
+        A1       Aby                     07:10:00    +10m  +10m leaving late
+        T1                     07:10:00  07:13:00    +10m
+        T2                     07:13:00  07:16:00    +10m
+        B2       Bruck (side)  07:16:00  07:30:20  +9m20s  -9m50s gained, +9m10s waiting for 202
+        T3                     07:30:20  07:35:20  +9m20s
+        C1       Carr          07:35:20  07:36:20  +9m20s
+        T4                     07:36:20  07:40:20  +9m20s
+        D1       Dale          07:40:20
+        Left 10m late, lost 0s, gained 40s, arrived 9m20s late.
+      """
+    expect printed("MEETINGS")
+      == "1970-01-01 07:30:00  Bruck  101 waited 13m10s on the side track B2 for 202 to cross"
+    expect printed("LATE ARRIVALS").split_text("\n\n").last() == """
+      101 reached Dale 9m20s late, at 1970-01-01 07:40:20
+          +10m  at Aby, leaving late
+        +9m10s  at Bruck, waiting for 202
+        -9m50s  gained on the way, on balance
+        202 reached Bruck 20m late, at 1970-01-01 07:30:00
+          +20m  at Dale, leaving late
+      """
+    expect printed("CAUSES", "--causes") == """
+      29m10s from 202 at Dale, leaving late, at 1970-01-01 07:20:00
+          20m  202 reached Aby 20m late, at 1970-01-01 07:37:00
+        9m10s  101 reached Dale 9m20s late, at 1970-01-01 07:40:20
+
+      10s from 101 at Aby, leaving late, at 1970-01-01 07:10:00
+        10s  101 reached Dale 9m20s late, at 1970-01-01 07:40:20
+      """
+  })
+}
+
+test "one that's too late for that waits from when it could have run through" with scenarios {
+  held_at_a_booked_stop("07:10", () => {
+    expect printed("CAUSES", "--causes") == """
+      33m10s from 202 at Dale, leaving late, at 1970-01-01 07:20:00
+           20m  202 reached Aby 20m late, at 1970-01-01 07:37:00
+        13m10s  101 reached Dale 20m20s late, at 1970-01-01 07:40:20
+
+      7m10s from 101 at Aby, leaving late, at 1970-01-01 07:10:00
+        7m10s  101 reached Dale 20m20s late, at 1970-01-01 07:40:20
+      """
+  })
+}
+
 test "each kind of failure has its exit code" with scenarios {
   with_files("Z 0-5", "", () => {
     expect run_command(files) == CommandResult {
