@@ -83,6 +83,11 @@ fn Model.entering(edit self, journey: Int, next: Int) -> Carried {
   stay = next - 1
   entry = copy (@ledgers[journey] else panic("it's named")).entries[stay]
   var train = @entering(journey, stay)
+  if entry.own < 0 {
+    train.lateness += entry.own
+    train.seconds = largest_first(train.seconds).first_items(max(train.lateness, 0))
+  }
+
   for delay in rejoined(entry.delays) {
     @hold(edit train, journey, stay, delay.cause, delay.seconds)
   }
@@ -90,9 +95,6 @@ fn Model.entering(edit self, journey: Int, next: Int) -> Carried {
   if entry.own > 0 {
     what = if stay == 0 { "leaving late" } else { "losing time" }
     train.lose(entry.own, @original(journey, stay, what, @name(journey)))
-  } else {
-    train.lateness += entry.own
-    train.seconds = largest_first(train.seconds).first_items(max(train.lateness, 0))
   }
 
   expect train.lateness == entry.lateness and train.seconds.size == max(entry.lateness, 0)

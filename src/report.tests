@@ -356,9 +356,8 @@ fn Truth.row(self, at: Point) -> Text {
   var changes = @delays(at).map((reason, seconds) => "{signed(seconds)} {@reason(reason)}")
   own = @own_loss(at)
   words = if at.visit == 0 { ("leaving late", "leaving early") } else { ("lost", "gained") }
-  if own != 0 {
-    changes.push("{signed(own)} {if own > 0 { words.0 } else { words.1 }}")
-  }
+  if own > 0 { changes.push("{signed(own)} {words.0}") }
+  if own < 0 { changes.insert(0, "{signed(own)} {words.1}") }
 
   "{cells.join(" ")} {signed(run.lateness(at.visit))} {changes.join(", ")}".trim()
 }
@@ -367,6 +366,35 @@ test "each second that a simulated train lost is put down to what held it" (seed
   day = finished_day(seed)
   expect day.printed("JOURNEYS").filter(line => line.starts_with("S"))
     == day.points().map(point => day.row(point))
+}
+
+// These days are fixed, so that they're sure to have late trains that could have made up time.
+test "a train that's kept at a booked stop by another has that put down to the other" {
+  var kept = 0
+  for seed in 0..60 {
+    real = finished_day(seed)
+    rows = real.printed("JOURNEYS").filter(line => line.starts_with("S"))
+    for i, at in real.points() {
+      (run, here) = (real.runs[at.run], real.visit(at))
+      if not run.is_listed() or here.block != run.trip.stop { continue }
+
+      ahead = run.visits[at.visit + 1]
+      could_leave = max(run.trip.due[at.visit], here.entered + real.day.blocks[here.block].seconds)
+      was_blocked = real.runs
+        .flat_map(other => other.visits)
+        .any(
+          visit => (visit.block, visit.track) == (ahead.block, ahead.track)
+            and could_leave < (visit.cleared else 0) < ahead.entered
+        )
+      expect rows[i].contains("waiting for") == was_blocked
+      if was_blocked and real.own_loss(at) < 0 {
+        expect rows[i] == real.row(at)
+        kept += 1
+      }
+    }
+  }
+
+  expect kept >= 10
 }
 
 test "each simulated meeting is printed, with who waited and for how long" (seed: Int) {

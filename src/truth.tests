@@ -99,10 +99,13 @@ fn cleared(visit: Visit) -> Int { visit.cleared else panic("every train finished
 pub fn Truth.delays(self, at: Point) -> Map<Reason, Int> {
   run = @runs[at.run]
   due = run.trip.due[at.visit]
+  here = @visit(at)
   on_pace = due + if at.visit == 0 { 0 } else { run.lateness(at.visit - 1) }
+  could_leave = max(due, here.entered + @day.blocks[here.block].seconds)
+  from = if here.block == run.trip.stop and could_leave < on_pace { could_leave } else { on_pace }
   var delays = Map<Reason, Int>()
-  for i, reason in @reasons(at, on_pace) {
-    if on_pace + i < due {
+  for i, reason in @reasons(at, from) {
+    if from + i < due {
       delays.increment(:early_running)
     } else if reason is some(known) {
       delays.increment(known)
