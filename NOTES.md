@@ -15,6 +15,7 @@
    no train could have approached is always reported.
 4. The minutes that a train gained and lost add up to its change in lateness, to the second.
 5. A train is never blamed for more than the other lost, nor for time after it was out of the way.
+   At a booked stop, and nowhere else, what the other would have made up there counts as lost.
 6. Every timetable row is part of exactly one named journey's booked run, or of one departure not
    seen. A named journey leaves its origin no more than 5 minutes early or `--max-delay` late.
 7. In the finished report, trains named for the same origin and destination leave in the
@@ -108,6 +109,11 @@
   it has no booked time to wait from.
 - A wait is a delay only as far as it makes the train later. Time that an early train spends
   getting back to its booked time is blamed on nobody.
+- At a booked stop, a train could have left at its booked time, or its row's `seconds` after coming
+  in, whichever is later. If that's sooner than keeping its lateness would have it leave, whatever
+  held it counts from then. The rest of the section's net change is the train's own.
+- If that rest is a gain, the journey prints it before the waits. The journey's closing line adds up
+  each section's net change, and so doesn't count that gain and those waits apart.
 - A train that leaves within 3 minutes of its way being clear, or of its time if that's later, was
   waiting for the other all along. If it stands longer, the other answers only for its time in the
   section ahead. Unexplained occupancy answers only for its own time, and takes no more than that

@@ -176,7 +176,9 @@ an *occupation* is one spell of a section being occupied. Three limits apply to 
 **Proved about delays**
 - (4) A named train's lateness at each section is the time that it left less the time that it was
   due to. Its gains and losses add up to its change in lateness, to the second.
-- (5) In each section, the delays put down to others come to no more than the train lost there.
+- (5) In each section, the delays put down to others come to no more than the train lost there. At a
+  booked stop, they may instead come to as long as it stood after it could have left, which is at its
+  booked time or its row's `seconds` after coming in, whichever is later.
 - (5) A delay is blamed only on something that had been in the section ahead, or on the train's own
   incoming journey. It's no longer than from when the train was due until that was out of the way,
   which is when it cleared the section, entered the next if that clear was lost, or came in.

@@ -174,7 +174,7 @@ fn Model.paragraphs(self, all: [Second]) -> List<Text> {
 // Returns the lines, with single spaces between the words.
 pub fn ranking(line: Layout, traffic: Traffic, log: Log, late: Int) -> List<Text> {
   movements = Movements(log.occupations, traffic.journeys)
-  ledgers = List.filled_by(traffic.journeys.size, i => ledger.of_journey(movements, i))
+  ledgers = List.filled_by(traffic.journeys.size, i => ledger.of_journey(movements, line, i))
   var model = Model { line, log, traffic, ledgers, late }
   var all = List<Second>(), arrived = 0, were_late = 0, unfinished = 0
   all_journeys = List.filled_by(traffic.journeys.size, i => i)

@@ -177,14 +177,17 @@ fn share_out(
   roots: Roots,
   late: Int,
 ) {
-  claim shares.total == max(old shares.total + ledger.time_held(entry.delays) + entry.own, 0)
+  claim shares.total == ledger.late_after(entry, old shares.total)
   claim every root, _ in shares.sizes {
     (old shares.sizes).has(root) or came_in_stay(root, step, entry, offers, ledgers, roots)
   }
 
+  if entry.own < 0 { shares.gain(-entry.own) }
+
+  spec after_gain = shares.total
   delays = entry.whole_delays()
   for at, delay in delays {
-    invariant shares.total == old shares.total + ledger.time_held(delays[..at])
+    invariant shares.total == after_gain + ledger.time_held(delays[..at])
     invariant every root, _ in shares.sizes {
       (old shares.sizes).has(root) or came_in_stay(root, step, entry, offers, ledgers, roots)
     }
@@ -200,5 +203,5 @@ fn share_out(
     }
   }
 
-  if entry.own > 0 { shares.lose(roots.id(step, none), entry.own) } else { shares.gain(-entry.own) }
+  if entry.own > 0 { shares.lose(roots.id(step, none), entry.own) }
 }

@@ -1,11 +1,13 @@
 // Accounts for each second that a train gained or lost, section by section.
 import ./clock { Time }
 import ./holds { Cause, Hold, Movements, Step }
+import ./layout { Layout }
 
 // Time that was lost to something that held the train.
 pub data Delay { cause: Cause, seconds: Int }
 
-// What happened to a train's lateness in one stay. At its origin, it starts from nothing.
+// What happened to a train's lateness in one stay. At its origin, it starts from nothing. A gain of
+// its own comes before the delays, and a loss after them.
 pub data Entry {
   delays: List<Delay>,
   own: Int,       // what it lost with nothing in its way, or gained if this is negative
@@ -47,7 +49,12 @@ pub fn Entry.whole_delays(self) -> List<Delay> {
 }
 
 // When a train left a stay, when it was due to, and what held it there.
-data Passage { left: Time, due: Time, holds: List<Hold> }
+data Passage {
+  left: Time,
+  due: Time,
+  holds: List<Hold>,
+  ready: Int? = none,  // at a booked stop, when it would have run through, had it not stopped
+}
 
 // An entry for each stay of a journey but the last.
 pub type Ledger { pub readonly entries: List<Entry> }
@@ -64,16 +71,22 @@ spec fn change_of(entry: Entry) -> Int { entry.own + entry.delays.sum(delay => d
 
 // Using up early running never makes a train late, and comes before anything that does.
 pub spec fn adds_up_while_late(entry: Entry, lateness_before: Int) -> Bool {
-  max(max(lateness_before, 0) + time_held(entry.delays) + entry.own, 0) == max(entry.lateness, 0)
+  late_after(entry, max(lateness_before, 0)) == max(entry.lateness, 0)
+}
+
+// How late a train is after an entry's changes, taken in order, or 0 if it's early.
+pub spec fn late_after(entry: Entry, late_before: Int) -> Int {
+  max(late_before + min(entry.own, 0), 0) + time_held(entry.delays) + max(entry.own, 0)
 }
 
 pub spec fn time_held(delays: [Delay]) -> Int {
   delays.sum(delay => if delay.cause is :booked_time { 0 } else { delay.seconds })
 }
 
-// The delays in a stay come to no more than was lost there. Each one's cause was in the train's
-// way, and is blamed only for time while it was, after the train was due to leave.
-pub spec fn is_fair(entry: Entry, movements: Movements, step: Step) -> Bool {
+// The delays in a stay come to no more than was lost there, or at a booked stop, than the train
+// stood after it could have left. Each one's cause was in the train's way, and is blamed only for
+// time while it was, after the train was due to leave.
+pub spec fn is_fair(entry: Entry, movements: Movements, line: Layout, step: Step) -> Bool {
   journey = movements.journeys.get(step.journey) else return false
   service = journey.service else return false
   (some(here), some(next), some(due)) = (
@@ -81,7 +94,11 @@ pub spec fn is_fair(entry: Entry, movements: Movements, step: Step) -> Bool {
     journey.stays.get(step.stay + 1),
     service.due.get(step.stay),
   ) else return false
-  entry.delays.sum(delay => delay.seconds) <= max(change_of(entry), 0)
+  blamed = entry.delays.sum(delay => delay.seconds)
+  (blamed <= max(change_of(entry), 0)
+      or (service.legs[1..].any(leg => leg.origin == here.section.block)
+        and line.blocks.get(here.section.block) is some(block)
+        and blamed <= next.start - max(due, here.start + block.running_time)))
     and every delay in entry.delays {
       from = if delay.cause is :inbound(_) { due } else { max(due, here.start) }
       delay.seconds > 0
@@ -92,7 +109,7 @@ pub spec fn is_fair(entry: Entry, movements: Movements, step: Step) -> Bool {
 }
 
 // Returns none if the train isn't in the timetable.
-pub fn of_journey(movements: Movements, journey: Size) -> Ledger? {
+pub fn of_journey(movements: Movements, line: Layout, journey: Size) -> Ledger? {
   spec stays = movements.journeys[journey].stays
   claim (result is none) == (movements.journeys[journey].service is none)
   claim if result is some(ledger) and movements.journeys[journey].service is some(service) {
@@ -102,7 +119,7 @@ pub fn of_journey(movements: Movements, journey: Size) -> Ledger? {
   }
 
   claim if result is some(ledger) {
-    every stay, entry in ledger.entries { is_fair(entry, movements, Step { journey, stay }) }
+    every stay, entry in ledger.entries { is_fair(entry, movements, line, Step { journey, stay }) }
   }
 
   each = movements.journeys[journey]
@@ -113,9 +130,20 @@ pub fn of_journey(movements: Movements, journey: Size) -> Ledger? {
       and lateness == if stay == 0 { 0 } else { entries[stay - 1].lateness }
     invariant if stay > 0 { change_of(entries[0]) == entries[0].lateness }
 
-    holds = movements.holds(Step { journey, stay })
-    entry =
-      settle(Passage { left: each.stays[stay + 1].start, due: service.due[stay], holds }, lateness)
+    here = each.stays[stay]
+    block = here.section.block
+    passage = Passage {
+      left: each.stays[stay + 1].start,
+      due: service.due[stay],
+      holds: movements.holds(Step { journey, stay }),
+      ready: if service.stops_at(block) {
+        here.start + line.blocks[block].running_time
+      } else {
+        none
+      },
+    }
+
+    entry = settle(passage, lateness)
     lateness = entry.lateness
     entries.push(entry)
   }
@@ -158,7 +186,8 @@ pub fn Ledger.totals(self) -> Totals {
 
 // A train that came in with some lateness would keep it by leaving that long after it's due. The
 // time from then until it did leave is shared out in order: to the timetable if it was early, then
-// to each hold, and what's left to the train itself.
+// to each hold, and what's left to the train itself. At a booked stop, a late train may be able to
+// leave sooner, and then the holds count from that time.
 fn settle(passage: Passage, lateness_before: Int) -> Entry {
   proved require every hold in passage.holds { hold.cause is not :booked_time }
   spec lost = passage.left - passage.due - lateness_before
@@ -166,8 +195,10 @@ fn settle(passage: Passage, lateness_before: Int) -> Entry {
   claim result.own + result.delays.sum(delay => delay.seconds) == lost
   claim adds_up_while_late(result, lateness_before)
 
-  // Others are blamed for no more than was lost, and never for a gain.
-  claim result.delays.sum(delay => delay.seconds) <= max(lost, 0)
+  // Others are blamed for no more than was lost, counting what a booked stop would have made up.
+  spec blamed = result.delays.sum(delay => delay.seconds)
+  claim blamed <= max(lost, 0)
+    or (passage.ready is some(ready) and blamed <= passage.left - max(passage.due, ready))
   claim every delay in result.delays { delay.seconds > 0 }
 
   // Nor for time before the train was due, or when they weren't holding it.
@@ -179,15 +210,18 @@ fn settle(passage: Passage, lateness_before: Int) -> Entry {
   }
 
   on_pace = passage.due + lateness_before
-  var delays = List<Delay>(), settled = on_pace
-  if on_pace < min(passage.due, passage.left) {
+  soonest = min(on_pace, max(passage.due, passage.ready else on_pace))
+  var delays = List<Delay>(), settled = soonest
+  if soonest < min(passage.due, passage.left) {
     settled = min(passage.due, passage.left)
-    delays.push(Delay { cause: :booked_time, seconds: settled - on_pace })
+    delays.push(Delay { cause: :booked_time, seconds: settled - soonest })
   }
 
-  spec early_running = settled - on_pace
+  spec early_running = settled - soonest
   for hold in passage.holds {
     invariant time_held(delays) == delays.sum(delay => delay.seconds) - early_running
+    invariant 0 <= time_held(delays) <= settled - soonest - early_running
+    invariant settled <= max(soonest, passage.left)
 
     from = max(hold.from, settled)
     until = min(hold.until, passage.left)

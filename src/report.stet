@@ -21,7 +21,7 @@ pub fn Report.new(line: Layout, traffic: Traffic, log: Log) -> Report {
   proved require holds.are_from(traffic.journeys, log.occupations)
 
   movements = Movements(log.occupations, traffic.journeys)
-  ledgers = List.filled_by(traffic.journeys.size, i => ledger.of_journey(movements, i))
+  ledgers = List.filled_by(traffic.journeys.size, i => ledger.of_journey(movements, line, i))
   Report { line, movements, names: names(traffic.journeys), ledgers }
 }
 
@@ -115,7 +115,8 @@ fn lateness(seconds: Int) -> Text {
 fn Report.changes(self, entry: Entry, is_origin: Bool) -> Text {
   var parts = entry.delays.map(delay => "{signed(delay.seconds)} {@reason(delay.cause)}")
   if entry.own != 0 {
-    parts.push("{signed(entry.own)} {own_reason(entry.own, is_origin)}")
+    at = if entry.own < 0 { 0 } else { parts.size }
+    parts.insert(at, "{signed(entry.own)} {own_reason(entry.own, is_origin)}")
   }
 
   parts.join(", ")

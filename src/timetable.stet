@@ -50,6 +50,9 @@ pub fn Service.direction(self) -> Direction { layout.direction(@origin, @destina
 
 pub fn Service.departure(self) -> Time { @due[0] }
 
+// Whether it has a booked stop in this block, between its origin and its destination.
+pub fn Service.stops_at(self, block: Size) -> Bool { @legs[1..].any(leg => leg.origin == block) }
+
 // It's the rest of a run from a booked stop, so nothing was booked to begin at its origin.
 pub fn Service.is_onward(self) -> Bool { @legs[0].is_onward }
 

@@ -5,7 +5,7 @@ fn traced(spells: Str, rows: Str) -> List<Text> {
   all = fixtures.traffic(spells, rows).journeys
   log = fixtures.log(spells)
   movements = Movements(log.occupations, all)
-  ledgers = List.filled_by(all.size, i => ledger.of_journey(movements, i))
+  ledgers = List.filled_by(all.size, i => ledger.of_journey(movements, fixtures.line(), i))
   late_arrivals(all, ledgers, 60).map(
     each => each.links
       .map(link => {
