@@ -935,6 +935,40 @@ test "one that's too late for that waits from when it could have run through" wi
   })
 }
 
+test "a power dip along the line takes no train's name" with scenarios {
+  dip = "A1 T1 T2 B1 T3 C1 T4 D1".words().map(section => "{section} 07:00-07:00:03")
+  late: List<Text> = [
+    "A2 07:05-07:10, T1 07:10-07:13, T2 07:13-07:16, B1 07:16-07:17, T3 07:17-07:22",
+    "C1 07:22-07:23, T4 07:23-07:27, D1 07:27-",
+  ]
+  on_long_line(dip + late, "101 Aby Dale 07:00", () => {
+    expect departures() == "101 10m late; not seen: none"
+    expect printed("LATE ARRIVALS")
+      == "101 reached Dale 10m late, at 1970-01-01 07:27:00\n  +10m  at Aby, leaving late"
+    expect printed("UNEXPLAINED OCCUPANCY") == """
+      1970-01-01 07:00:00  A1  occupied until 1970-01-01 07:00:03
+      1970-01-01 07:00:00  T1  occupied until 1970-01-01 07:00:03
+      1970-01-01 07:00:00  T2  occupied until 1970-01-01 07:00:03
+      1970-01-01 07:00:00  B1  occupied until 1970-01-01 07:00:03
+      1970-01-01 07:00:00  T3  occupied until 1970-01-01 07:00:03
+      1970-01-01 07:00:00  C1  occupied until 1970-01-01 07:00:03
+      1970-01-01 07:00:00  T4  occupied until 1970-01-01 07:00:03
+      1970-01-01 07:00:00  D1  occupied until 1970-01-01 07:00:03
+      """
+  })
+}
+
+test "two flickers don't hide a cancellation" with scenarios {
+  on_long_line(["B1 08:00-08:00:02, T3 08:00:02-08:00:04"], "301 Bruck Dale 07:00", () => {
+    expect printed("JOURNEYS") == "none"
+    expect printed("DEPARTURES NOT SEEN") == "1970-01-01 07:00:00  301  Bruck to Dale"
+    expect printed("UNEXPLAINED OCCUPANCY") == """
+      1970-01-01 08:00:00  B1  occupied until 1970-01-01 08:00:02
+      1970-01-01 08:00:02  T3  occupied until 1970-01-01 08:00:04
+      """
+  })
+}
+
 test "each kind of failure has its exit code" with scenarios {
   with_files("Z 0-5", "", () => {
     expect run_command(files) == CommandResult {
