@@ -48,6 +48,17 @@ spec fn is_on_the_way(stay: Occupation, paths: [Path]) -> Bool {
   any path in paths { path.stays.size > 1 and path.stays.has(stay) }
 }
 
+// Each stay lasted up to 10 seconds, and up to a quarter of its block's running time.
+spec fn is_all_flickers(path: Path, line: Layout) -> Bool {
+  every stay in path.stays {
+    not stay.is_initial
+      and stay.end is :cleared(time)
+      and line.blocks.get(stay.section.block) is some(block)
+      and time - stay.start <= 10
+      and 4 * (time - stay.start) <= block.running_time
+  }
+}
+
 // A train may come from beyond the line, from before the records or from a row that begins a run.
 spec fn may_begin(stay: Occupation, journeys: [Journey], line: Layout) -> Bool {
   stay.section.block == 0
@@ -101,6 +112,19 @@ pub fn identify(paths: [Path], services: [Service], line: Layout, max_delay: Sec
   claim every path in paths {
     result.unexplained.has(path.stays[0])
       or (path.stays.size > 1 and may_begin(path.stays[0], result.journeys, line))
+  }
+
+  // No train is made of flickers alone.
+  claim every journey in result.journeys {
+    every stay in journey.stays {
+      any path in paths { path.stays.has(stay) and not is_all_flickers(path, line) }
+    }
+  }
+
+  claim every path in paths {
+    if is_all_flickers(path, line) {
+      every stay in path.stays { result.unexplained.has(stay) }
+    }
   }
 
   // Each row is part of one named journey's booked run, or of one departure that's unseen.

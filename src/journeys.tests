@@ -60,6 +60,32 @@ test "an occupation that comes from nowhere and goes nowhere is unexplained, eve
     == "unexplained D1, unexplained BC, unexplained A1"
 }
 
+// Up to two of each section's flickers, which come so close together that they often join up.
+fn draw_flickers(seed: Int) -> List<Text> {
+  var rng = random.new(seed), spells = List<Text>()
+  for section in "A1 A2 AB B1 B2 BC C1 C2 CD D1 D2".words() {
+    var end = 0
+    for _ in 0..rng.below(3) {
+      start = end + rng.between(1, 20)
+      end = start + rng.between(1, 10)
+      spells.push("{section} {start}-{end}")
+    }
+  }
+
+  spells
+}
+
+test "flickers by themselves are all unexplained, and change no name" (seed: Int) {
+  flickers = draw_flickers(seed)
+  late_train = "A1 500-615, AB 600-855, B1 840-"
+  rows = "1 Aby Bruck 0, 2 Dale Aby 0, 3 Bruck Dale 0, 4 Carr Bruck 0"
+  traffic = fixtures.traffic((flickers + [late_train]).join(","), rows)
+  expect traffic.journeys.map(each => (each.service?.name else "?", each.departure()))
+    == [("1", 600)]
+  expect traffic.unseen.size == 3
+  expect traffic.unexplained.map(stay => stay.id) == List.filled_by(flickers.size, i => i)
+}
+
 // The spells of a train that takes ten seconds over each of these sections.
 fn dash(departure: Int, sections: Str) -> Text {
   var spells = List<Text>()
