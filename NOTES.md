@@ -26,6 +26,7 @@
    figures, with `--minutes` too.
 10. A train gets a share in a cause only by being delayed by it directly, or by waiting for a train
     that carried it.
+11. No train is made of flickers alone.
 
 ## Other rules that a user would notice
 **Records**
@@ -42,6 +43,8 @@
 - A flicker is an occupation of up to 10 seconds, and up to a quarter of its row's `seconds`. It
   never takes the place of another section in a train's journey, but it may fill a gap in one, or be
   joined to its start or end.
+- A train needs an occupation that isn't a flicker, somewhere on its way through any turns and new
+  names. Flickers that join only one another make no journey, and each is unexplained.
 - A train is never carried across a section that didn't report it. Its journey stops there, and
   where it shows up again is unexplained, and is followed as an unlisted train.
 - A train isn't followed through a faulty section. These faults lose it, and the rest of its run is

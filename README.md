@@ -149,8 +149,8 @@ an *occupation* is one spell of a section being occupied. Three limits apply to 
   rows are joined at booked stops. They end before the report is worded.
 - They show that what's found obeys the rules, and not that it's complete or is what really happened.
   That the right moves, names, meetings, waits and late arrivals are found is only tested.
-- Where rules 2 and 3 compare trains, they mean a train's whole path, through any turns and new
-  names. That each journey is cut from just one path is only tested.
+- In rules 2, 3 and 11, a train means its whole path, through any turns and new names.
+  That each journey is cut from just one path is only tested.
 
 **Proved about movements**
 - (1) Each move in a journey goes to the next stretch, and changes tracks only over points. Working
@@ -162,6 +162,8 @@ an *occupation* is one spell of a section being occupied. Three limits apply to 
 - (3) An occupation that no train could have moved into is unexplained, unless it's at an end of the
   line, dates from before the records or starts a named journey that was booked to begin there. The
   limits of time on such a move, such as the 30 seconds between sections, are only tested.
+- (11) Each train has an occupation that isn't a flicker. Flickers that join only one another are
+  all unexplained.
 - (8) The two trains of each meeting were on the two tracks of one stretch. That they were there at
   the same time, and got past each other, is only tested.
 

@@ -43,9 +43,11 @@ pub spec fn is_in(stay: Occupation, journeys: [Journey]) -> Bool {
   any journey in journeys { journey.stays.has(stay) }
 }
 
-// The stay belongs to a train that moved.
-spec fn is_on_the_way(stay: Occupation, paths: [Path]) -> Bool {
-  any path in paths { path.stays.size > 1 and path.stays.has(stay) }
+// The stay belongs to a train, which moved and was more than flickers.
+spec fn is_on_the_way(stay: Occupation, paths: [Path], line: Layout) -> Bool {
+  any path in paths {
+    path.stays.size > 1 and not is_all_flickers(path, line) and path.stays.has(stay)
+  }
 }
 
 // Each stay lasted up to 10 seconds, and up to a quarter of its block's running time.
@@ -107,18 +109,14 @@ spec fn are_in_order(journeys: [Journey]) -> Bool {
 }
 
 pub fn identify(paths: [Path], services: [Service], line: Layout, max_delay: Seconds) -> Traffic {
-  // No occupancy is dropped, and none is made up.
-  claim every stay: Occupation { is_in(stay, result.journeys) == is_on_the_way(stay, paths) }
+  // No occupancy is dropped, none is made up, and no train is made of flickers alone.
+  claim every stay: Occupation {
+    is_in(stay, result.journeys) == is_on_the_way(stay, paths, line)
+  }
+
   claim every path in paths {
     result.unexplained.has(path.stays[0])
       or (path.stays.size > 1 and may_begin(path.stays[0], result.journeys, line))
-  }
-
-  // No train is made of flickers alone.
-  claim every journey in result.journeys {
-    every stay in journey.stays {
-      any path in paths { path.stays.has(stay) and not is_all_flickers(path, line) }
-    }
   }
 
   claim every path in paths {
@@ -135,7 +133,7 @@ pub fn identify(paths: [Path], services: [Service], line: Layout, max_delay: Sec
   claim every journey in result.journeys { fits_its_name(journey, max_delay) }
   claim are_in_order(result.journeys)
 
-  var waiting = all_runs(paths).group_by(run => run.start())
+  var waiting = all_runs(paths, line).group_by(run => run.start())
   var booked = bookings.by_start(services), left = Bookings(services)
   var journeys = List<Journey>()
 
@@ -144,7 +142,7 @@ pub fn identify(paths: [Path], services: [Service], line: Layout, max_delay: Sec
   while (waiting.keys() + booked.keys()).min_by(each => bookings.travel_order(each))
       is some(start) {
     invariant every stay: Occupation {
-      (is_in(stay, journeys) or is_waiting(stay, waiting)) == is_on_the_way(stay, paths)
+      (is_in(stay, journeys) or is_waiting(stay, waiting)) == is_on_the_way(stay, paths, line)
     }
 
     invariant are_waiting(waiting)
@@ -251,11 +249,17 @@ fn depart(
   Departed { journeys, onward }
 }
 
-fn all_runs(paths: [Path]) -> List<Journey> {
-  claim every run in result { run.service is none }
-  claim every stay: Occupation { is_in(stay, result) == is_on_the_way(stay, paths) }
+fn is_train(path: Path, line: Layout) -> Bool {
+  claim result == (path.stays.size > 1 and not is_all_flickers(path, line))
 
-  paths.flat_map(path => runs(path))
+  path.stays.size > 1 and not path.stays.all(stay => tracking.is_flicker(stay, line))
+}
+
+fn all_runs(paths: [Path], line: Layout) -> List<Journey> {
+  claim every run in result { run.service is none }
+  claim every stay: Occupation { is_in(stay, result) == is_on_the_way(stay, paths, line) }
+
+  paths.flat_map(path => if is_train(path, line) { runs(path) } else { [] })
 }
 
 // Cuts a path wherever its train turns back.
@@ -335,22 +339,33 @@ fn cut_at_destination(take run: Journey) -> (Journey, Journey?) {
   )
 }
 
-// Only the first stay of a path has no train approaching it. That's explained if it then moves, and
-// it came from beyond the line, from before the records or from a row that begins a run.
+// Lists all of each path that's no train. Of a train's, only the first stay has nothing approaching
+// it. That's explained if it came from beyond the line, from before the records or from a row that
+// begins a run.
 fn unexplained(paths: [Path], journeys: [Journey], line: Layout) -> List<Occupation> {
   claim every path in paths {
     result.has(path.stays[0]) or (path.stays.size > 1 and may_begin(path.stays[0], journeys, line))
+  }
+
+  claim every path in paths {
+    if is_all_flickers(path, line) {
+      every stay in path.stays { result.has(stay) }
+    }
   }
 
   origins = Set.of(journeys.filter_map(each => {
     if (try each.service).is_onward() { none } else { each.stays[0].id }
   }))
 
-  paths.filter_map(path => {
+  var found = paths.flat_map(path => {
+    if not is_train(path, line) { return path.stays }
     first = path.stays[0]
     has_source = line.is_end(first.section.block) or first.is_initial or origins.has(first.id)
-    if has_source and path.stays.size > 1 { none } else { first }
+    if has_source { [] } else { [first] }
   })
+
+  found.sort_by_int(stay => stay.id)
+  found
 }
 
 // Each occupation is in a journey or is unexplained. One that no train could have come to is

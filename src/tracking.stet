@@ -42,7 +42,7 @@ fn misfit(from: Occupation, to: Occupation) -> i128 {
 const max_flicker = 10
 
 // It's over in a few seconds, and far sooner than a train could get through its section.
-fn is_flicker(occupation: Occupation, line: Layout) -> Bool {
+pub fn is_flicker(occupation: Occupation, line: Layout) -> Bool {
   cleared = occupation.cleared() else return false
   longest = min(max_flicker, line.blocks[occupation.section.block].running_time / 4)
   not occupation.is_initial and cleared - occupation.start <= longest
