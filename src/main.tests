@@ -969,6 +969,43 @@ test "two flickers don't hide a cancellation" with scenarios {
   })
 }
 
+test "another train of the same name doesn't break a booked stop" with scenarios {
+  trains: List<Text> = [
+    "A1 06:55-07:10, T1 07:10-07:13, T2 07:13-07:16, B1 07:16-07:17, T3 07:17-07:22",
+    "C1 07:22-07:23, T4 07:23-07:27, D1 07:27-",
+    "D2 06:55-07:05, T4 07:05-07:09, C2 07:09-07:12",
+  ]
+  on_long_line(trains, "R1 Aby Bruck 07:00, R1 Bruck Dale 07:07, R1 Dale Carr 07:05", () => {
+    expect run_command("{files} --causes").stdout
+      .starts_with("1 of 2 arrivals late, by 10m in all. Not counted: 0 unfinished, 0 not seen.\n")
+    expect printed("CAUSES", "--causes") == """
+      10m from R1 at Aby, leaving late, at 1970-01-01 07:10:00
+        10m  R1 reached Dale 10m late, at 1970-01-01 07:27:00
+      """
+  })
+}
+
+test "trains of one name that follow each other each keep their booked stop" with scenarios {
+  trains: List<Text> = [
+    "A1 06:59-07:00, T1 07:00-07:03, T2 07:03-07:06, B1 07:06-07:07, T3 07:07-07:12",
+    "C1 07:12-07:13, T4 07:13-07:17, D1 07:17-07:19",
+    "A1 07:09-07:10, T1 07:10-07:13, T2 07:13-07:16, B1 07:16-07:17, T3 07:17-07:22",
+    "C1 07:22-07:23, T4 07:23-07:27, D1 07:27-07:29",
+    "A1 07:55-08:00, T1 08:00-08:03, T2 08:03-08:06, B1 08:06-08:15, T2 08:15-08:18",
+    "T1 08:18-08:21, A1 08:21-08:25",
+  ]
+  rows = "R1 Aby Carr 07:00, R1 Aby Carr 07:10, R1 Carr Dale 07:13, R1 Carr Dale 07:23, "
+    + "R1 Aby Bruck 08:00, R1 Bruck Aby 08:15, R1 Bruck Dale 09:00"
+  on_long_line(trains, rows, () => {
+    expect printed("JOURNEYS").split_text("\n\n").map(journey => journey.cut_text(", 1970").0)
+      == ["R1, Aby to Dale", "R1, Aby to Dale", "R1, Aby to Bruck", "R1, Bruck to Aby"]
+    expect departures()
+      == "R1 on time, R1 on time, R1 on time, R1 on time; "
+        + "not seen: 1970-01-01 09:00:00  R1  Bruck to Dale"
+    expect printed("LATE ARRIVALS") == "none" and printed("UNEXPLAINED OCCUPANCY") == "none"
+  })
+}
+
 test "each kind of failure has its exit code" with scenarios {
   with_files("Z 0-5", "", () => {
     expect run_command(files) == CommandResult {
