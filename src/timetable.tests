@@ -1,3 +1,4 @@
+import random
 import ./fixtures
 
 fn planned(rows: Str) -> Text {
@@ -104,6 +105,88 @@ test "a timetable is refused just if two rows have the same train, from and depa
   }
 
   expect read(text, fixtures.line()).sum(service => service.legs.size) == rows.size
+}
+
+// One row of a timetable in which trains share their names. Its places are counted from Aby.
+data Booked { name: Int, from: Int, to: Int, departs: Int, arrives: Int }
+
+// Returns them in order of departure. The times often tie, or are just 12 hours apart.
+fn draw_rows(seed: Int) -> List<Booked> {
+  var rng = random.new(seed), rows = List<Booked>()
+  for _ in 0..rng.between(2, 12) {
+    departs = 60 * rng.below(12) + if rng.chance(0.15) { 12 * 3600 } else { 0 }
+    (name, from, to) = (Int(rng.chance(0.15)), rng.below(4), rng.below(4))
+    is_twice = rows.any(row => (row.name, row.from, row.departs) == (name, from, departs))
+    if from != to and not is_twice {
+      rows.push(Booked { name, from, to, departs, arrives: departs + 60 * rng.below(5) })
+    }
+  }
+
+  rows.sorted_by(row => row.departs)
+}
+
+fn text_of(rows: [Booked]) -> Text {
+  places = ["Aby", "Bruck", "Carr", "Dale"]
+  cells =
+    rows.map(row => "{row.name} {places[row.from]} {places[row.to]} {row.departs} {row.arrives}")
+  fixtures.timetable_text(cells.join(","))
+}
+
+// The rows on either side of each booked stop that's read, or none if the timetable is refused.
+fn stops_in(rows: [Booked]) -> Set<(Booked, Booked)>? {
+  services = read(text_of(rows), fixtures.line()) catch _ { return none }
+  expect services.flat_map(service => service.legs).map(leg => leg.line - 2).sorted()
+    == List.filled_by(rows.size, i => i)
+  Set.of(services.flat_map(service => List.filled_by(service.legs.size - 1, i => {
+    (rows[service.legs[i].line - 2], rows[service.legs[i + 1].line - 2])
+  })))
+}
+
+fn Booked.leads_to(self, next: Booked) -> Bool {
+  @name == next.name and @to == next.from and (@from < @to) == (next.from < next.to)
+}
+
+// A slow model of the booked stops.
+fn model_stops(rows: [Booked]) -> Set<(Booked, Booked)>? {
+  var stops = List<(Booked, Booked)>(), begun = List<Booked>()
+  for row in rows {
+    due = rows.filter(other => other.leads_to(row) and 0 <= row.departs - other.arrives <= 43200)
+    if due.sorted_by(other => other.arrives).last() is some(last)
+        and not stops.any(stop => stop.0 == last)
+        and not begun.any(
+          run => (run.name, run.from) == (row.name, row.from) and run.departs >= last.arrives
+        ) {
+      stops.push((last, row))
+    } else {
+      begun.push(row)
+    }
+  }
+
+  for i, row in rows {
+    last = rows[..i].last_where(other => other.name == row.name) else continue
+    is_joined = stops.any(stop => stop.0 == last or stop.1 == row)
+    if last.leads_to(row) and row.departs < last.arrives and not is_joined { return none }
+  }
+
+  Set.of(stops)
+}
+
+test "rows are joined, or refused, as in the slow model" (seed: Int) {
+  rows = draw_rows(seed)
+  expect stops_in(rows) == model_stops(rows)
+}
+
+test "a row neither makes nor breaks a booked stop at a place that it doesn't run to or from" (
+  seed: Int,
+) {
+  rows = draw_rows(seed)
+  stops = stops_in(rows) else return
+  for row in rows {
+    without = stops_in(rows.filter(other => other != row)) else continue
+    for (_, onward) in stops.union(without).difference(stops.intersection(without)) {
+      expect onward.from == row.from or onward.from == row.to
+    }
+  }
 }
 
 test planned {
