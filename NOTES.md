@@ -27,6 +27,8 @@
 10. A train gets a share in a cause only by being delayed by it directly, or by waiting for a train
     that carried it.
 11. No train is made of flickers alone.
+12. A row of the timetable neither makes nor breaks a booked stop at a place that it doesn't run to
+    or from.
 
 ## Other rules that a user would notice
 **Records**
@@ -36,6 +38,11 @@
 - A section whose first record is a clear was occupied from before the records.
 - A record that repeats a section's state means that one was lost, and is listed as missing.
 - An unknown section or column, or a control character in a cell, is a mistake, and stops the run.
+
+**Booked stops**
+- The last row that's due at a place is the one with the latest arrival. Of two that are due at once,
+  it's the one that departs later, and then the one that's lower in the file.
+- A run that begins at a place in the very second that a row is due there has begun since.
 
 **Following trains**
 - A section may clear up to 30 seconds before the next is occupied. After that, the train is lost.

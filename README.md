@@ -115,6 +115,18 @@ arrival, a train is due when the layout's running times say. With one, they're s
 booked stop, give the train a row to that place and another row onward from it within 12 hours.
 Two rows with the same `train`, `from` and `departs` are a mistake, whatever else they hold.
 
+Several trains may have one name at once, as when they go by their line's. The rows are taken in
+order of departure, and each continues the last row of its name that's due at that place by then,
+going the same way, within 12 hours. It doesn't if that row is already continued, or if another run
+of that name has begun there since it was due, in either direction. A row that would continue the
+one just before it of its name, but leaves before that's due, is a mistake, unless either of the two
+is joined to another row at that place.
+
+**A timetable can't always say which train goes on.** If two of one name are due at a place before
+either leaves, the second is taken to go on with the first departure. The first is taken to end
+there, and the next departure to begin there. A train that really ends at a place is also joined to
+the next of its name that begins there, going the same way. Give such trains different names.
+
 **The records** have `time`, `section` and `state`, which is `occupied` or `clear`.
 
 A train departs when its front enters the first section beyond its origin, and arrives when its

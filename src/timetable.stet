@@ -56,9 +56,9 @@ pub fn Service.stops_at(self, block: Size) -> Bool { @legs[1..].any(leg => leg.o
 // It's the rest of a run from a booked stop, so nothing was booked to begin at its origin.
 pub fn Service.is_onward(self) -> Bool { @legs[0].is_onward }
 
-// Reads a row for each departure, in any order. One that takes a train onward from where its last
-// left it is part of the same service, and any other begins a new one, as on the next day. Returns
-// the services in order of departure.
+// Reads a row for each departure, in any order. One that takes a train onward from a booked stop is
+// part of the same service, and any other begins a new one, as on the next day. Returns the
+// services in order of departure.
 pub fn read(text: Str, line: Layout) -> List<Service> {
   var legs = List<Leg>(), first_lines = Map<Key, Int>()
   sheet.each_row(text, ["train", "from", "to", "departs"], ["arrives"], row => {
@@ -74,25 +74,26 @@ pub fn read(text: Str, line: Layout) -> List<Service> {
 
   legs.sort_by_int(leg => leg.due[0])
 
-  var runs = List<List<Leg>>(), latest = Map<Text, Size>()
-  for leg in take legs {
-    if latest.get(leg.name) is some(index)
-        and runs[index].last() is some(last)
-        and continues(last, leg) {
-      if leg.due[0] < last.arrival() {
-        arrival = clock.date_and_time(last.arrival())
-        message = "{leg.name} departs before it's due to arrive there, at {arrival}"
-        fail Mistake { line: leg.line, message }
-      }
-
-      runs[index].push(Leg { ..leg, is_onward: true })
-    } else {
-      latest[leg.name] = runs.size
-      runs.push([leg])
-    }
+  onward = onward_rows(legs)
+  for next in onward {
+    if next is some(at) { legs[at].is_onward = true }
   }
 
-  runs.map(run => Service(run))
+  refuse_early_departures(legs, onward)
+
+  var services = List<Service>()
+  for first, leg in legs {
+    if leg.is_onward { continue }
+    var run: List<Leg> = [leg], last = first
+    while onward[last] is some(next) {
+      run.push(legs[next])
+      last = next
+    }
+
+    services.push(Service(run))
+  }
+
+  services
 }
 
 // No two rows may share these, whatever else they hold.
@@ -110,10 +111,57 @@ fn key_of(row: Row) -> Key? {
 // A name comes around again every day, so after half of one, it's taken for the next day's train.
 const max_stop = 12 * 3600
 
-fn continues(last: Leg, leg: Leg) -> Bool {
+// A name, a block and a direction.
+type Stop = (Str, Size, Direction)
+
+// Takes the rows in order of departure. For each, gives the position of the one that takes its
+// train on from a booked stop.
+fn onward_rows(legs: [Leg]) -> List<Size?> {
+  var arrivals = List.filled_by(legs.size, i => Size(i)), arrived = 0
+  arrivals.sort_by_int(i => legs[i].arrival())
+
+  var onward: List<Size?> = List.filled(legs.size, none)
+  var standing = Map<Stop, Size>()  // the last row that was due there, while it can be continued
+  for at, leg in legs {
+    while arrivals.get(arrived) is some(i) and legs[i].arrival() <= leg.due[0] {
+      standing[(legs[i].name, legs[i].destination, legs[i].direction())] = i
+      arrived += 1
+    }
+
+    if standing.swap_remove((leg.name, leg.origin, leg.direction())) is some(last)
+        and leg.due[0] - legs[last].arrival() <= max_stop {
+      onward[last] = at
+    } else {
+      // A run begins here, and a train that came in either way may have formed it.
+      for way in Direction.all { _ = standing.swap_remove((leg.name, leg.origin, way)) }
+    }
+  }
+
+  onward
+}
+
+// A row that would continue the one before it of its name, but leaves too soon, is taken for a
+// slip. If either is joined to another row there, they're two trains.
+fn refuse_early_departures(legs: [Leg], onward: [Size?]) {
+  var latest = Map<Str, Size>()
+  for at, leg in legs {
+    if latest.get(leg.name) is some(last)
+        and onward[last] is none
+        and not leg.is_onward
+        and leaves_too_soon(leg, legs[last]) {
+      arrival = clock.date_and_time(legs[last].arrival())
+      message = "{leg.name} departs before it's due to arrive there, at {arrival}"
+      fail Mistake { line: leg.line, message }
+    }
+
+    latest[leg.name] = at
+  }
+}
+
+fn leaves_too_soon(leg: Leg, last: Leg) -> Bool {
   leg.origin == last.destination
     and leg.direction() == last.direction()
-    and leg.due[0] - last.arrival() <= max_stop
+    and leg.due[0] < last.arrival()
 }
 
 fn read_leg(row: Row, line: Layout) -> Leg {

@@ -38,6 +38,30 @@ test "a booked stop lasts up to twelve hours" {
   expect planned("1 Aby Bruck 0, 1 Bruck Carr 43441") == "1 0>2 [0, 240], 1 2>4 [43441, 43681]"
 }
 
+test "of two trains of one name at a stop, only the last that's due there goes on" {
+  expect planned("1 Aby Bruck 0, 1 Aby Bruck 100, 1 Bruck Carr 600, 1 Bruck Carr 700")
+    == "1 0>2 [0, 240], 1 0>4 [100, 340, 600, 840], 1 2>4 [700, 940]"
+  expect planned("1 Aby Carr 0, 1 Bruck Carr 100, 1 Carr Dale 600")
+    == "1 0>6 [0, 240, 300, 540, 600, 840], 1 2>4 [100, 340]"
+}
+
+test "a run that begins at the stop breaks it, once the train is due there" {
+  expect planned("1 Aby Bruck 0, 1 Bruck Aby 240, 1 Bruck Carr 600")
+    == "1 0>2 [0, 240], 1 2>0 [240, 480], 1 2>4 [600, 840]"
+  expect planned("1 Aby Bruck 0, 1 Bruck Aby 239, 1 Bruck Carr 600")
+    == "1 0>4 [0, 240, 600, 840], 1 2>0 [239, 479]"
+}
+
+test "trains of one name can cross at their booked stops" {
+  expect planned("1 Aby Bruck 0, 1 Carr Bruck 10, 1 Bruck Aby 500, 1 Bruck Carr 600")
+    == "1 0>4 [0, 240, 600, 840], 1 4>0 [10, 250, 500, 740]"
+}
+
+test "a row may leave before a train of its name is due, if a later one takes that train on" {
+  expect planned("1 Aby Bruck 0, 1 Bruck Carr 239, 1 Bruck Carr 600")
+    == "1 0>4 [0, 240, 600, 840], 1 2>4 [239, 479]"
+}
+
 test "the departures can be listed a station at a time" {
   expect planned("1 Bruck Carr 600, 1 Bruck Carr 9600, 1 Aby Bruck 0, 1 Aby Bruck 9000")
     == "1 0>4 [0, 240, 600, 840], 1 0>4 [9000, 9240, 9600, 9840]"
