@@ -1006,6 +1006,35 @@ test "trains of one name that follow each other each keep their booked stop" wit
   })
 }
 
+test "a wait to be overtaken by a train that appears at the loop is a meeting" with scenarios {
+  trains: List<Text> = [
+    "A2 06:55-07:09, T1 07:09-07:12, T2 07:12-07:15, B2 07:15-07:20",
+    "A1 07:04-07:05, T1 07:05-07:08, T2 07:08-07:11, B1 07:11-07:12, T3 07:12-07:17",
+    "C1 07:17-07:18, T4 07:18-07:22, D1 07:22-07:25",
+    "A1 07:55-08:00, T1 08:00-08:03, T2 08:03-08:06, B2 08:06-08:15:20, T3 08:15:20-08:20:20",
+    "C2 08:20:20-08:25",
+    "B1 08:08-08:10, T3 08:10-08:15, C1 08:15-08:16, T4 08:16-08:20, D1 08:20-08:25",
+  ]
+  rows = "101 Aby Bruck 07:00, 103 Aby Dale 07:05, 105 Aby Carr 08:00, 301 Bruck Dale 08:10"
+  on_long_line(trains, rows, () => {
+    expect printed("MEETINGS") == """
+      1970-01-01 07:04:00  Aby    101 waited 8m on the side track A2 for 103 to overtake
+      1970-01-01 08:08:00  Bruck  105 waited 8m on the side track B2 for 301 to overtake
+      """
+    expect printed("LATE ARRIVALS") == """
+      101 reached Bruck 9m late, at 1970-01-01 07:15:00
+        +8m  at Aby, waiting for 103
+        +1m  at Aby, leaving late
+        103 reached T2 on time, at 1970-01-01 07:08:00
+
+      105 reached Carr 8m20s late, at 1970-01-01 08:20:20
+         +8m  at Bruck, waiting for 301
+        +20s  lost on the way, on balance
+        301 reached Carr on time, at 1970-01-01 08:15:00
+      """
+  })
+}
+
 test "each kind of failure has its exit code" with scenarios {
   with_files("Z 0-5", "", () => {
     expect run_command(files) == CommandResult {
