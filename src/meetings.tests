@@ -222,13 +222,15 @@ fn Truth.unfinished(self, cut: Int) -> List<(Int, Int, Bool)> {
   arrivals = @points().filter(point => point.visit > 0 and @visit(point).entered <= cut)
   standing = arrivals.filter(point => (@visit(point).cleared else cut + 1) > cut)
   var found = List<(Int, Int, Bool)>()
-  for second in arrivals.sorted_by(point => @visit(point).entered) {
+  for second in @comings().filter(point => @visit(point).entered <= cut) {
     for first in standing {
       (here, beside) = (@visit(first), @visit(second))
       if here.block != beside.block or here.entered >= beside.entered { continue }
 
       passing = @runs[second.run]
       is_crossing = @runs[first.run].trip.step() != passing.trip.step()
+      if is_crossing and second.visit == 0 { continue }
+
       has_gone_on = passing.visits.get(second.visit + 1) is some(next) and next.entered <= cut
       if is_crossing or has_gone_on { found.push((here.entered, beside.entered, is_crossing)) }
     }

@@ -416,6 +416,31 @@ test "each simulated meeting is printed, with who waited and for how long" (seed
   })
 }
 
+// These days are fixed, so that they're sure to have trains that appear beside one that's waiting.
+test "a train that's delayed by one that leaves from beside it has a meeting with it" {
+  var appeared = 0
+  for seed in 0..60 {
+    real = finished_day(seed)
+    met = real.printed("MEETINGS")
+    for at in real.points() {
+      (run, here) = (real.runs[at.run], real.visit(at))
+      if not run.is_listed() or at.visit + 1 == run.visits.size { continue }
+      for reason, _ in real.delays(at) {
+        :waiting(ahead) = reason else continue
+        other = real.runs[ahead.run]
+        beside = other.visits[..ahead.visit].last() else continue
+        if beside.block != here.block or beside.entered < here.entered { continue }
+
+        start = "{clock.date_and_time(beside.entered)} {real.place(here.block)} {run.name} "
+        expect met.any(line => line.starts_with(start))
+        if ahead.visit == 1 and real.comings().has(Point { ..ahead, visit: 0 }) { appeared += 1 }
+      }
+    }
+  }
+
+  expect appeared >= 5
+}
+
 // The lines that a trace should have for a listed run, as it entered a visit.
 fn Truth.link(self, reached: Point, late: Int) -> List<Text> {
   run = @runs[reached.run]

@@ -124,11 +124,18 @@ pub fn Truth.own_loss(self, at: Point) -> Int {
 
 pub data Meeting { first: Point, second: Point, is_crossing: Bool, waited: Int }
 
-// Each time that a run came in beside another and got past it, in order of time.
+// Each visit once, in order of time, under the run that came into it or else that began in it.
+pub fn Truth.comings(self) -> List<Point> {
+  var points = @points().sorted_by(point => @visit(point).entered)
+  points.dedup_by(point => @visit(point))
+  points
+}
+
+// Each time that a run came in or appeared beside another and got past it, in order of time.
 pub fn Truth.meetings(self) -> List<Meeting> {
   var meetings = List<Meeting>()
   points = @points()
-  for second in points.filter(point => point.visit > 0).sorted_by(point => @visit(point).entered) {
+  for second in @comings() {
     for first in points.filter(point => point.visit + 1 < @runs[point.run].visits.size) {
       (standing, passing) = (@runs[first.run], @runs[second.run])
       left = standing.left(first.visit)
@@ -136,6 +143,8 @@ pub fn Truth.meetings(self) -> List<Meeting> {
       if not @visit(first).entered < @visit(second).entered < left { continue }
 
       is_crossing = standing.trip.step() != passing.trip.step()
+      if is_crossing and second.visit == 0 { continue }
+
       leaves_first = passing.visits.get(second.visit + 1) is some(next) and next.entered < left
       waited = @wait(first, second)
       if (is_crossing or leaves_first) and (first.visit > 0 or waited > 0) {
