@@ -110,6 +110,9 @@
 - A meeting's wait runs from when the first train could have gone on without stopping until the
   other cleared its way. It's reported on either track. At an origin, it runs from the booked
   departure, and a meeting with no wait isn't listed.
+- A train that first appears beside another, and leaves ahead of it in the same direction, overtakes
+  it just as if it had come in there when it appeared. It crosses nothing by leaving the other way.
+  If both are there from before the records, neither appears beside the other.
 - If a named train is short of its destination, and is still on either track of a two-track stretch
   when the records end, each train that came in beside it and crossed or overtook it is listed, with
   no wait or blame. A crossing counts once the other has come in, and an overtaking once it has gone

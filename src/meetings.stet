@@ -9,7 +9,7 @@ pub type Kind = crossing | overtaking
 pub data Meeting {
   kind: Kind,
   first: Step,   // the train that was there first
-  second: Step,  // the one that came in beside it
+  second: Step,  // the one that came in or appeared beside it
   // The seconds for which the second kept the first standing, or none if the first is still there
   // when the records end.
   waited: Int?,
@@ -43,7 +43,7 @@ pub fn find(movements: Movements, line: Layout) -> List<Meeting> {
     other_track: Track = if section.track is :main { :side } else { :main }
     if latest.get((section.block, other_track)) is some(beside)
         and (movements.departure(beside) else still_on_its_way(movements, beside)) is some(first)
-        and movements.arrival(occupation.id) is some(second)
+        and coming(movements, occupation.id) is some(second)
         and kind_of(movements, first, second) is some(kind) {
       waited = movements.departure(beside).map(_ => {
         stood = waits.get_or_insert_by(first, () => waits_in(movements, line, first))
@@ -60,6 +60,13 @@ pub fn find(movements: Movements, line: Layout) -> List<Meeting> {
   found
 }
 
+// The step of the train that came into an occupation, or first appeared in it. One that's there
+// from before the records may have been there first, so it isn't taken to appear.
+fn coming(movements: Movements, id: Id) -> Step? {
+  if movements.occupations[id].is_initial { return none }
+  movements.arrival(id) else movements.departure(id)
+}
+
 // The step of a named train that's short of its destination, and is in this occupation when the
 // records end. Any other train that never leaves may have ended its run there.
 fn still_on_its_way(movements: Movements, id: Id) -> Step? {
@@ -73,7 +80,10 @@ fn kind_of(movements: Movements, first: Step, second: Step) -> Kind? {
   if has_left(movements, first, movements.stay(second).id) { return none }
 
   passing = movements.journeys[second.journey]
-  if passing.direction() != movements.journeys[first.journey].direction() { return :crossing }
+  if passing.direction() != movements.journeys[first.journey].direction() {
+    // One that only appears there was never in front of the other.
+    return if second.stay > 0 { :crossing } else { none }
+  }
 
   // The train may go on under another name, but not back.
   onward = try movements.departure(movements.stay(second).id)
@@ -109,12 +119,18 @@ fn waits_in(movements: Movements, line: Layout, step: Step) -> Waits {
   waits
 }
 
-// The occupation from which a train came into this stay, and the one to which it went on, whatever
-// its names were. If it came straight back from there, that one belongs to its next meeting.
+// The occupation from which a train came into this stay, if any, and the one to which it went on,
+// whatever its names were. If it came straight back from there, that one belongs to its next
+// meeting.
 fn way_through(movements: Movements, step: Step) -> List<Id> {
   here = movements.stay(step)
-  came_from = movements.stay(Step { ..step, stay: step.stay - 1 })
-  went_to = movements.following(here) else return [came_from.id]
+  came_from: List<Id> = if step.stay == 0 {
+    []
+  } else {
+    [movements.stay(Step { ..step, stay: step.stay - 1 }).id]
+  }
+
+  went_to = movements.following(here) else return came_from
   comes_back = movements.following(went_to)?.section.block == here.section.block
-  if comes_back { [came_from.id] } else { [came_from.id, went_to.id] }
+  if comes_back { came_from } else { came_from + [went_to.id] }
 }

@@ -45,6 +45,32 @@ test "a train that goes on under a new name overtakes, and one that turns back d
   expect met("{arriving}, AB 700-955, A1 940-", "") == ""
 }
 
+test "a train that appears beside another meets it only by leaving ahead of it the same way" {
+  standing = "A1 0-75, AB 60-315, B2 300-1015, BC 1000-"
+  expect met("{standing}, B1 640-715, BC 700-955, C1 940-", "") == "overtaking B2 ? ? 595"
+  expect met("{standing}, B1 640-715, AB 700-955, A1 940-", "") == ""
+  expect met("{standing}, B1 640-", "") == ""
+  expect met("AB 60-315, B2 300-715, BC 700-955, C1 940-, B1 640-1015, BC 1000-", "") == ""
+}
+
+test "a train that appears has the same exceptions as one that comes in" {
+  at_origin = "A2 0-1015, A1 640-715, AB 700-955, B1 940-, AB 1000-"
+  expect met(at_origin, "1 Aby Carr 800, 3 Aby Bruck 700") == "overtaking A2 1 3 155"
+  expect met(at_origin, "1 Aby Carr 1000, 3 Aby Bruck 700") == ""
+  expect met(at_origin, "3 Aby Bruck 700") == ""
+
+  never_leaves = "A1 0-75, AB 60-315, B2 300-, B1 640-715, BC 700-"
+  expect met(never_leaves, "1 Aby Carr 60") == "overtaking B2 1 ? still there"
+  expect met(never_leaves, "1 Aby Bruck 60") == ""
+}
+
+test "of two trains that are there from before the records, neither appears beside the other" {
+  rows = "1 Aby Carr 800, 3 Aby Bruck 700"
+  onward = "AB 700-955, B1 940-, AB 1000-"
+  expect met("{each("A2 -1015, A1 -715", "A1 -715, A2 -1015")}, {onward}", rows) == ""
+  expect met("A2 -1015, A1 640-715, {onward}", rows) == "overtaking A2 1 3 155"
+}
+
 // The section beyond Bruck is a halt. Train 1 waits in B2 while 3 goes by, and into the halt.
 fn overtaken_before_a_halt(spells: Str, rows: Str) -> Text {
   line = layout.read(fixtures.layout_text.replace("BC,,,", "BC,,Halt,"))

@@ -419,7 +419,7 @@ test "each simulated meeting is printed, with who waited and for how long" (seed
 // These days are fixed, so that they're sure to have trains that appear beside one that's waiting.
 test "a train that's delayed by one that leaves from beside it has a meeting with it" {
   var appeared = 0
-  for seed in 0..60 {
+  for seed in 0..120 {
     real = finished_day(seed)
     met = real.printed("MEETINGS")
     for at in real.points() {
