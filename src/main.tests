@@ -1035,6 +1035,27 @@ test "a wait to be overtaken by a train that appears at the loop is a meeting" w
   })
 }
 
+test "a trace gives a punctual train once, though a flicker divides the wait for it"
+    with scenarios {
+  trains: List<Text> = [
+    "A1 06:50-07:07, T1 07:07-07:10, T2 07:10-07:13, B1 07:13-",
+    "B2 06:50-07:00, T2 07:00-07:03, T1 07:03-07:06, A2 07:06-",
+    "T1 07:01-07:01:03",
+  ]
+  on_long_line(trains, "101 Aby Bruck 07:00, 202 Bruck Aby 07:00", () => {
+    expect printed("MEETINGS")
+      == "1970-01-01 07:06:00  Aby  101 waited 5m57s on the main track A1 for 202 to cross"
+    expect printed("LATE ARRIVALS") == """
+      101 reached Bruck 7m late, at 1970-01-01 07:13:00
+           +1m  at Aby, waiting for 202
+           +3s  at Aby, held by unexplained occupancy of T1
+        +4m57s  at Aby, waiting for 202
+           +1m  at Aby, leaving late
+        202 reached Aby on time, at 1970-01-01 07:06:00
+      """
+  })
+}
+
 test "each kind of failure has its exit code" with scenarios {
   with_files("Z 0-5", "", () => {
     expect run_command(files) == CommandResult {
