@@ -515,6 +515,7 @@ test "each link of a trace leads to a train that caused a wait, where it did" (s
   for n, links in printed {
     for i, link in links {
       expect i == 0 or links[..i].any(above => day.causes(above.reached, late).has(link.reached))
+      expect not links[..i].any(above => above.reached == link.reached)
       expect day.lateness_at(link.reached) < late
         or not day.is_covered(link.reached, links[..i], late)
 

@@ -47,6 +47,15 @@ spec fn is_chain(links: [Link], ledgers: [Ledger?]) -> Bool {
   }
 }
 
+// No train's reaching of one point is given twice.
+spec fn has_no_repeats(links: [Link]) -> Bool {
+  every i in 0..links.size {
+    every k in 0..i {
+      links[k].journey != links[i].journey or links[k].entries != links[i].entries
+    }
+  }
+}
+
 // Lists the journeys that arrived at least `late` seconds late, in order of arrival.
 pub fn arrived_late(all: [Journey], ledgers: [Ledger?], late: Int) -> List<Size> {
   List
@@ -59,7 +68,7 @@ pub fn arrived_late(all: [Journey], ledgers: [Ledger?], late: Int) -> List<Size>
 
 // Returns a trace for each of those.
 pub fn late_arrivals(all: [Journey], ledgers: [Ledger?], late: Int) -> List<Trace> {
-  claim every each in result { is_chain(each.links, ledgers) }
+  claim every each in result { is_chain(each.links, ledgers) and has_no_repeats(each.links) }
 
   var traced = Map<Size, Traced>()
   arrived_late(all, ledgers, late).map(
@@ -74,6 +83,7 @@ fn follow_back(
   edit traced: Map<Size, Traced>,
 ) -> Trace {
   claim is_chain(result.links, ledgers)
+  claim has_no_repeats(result.links)
 
   var links = List<Link>(), shown = Map<Size, Size>(), pending: List<Step> = [arrival]
   while pending.pop() is some(step) {
