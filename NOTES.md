@@ -136,6 +136,7 @@
   The time to turn around, like the time to restart after any wait, is the departing train's own.
 - A trace stops at an unlisted train, or at one that was less late than `--late`. After ten links,
   it refers to an earlier trace where it can.
+- One trace gives a train's reaching of one point only once, though it lists each part of a wait.
 
 **Shares of lateness (`--causes`)**
 - A named train's lateness is always divided into shares, one for each original cause. On time or

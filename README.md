@@ -199,7 +199,7 @@ an *occupation* is one spell of a section being occupied. Three limits apply to 
 - (5) The wait behind each delay ends exactly when its cause was out of the way. When it begins, and
   that its seconds are all blamed and none twice, is only tested.
 - In a trace, each train after the first delayed one that's listed above it, and is followed as far
-  as the place where it did.
+  as the place where it did. No train's reaching of one point is given twice.
 
 **Proved about `--causes`**
 - (9) A named train's shares add up to its lateness at the end of its journey, or to nothing if it's

@@ -86,8 +86,10 @@ fn follow_back(
   claim has_no_repeats(result.links)
 
   var links = List<Link>(), shown = Map<Size, Size>(), pending: List<Step> = [arrival]
+  var reached = Set<(Size, Size)>()  // each link's journey and entries, even if it wasn't late
   while pending.pop() is some(step) {
-    invariant is_chain(links, ledgers)
+    invariant is_chain(links, ledgers) and has_no_repeats(links)
+    invariant every link in links { reached.has((link.journey, link.entries)) }
     invariant if links.is_empty() {
       pending.size <= 1
     } else {
@@ -98,7 +100,9 @@ fn follow_back(
 
     account = ledgers[step.journey] else continue  // An unlisted train has no lateness to trace.
     entries = min(step.stay + 1, account.entries.size)
-    if entries <= (shown.get(step.journey) else 0) { continue }
+    point: (Size, Size) = (step.journey, entries)
+    if reached.has(point) or entries <= (shown.get(step.journey) else 0) { continue }
+    reached.add(point)
 
     is_late = account.entries[entries - 1].lateness >= late
     if is_late { shown[step.journey] = entries }
