@@ -1,12 +1,13 @@
 # Notes
 
 ## Open questions about the spec
-- **With `--minutes`, may the figures fail to add up?** The ticket rounds each to the nearest minute,
-  but that can break rule 9, which it doesn't mention. Two trains that are each 1m30s late would be
-  `3m` in the first line, and `2m` and `2m` in every other part. So rule 9 is kept, and one of them
-  is shown as `1m`. Most real months will have such figures, and in README.md's example a `28s` is
-  `1m`. If the returns need the nearest minute even then, rule 9 has to be limited to the exact
-  seconds.
+- **At a booked stop, is "the last row that's due there" the last to arrive, or the last to have
+  departed?** They differ only if one train of a name is booked to get there ahead of another that
+  set out before it. The last to arrive is taken, since otherwise the faster train would break the
+  slower one's stop even after it had gone on.
+- **Is one occupation that isn't a flicker enough for all of a train's journeys?** It's taken to be.
+  So a power dip can still be joined to a real train that appears or vanishes within 30 seconds of
+  it, and be printed and named as part of that train's way.
 
 ## Rules that must always hold
 1. A train moves only between connected sections.
@@ -40,8 +41,8 @@
 - An unknown section or column, or a control character in a cell, is a mistake, and stops the run.
 
 **Booked stops**
-- The last row that's due at a place is the one with the latest arrival. Of two that are due at once,
-  it's the one that departs later, and then the one that's lower in the file.
+- The last row that's due at a place is the one with the latest arrival. Of two that are due at
+  once, it's the one that departs later, and then the one that's lower in the file.
 - A run that begins at a place in the very second that a row is due there has begun since.
 
 **Following trains**

@@ -29,6 +29,11 @@ If the records end with a named train still in a loop, short of its destination,
 are listed with no wait, as in "101 on the side track B2 crossed 202, and is still there when the
 records end".
 
+A late train can make up time at a booked stop. It could have left at its booked time, or its layout
+row's `seconds` after coming in, whichever is later. If that's sooner than keeping its lateness
+would have it leave, whatever held it counts from then, as in
+"-9m50s gained, +9m10s waiting for 202".
+
 | Option | Default | Meaning |
 |-|-|-|
 | `--late TIME` | `1m` | how late an arrival has to be for it to be traced |
@@ -69,7 +74,8 @@ added up and ranked. For the example, it prints:
 Leaving late, losing time in a section, an unexplained occupation and a wait for an unlisted train
 are each a cause. A wait for a named train goes to that train's causes, then to the waiting train's
 own, since it had lost its path, and what's left is a new cause. A wait that a fault divides is one
-wait. A gain comes off the smallest shares first. [NOTES.md](NOTES.md) has the exact rules.
+wait. A gain comes off the smallest shares first, and at a booked stop it comes before the waits.
+[NOTES.md](NOTES.md) has the exact rules.
 
 Only the arrivals that the report traces are counted. *Knock-on* is the part that fell on journeys
 which the cause didn't itself delay directly. A train's row has only its leaving late and losing
@@ -191,8 +197,8 @@ an *occupation* is one spell of a section being occupied. Three limits apply to 
 - (4) A named train's lateness at each section is the time that it left less the time that it was
   due to. Its gains and losses add up to its change in lateness, to the second.
 - (5) In each section, the delays put down to others come to no more than the train lost there. At a
-  booked stop, they may instead come to as long as it stood after it could have left, which is at its
-  booked time or its row's `seconds` after coming in, whichever is later.
+  booked stop, they may instead come to as long as it stood after it could have left, which is at
+  its booked time or its row's `seconds` after coming in, whichever is later.
 - (5) A delay is blamed only on something that had been in the section ahead, or on the train's own
   incoming journey. It's no longer than from when the train was due until that was out of the way,
   which is when it cleared the section, entered the next if that clear was lost, or came in.
@@ -228,8 +234,11 @@ the choice of moves and of names, the waits at meetings and the printing.
 - A simulated railway knows where its trains went. It has loops, double track, crossovers, booked
   stops, and trains that start, end and turn back in mid-line. On days when every train finishes and
   none move too close together to tell apart, each printed name, wait, blame and link of a trace is
-  compared with what really happened. A wait to be overtaken comes up on only about one day in 25.
+  compared with what really happened. A wait to be overtaken comes up on only about one day in 12.
   Those days are also cut short at each meeting, to check the trains that are still there.
+- (12) The joining of rows at booked stops, and the refusal of one that leaves too soon, are
+  compared with a slow model, on random timetables whose trains share names. Taking out a row is
+  checked to change no stop elsewhere.
 - Trains that go on under a new name have fixed cases, and a check that new names change no meeting.
 - The rules are also checked on crowded days, and with flickers and lost records, and so is that a
   flicker costs no train a move. The names are compared with a slow model, on random hours of close,
