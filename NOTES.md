@@ -1,14 +1,5 @@
 # Notes
 
-## Open questions about the spec
-- **At a booked stop, is "the last row that's due there" the last to arrive, or the last to have
-  departed?** They differ only if one train of a name is booked to get there ahead of another that
-  set out before it. The last to arrive is taken, since otherwise the faster train would break the
-  slower one's stop even after it had gone on.
-- **Is one occupation that isn't a flicker enough for all of a train's journeys?** It's taken to be.
-  So a power dip can still be joined to a real train that appears or vanishes within 30 seconds of
-  it, and be printed and named as part of that train's way.
-
 ## Rules that must always hold
 1. A train moves only between connected sections.
 2. A train passes another only where there are two tracks.
@@ -41,8 +32,8 @@
 - An unknown section or column, or a control character in a cell, is a mistake, and stops the run.
 
 **Booked stops**
-- The last row that's due at a place is the one with the latest arrival. Of two that are due at
-  once, it's the one that departs later, and then the one that's lower in the file.
+- The last row that's due at a place is the last to arrive, even if it wasn't the last to depart. Of
+  two that are due at once, it's the one that departs later, and then the one lower in the file.
 - A run that begins at a place in the very second that a row is due there has begun since.
 
 **Following trains**
@@ -51,8 +42,9 @@
 - A flicker is an occupation of up to 10 seconds, and up to a quarter of its row's `seconds`. It
   never takes the place of another section in a train's journey, but it may fill a gap in one, or be
   joined to its start or end.
-- A train needs an occupation that isn't a flicker, somewhere on its way through any turns and new
-  names. Flickers that join only one another make no journey, and each is unexplained.
+- One occupation that isn't a flicker is enough for a train's whole path, through any turns and new
+  names. So a power dip can be joined to a real train that appears or vanishes within 30 seconds of
+  it. Flickers that join only one another make no journey, and each is unexplained.
 - A train is never carried across a section that didn't report it. Its journey stops there, and
   where it shows up again is unexplained, and is followed as an unlisted train.
 - A train isn't followed through a faulty section. These faults lose it, and the rest of its run is
@@ -82,6 +74,8 @@
   other trains from that origin, by time. That settles which journeys are named, for which
   destination, and which departures are seen. The first claim holds even if it leaves unlisted a
   train that went somewhere else.
+- Trains are matched to departures in order, by the matching that's worth the most. A match is worth
+  an hour plus `--max-delay`, less how early or late the train is, and a punctual one counts double.
 - A train that turns back short doesn't give way to one that's lost, still running or goes on. They
   compete for the leftover departures by time alone.
 - Punctual means from 1 minute early to 3 minutes late. If a train leaves punctually for a departure
