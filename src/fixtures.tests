@@ -1,4 +1,4 @@
-// A small line, and a short way to write its records.
+// Some small lines, and short ways to write their timetables and records.
 import ./clock
 import ./journeys { Traffic }
 import ./layout { Layout }
@@ -6,7 +6,8 @@ import ./records { Log }
 import ./timetable
 import ./tracking
 
-pub const layout_text = """
+// The line that tests use unless they give another.
+pub const even_line = """
   main,side,place,seconds
   A1,A2,Aby,60
   AB,,,240
@@ -17,7 +18,29 @@ pub const layout_text = """
   D1,D2,Dale,60
   """
 
-pub fn line() -> Layout { layout.read(layout_text) }
+pub const short_line = """
+  main,side,place,seconds
+  A1,A2,Aby,60
+  T1,,,180
+  B1,B2,Bruck,60
+  T2,,,180
+  C1,C2,Carr,60
+  """
+
+// The line in example/layout.csv.
+pub const long_line = """
+  main,side,place,seconds
+  A1,A2,Aby,60
+  T1,,,180
+  T2,,,180
+  B1,B2,Bruck,60
+  T3,,,300
+  C1,C2,Carr,60
+  T4,,,240
+  D1,D2,Dale,60
+  """
+
+pub fn line() -> Layout { layout.read(even_line) }
 
 // Takes a time on the first day of 1970, such as "07:05", or the seconds after its midnight.
 fn stamp(time: Str) -> Text {
@@ -63,3 +86,17 @@ pub const crossing = """
   A1 0-75, AB 60-315, B2 300-945, BC 930-1185, C1 1170-,
   C2 500-675, BC 660-915, B1 900-975, AB 960-1215, A2 1200-
   """
+
+pub fn past_seven(minutes: Int) -> Int { 7 * 3600 + minutes * 60 }
+
+// Books 101, 103 and so on from Aby to Carr, at these minutes past seven.
+pub fn due_at(minutes: [Int]) -> Text {
+  List.filled_by(minutes.size, i => "{101 + 2 * i} Aby Carr {past_seven(minutes[i])}").join(",")
+}
+
+// The spells of a train that leaves Aby on the short line, and keeps to the running times.
+pub fn to_carr(minutes: Int) -> Text {
+  t = past_seven(minutes)
+  "A1 {t - 60}-{t + 10}, T1 {t}-{t + 190}, B1 {t + 180}-{t + 250}, "
+    + "T2 {t + 240}-{t + 430}, C1 {t + 420}-{t + 540}"
+}

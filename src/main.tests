@@ -1,14 +1,15 @@
 // These tests run the real main on a simulated machine.
 import server/scenarios { CommandResult, run_command, start_command, write_file }
-import ./fixtures
+import ./fixtures { due_at, even_line, long_line, past_seven, short_line, to_carr }
 
 const files = "layout timetable records"
 
-fn with_files(spells: Str, rows: Str, scene: fn()) {
+// Writes the three files, and then runs the scene. fixtures.tests says how to give spells and rows.
+fn on_line(layout: Str, spells: [Text], rows: Str, scene: fn()) {
   scenarios.run(main, autostart: false, () => {
-    write_file("layout", fixtures.layout_text)
+    write_file("layout", layout)
     write_file("timetable", fixtures.timetable_text(rows))
-    write_file("records", fixtures.records_text(spells))
+    write_file("records", fixtures.records_text(spells.join(",")))
     scene()
   })
 }
@@ -25,8 +26,26 @@ fn printed(title: Str, options: Str = "") -> Text {
 
 fn is_title(line: Str) -> Bool { line.bytes.all(c => c is 'A'..='Z' | ' ') }
 
+// Each journey's name and how late it left, and then the departures that weren't seen.
+fn departures(options: Str = "") -> Text {
+  seen = printed("JOURNEYS", options).split_text("\n\n").map(journey => {
+    name = journey.cut(',').0
+    journey.cut_text("Left ").1.map(rest => "{name} {rest.cut(',').0}") else "{name}"
+  })
+
+  "{seen.join(", ")}; not seen: {printed("DEPARTURES NOT SEEN", options)}"
+}
+
+// Expects all that --causes prints on the short line.
+fn expect_causes(spells: [Text], rows: Str, expected: Str, options: Str = "") {
+  on_line(short_line, spells, rows, () => {
+    expect run_command("{files} --causes {options}")
+      == CommandResult { exit_code: 0, stdout: "{expected}\n" }
+  })
+}
+
 test "a journey shows each gain and loss, and they add up" with scenarios {
-  with_files(fixtures.crossing, "1 Aby Carr 30 660", () => {
+  on_line(even_line, [fixtures.crossing], "1 Aby Carr 30 660", () => {
     expect printed("JOURNEYS") == """
       1, Aby to Carr, 1970-01-01
         section  place         in        out         late  change
@@ -50,21 +69,21 @@ test "a journey shows each gain and loss, and they add up" with scenarios {
 
 test "a journey that stops short says so" with scenarios {
   spells = "A1 0-75, AB 60-315, D2 100-215, CD 200-"
-  with_files(spells, "1 Aby Carr 60, 2 Dale Aby 200", () => {
+  on_line(even_line, [spells], "1 Aby Carr 60, 2 Dale Aby 200", () => {
     expect printed("JOURNEYS").contains("entered AB on time. Not followed any farther.")
     expect printed("JOURNEYS").ends_with("entered CD on time. Still there when the records end.")
   })
 }
 
 test "a meeting says who waited where, and for whom" with scenarios {
-  with_files(fixtures.crossing, "1 Aby Carr 60", () => {
+  on_line(even_line, [fixtures.crossing], "1 Aby Carr 60", () => {
     expect printed("MEETINGS")
       == "1970-01-01 00:15:00  Bruck  1 waited 9m15s on the side track B2 for unlisted #1 to cross"
   })
 }
 
 test "a late arrival is traced to the train that started it" with scenarios {
-  with_files(fixtures.crossing, "1 Aby Carr 60, 2 Carr Aby 360", () => {
+  on_line(even_line, [fixtures.crossing], "1 Aby Carr 60, 2 Carr Aby 360", () => {
     expect printed("LATE ARRIVALS") == """
       1 reached Carr 9m30s late, at 1970-01-01 00:19:30
         +9m15s  at Bruck, waiting for 2
@@ -79,7 +98,7 @@ test "a late arrival is traced to the train that started it" with scenarios {
 }
 
 test "--late says which arrivals are traced, and where a trace stops" with scenarios {
-  with_files(fixtures.crossing, "1 Aby Carr 60, 2 Carr Aby 360", () => {
+  on_line(even_line, [fixtures.crossing], "1 Aby Carr 60, 2 Carr Aby 360", () => {
     expect printed("LATE ARRIVALS", "--late 570s")
       .ends_with("on balance\n  2 reached Bruck 5m late, at 1970-01-01 00:15:00")
     expect printed("LATE ARRIVALS", "--late 571s") == "none"
@@ -87,7 +106,7 @@ test "--late says which arrivals are traced, and where a trace stops" with scena
 }
 
 test "what doesn't fit is listed" with scenarios {
-  with_files("BC 10-15, BC -30, D1 -5, C2 100-, C2 110-", "1 Aby Carr 60", () => {
+  on_line(even_line, ["BC 10-15, BC -30, D1 -5, C2 100-, C2 110-"], "1 Aby Carr 60", () => {
     expect printed("JOURNEYS") == "none"
     expect printed("DEPARTURES NOT SEEN") == "1970-01-01 00:01:00  1  Aby to Carr"
     expect printed("UNEXPLAINED OCCUPANCY") == """
@@ -104,69 +123,30 @@ test "what doesn't fit is listed" with scenarios {
 }
 
 test "--max-delay says how late a train can be and keep its name" with scenarios {
-  with_files("A1 0-9015, AB 9000-", "1 Aby Carr 0", () => {
+  on_line(even_line, ["A1 0-9015, AB 9000-"], "1 Aby Carr 0", () => {
     expect printed("JOURNEYS").starts_with("unlisted #1, Aby to AB, 1970-01-01\n")
     expect printed("JOURNEYS", "--max-delay 3h").starts_with("1, Aby to Carr, 1970-01-01\n")
   })
 }
 
-const short_layout = """
-  main,side,place,seconds
-  A1,A2,Aby,60
-  T1,,,180
-  B1,B2,Bruck,60
-  T2,,,180
-  C1,C2,Carr,60
-  """
-
-fn on_short_line(trains: [Text], rows: Str, scene: fn()) {
-  with_files(trains.join(","), rows, () => {
-    write_file("layout", short_layout)
-    scene()
-  })
-}
-
-fn past_seven(minutes: Int) -> Int { 7 * 3600 + minutes * 60 }
-
-// Books 101, 103 and so on from Aby to Carr, at these minutes past seven.
-fn due_at(minutes: [Int]) -> Text {
-  List.filled_by(minutes.size, i => "{101 + 2 * i} Aby Carr {past_seven(minutes[i])}").join(",")
-}
-
-// The spells of a train that leaves Aby on the short line, and keeps to the running times.
-fn to_carr(minutes: Int) -> Text {
-  t = past_seven(minutes)
-  "A1 {t - 60}-{t + 10}, T1 {t}-{t + 190}, B1 {t + 180}-{t + 250}, "
-    + "T2 {t + 240}-{t + 430}, C1 {t + 420}-{t + 540}"
-}
-
-// Each journey's name and how late it left, and then the departures that weren't seen.
-fn departures(options: Str = "") -> Text {
-  seen = printed("JOURNEYS", options).split_text("\n\n").map(journey => {
-    name = journey.cut(',').0
-    journey.cut_text("Left ").1.map(rest => "{name} {rest.cut(',').0}") else "{name}"
-  })
-
-  "{seen.join(", ")}; not seen: {printed("DEPARTURES NOT SEEN", options)}"
-}
-
 const unseen_101 = "not seen: 1970-01-01 07:00:00  101  Aby to Carr"
 
 test "two late trains that leave in order are named in order" with scenarios {
-  on_short_line([to_carr(10), to_carr(20)], due_at([0, 10]), () => {
+  on_line(short_line, [to_carr(10), to_carr(20)], due_at([0, 10]), () => {
     expect departures() == "101 10m late, 103 10m late; not seen: none"
   })
 }
 
 test "three late trains that leave in order are named in order" with scenarios {
-  on_short_line([to_carr(14), to_carr(26), to_carr(39)], due_at([0, 12, 24]), () => {
+  on_line(short_line, [to_carr(14), to_carr(26), to_carr(39)], due_at([0, 12, 24]), () => {
     expect departures() == "101 14m late, 103 14m late, 105 15m late; not seen: none"
   })
 }
 
 test "a wait for a late train is traced to it, and not to the next one due" with scenarios {
   waiting = "C2 25080-25210, T2 25200-25390, B2 25380-26020, T1 26010-26200, A2 26190-26310"
-  on_short_line(
+  on_line(
+    short_line,
     [waiting, to_carr(10), to_carr(20)],
     "{due_at([0, 10])}, 202 Carr Aby 25200",
     () => {
@@ -191,14 +171,14 @@ test "a wait for a late train is traced to it, and not to the next one due" with
 }
 
 test "a train that's still running when the records end is named in order" with scenarios {
-  on_short_line([to_carr(8), "A1 26220-26290, T1 26280-"], due_at([0, 10]), () => {
+  on_line(short_line, [to_carr(8), "A1 26220-26290, T1 26280-"], due_at([0, 10]), () => {
     expect departures() == "101 8m late, 103 8m late; not seen: none"
   })
 }
 
 test "a cancellation and an extra train read as late trains only within --max-delay"
     with scenarios {
-  on_short_line([to_carr(60), to_carr(90)], due_at([0, 60]), () => {
+  on_line(short_line, [to_carr(60), to_carr(90)], due_at([0, 60]), () => {
     expect departures() == "101 1h00m late, 103 30m late; not seen: none"
     expect departures("--max-delay 1h") == "103 on time, unlisted #1; {unseen_101}"
 
@@ -208,14 +188,14 @@ test "a cancellation and an extra train read as late trains only within --max-de
 }
 
 test "an extra train long after a cancellation renames nothing" with scenarios {
-  on_short_line([to_carr(60), to_carr(150)], due_at([0, 60]), () => {
+  on_line(short_line, [to_carr(60), to_carr(150)], due_at([0, 60]), () => {
     expect departures() == "103 on time, unlisted #1; {unseen_101}"
   })
 }
 
 test "a train that turns back short doesn't take a name out of order" with scenarios {
   and_back = "A1 30540-30610, T1 30600-30790, B1 30780-31210, T1 31200-31390, A1 31380-31500"
-  on_short_line([to_carr(60), and_back], due_at([0, 60]), () => {
+  on_line(short_line, [to_carr(60), and_back], due_at([0, 60]), () => {
     expect departures() == "103 on time, unlisted #1, unlisted #2; {unseen_101}"
   })
 }
@@ -227,7 +207,7 @@ test "a train that starts at a booked stop is named and traced from there" with 
     "B2 07:02-07:08:40, T2 07:08:30-07:11:40, C2 07:11:30-07:13:30",
     "C1 07:04-07:05:10, T2 07:05-07:08:10, B1 07:08-07:09:10, T1 07:09-07:12:10, A1 07:12-07:14",
   ]
-  on_short_line(trains, "{stopping_101}, 202 Carr Aby 07:05", () => {
+  on_line(short_line, trains, "{stopping_101}, 202 Carr Aby 07:05", () => {
     expect printed("JOURNEYS").split_text("\n\n").last() == """
       101, Bruck to Carr, 1970-01-01
         section  place         in        out         late  change
@@ -254,7 +234,7 @@ test "a train that's turned short at a booked stop takes up the run back from th
     with scenarios {
   spells = "A1 07:23-07:24:10, T1 07:24-07:27:10, B1 07:27-07:31:10, T1 07:31-07:34:10, "
     + "A1 07:34-07:36"
-  on_short_line([spells], "{stopping_101}, 102 Carr Bruck 07:20, 102 Bruck Aby 07:25", () => {
+  on_line(short_line, [spells], "{stopping_101}, 102 Carr Bruck 07:20, 102 Bruck Aby 07:25", () => {
     expect departures()
       == "101 24m late, 102 6m late; not seen: 1970-01-01 07:20:00  102  Carr to Bruck"
     expect printed("LATE ARRIVALS") == """
@@ -270,7 +250,7 @@ test "a train that's turned short at a booked stop takes up the run back from th
 
 test "a departure that begins at a place comes before a run that only stops there" with scenarios {
   spells = "B1 06:58-07:05:10, T2 07:05-07:08:10, C1 07:08-07:10"
-  on_short_line([spells], "{stopping_101}, 105 Bruck Carr 07:00", () => {
+  on_line(short_line, [spells], "{stopping_101}, 105 Bruck Carr 07:00", () => {
     expect departures() == "105 5m late; {unseen_101}"
     expect printed("UNEXPLAINED OCCUPANCY") == "none"
   })
@@ -281,7 +261,7 @@ test "a train that starts at a booked stop is named in the timetable's order" wi
     "B1 -07:10:10, T2 07:10-07:13:10, C1 07:13-07:15",
     "B2 07:18-07:20:10, T2 07:20-07:23:10, C2 07:23-07:25",
   ]
-  on_short_line(trains, "{stopping_101}, 105 Bruck Carr 07:10", () => {
+  on_line(short_line, trains, "{stopping_101}, 105 Bruck Carr 07:10", () => {
     expect departures()
       == "101 5m late, 105 10m late; not seen: 1970-01-01 07:00:00  101  Aby to Bruck"
     expect printed("UNEXPLAINED OCCUPANCY") == "none"
@@ -291,16 +271,21 @@ test "a train that starts at a booked stop is named in the timetable's order" wi
 test "a punctual train that goes on under a new name doesn't take a canceled one's" with scenarios {
   spells = "A1 06:59-07:00:10, T1 07:00-07:03:10, B1 07:03-07:05:10, T2 07:05-07:08:10, "
     + "C1 07:08-07:10"
-  on_short_line([spells], "901 Aby Carr 06:30, 101 Aby Bruck 07:00, 103 Bruck Carr 07:05", () => {
-    expect departures()
-      == "101 on time, 103 on time; not seen: 1970-01-01 06:30:00  901  Aby to Carr"
-    expect printed("LATE ARRIVALS") == "none"
-  })
+  on_line(
+    short_line,
+    [spells],
+    "901 Aby Carr 06:30, 101 Aby Bruck 07:00, 103 Bruck Carr 07:05",
+    () => {
+      expect departures()
+        == "101 on time, 103 on time; not seen: 1970-01-01 06:30:00  901  Aby to Carr"
+      expect printed("LATE ARRIVALS") == "none"
+    },
+  )
 }
 
 test "a timetable row that's given twice is refused" with scenarios {
   rows = "101 Aby Carr 07:00, 101 Aby Carr 07:00:00, 103 Aby Carr 08:00"
-  on_short_line([to_carr(0), to_carr(60), to_carr(90)], rows, () => {
+  on_line(short_line, [to_carr(0), to_carr(60), to_carr(90)], rows, () => {
     expect run_command(files) == CommandResult {
       exit_code: 1,
       stderr: "whowaited: timetable, line 3: 101 is given twice, first on line 2\n",
@@ -314,7 +299,7 @@ test "a train that's still in a loop when the records end has its meetings liste
     "C1 07:04-07:05:10, T2 07:05-07:08:10, B1 07:08-07:09:10, T1 07:09-07:12:10, A2 07:12-07:14",
     to_carr(20),
   ]
-  on_short_line(trains, "{due_at([0, 20])}, 202 Carr Aby 07:05", () => {
+  on_line(short_line, trains, "{due_at([0, 20])}, 202 Carr Aby 07:05", () => {
     expect printed("MEETINGS") == """
       1970-01-01 07:08:00  Bruck  101 on the side track B2 crossed 202, and is still there when the records end
       1970-01-01 07:23:00  Bruck  101 on the side track B2 was overtaken by 103, and is still there when the records end
@@ -330,7 +315,7 @@ test "a wait around a fault lasts until the other train has cleared the way" wit
     "T2 07:08-07:08:05",
     "C1 07:09-07:10:10, T2 07:10-07:13:10, B1 07:13-07:14:10, T1 07:14-07:17:10, A1 07:17-07:19",
   ]
-  on_short_line(trains, "101 Aby Carr 07:00, 202 Carr Aby 07:00", () => {
+  on_line(short_line, trains, "101 Aby Carr 07:00, 202 Carr Aby 07:00", () => {
     expect printed("MEETINGS")
       == "1970-01-01 07:13:00  Bruck  101 waited 9m05s on the side track B2 for 202 to cross"
     expect printed("LATE ARRIVALS") == """
@@ -347,14 +332,6 @@ test "a wait around a fault lasts until the other train has cleared the way" wit
       """
     expect printed("UNEXPLAINED OCCUPANCY")
       == "1970-01-01 07:08:00  T2  occupied until 1970-01-01 07:08:05"
-  })
-}
-
-// Expects all that --causes prints on the short line.
-fn expect_causes(spells: [Text], rows: Str, expected: Str, options: Str = "") {
-  on_short_line(spells, rows, () => {
-    expect run_command("{files} --causes {options}")
-      == CommandResult { exit_code: 0, stdout: "{expected}\n" }
   })
 }
 
@@ -789,7 +766,7 @@ test "with --minutes, a wait that a fault divides is one wait too" with scenario
 }
 
 test "--minutes without --causes is a wrong option" with scenarios {
-  on_short_line([to_carr(2)], due_at([0]), () => {
+  on_line(short_line, [to_carr(2)], due_at([0]), () => {
     expect run_command("{files} --minutes") == CommandResult {
       exit_code: 2,
       stderr: "whowaited: --minutes is only for use with --causes (see --help)\n",
@@ -850,28 +827,9 @@ test "a share is rounded the other way if they wouldn't add up to the lateness" 
 }
 
 test "an arrival that's late by 0m isn't called on time" with scenarios {
-  on_short_line([to_carr(1)], "101 Aby Carr 07:00:40", () => {
+  on_line(short_line, [to_carr(1)], "101 Aby Carr 07:00:40", () => {
     expect printed("CAUSES", "--causes --minutes --late 0s")
       .ends_with("\n  0m  101 reached Carr 0m late, at 1970-01-01 07:08:00")
-  })
-}
-
-const long_layout = """
-  main,side,place,seconds
-  A1,A2,Aby,60
-  T1,,,180
-  T2,,,180
-  B1,B2,Bruck,60
-  T3,,,300
-  C1,C2,Carr,60
-  T4,,,240
-  D1,D2,Dale,60
-  """
-
-fn on_long_line(trains: [Text], rows: Str, scene: fn()) {
-  with_files(trains.join(","), rows, () => {
-    write_file("layout", long_layout)
-    scene()
   })
 }
 
@@ -883,7 +841,12 @@ fn held_at_a_booked_stop(departs: Str, scene: fn()) {
     "D2 06:55-07:20:10, T4 07:20-07:24:10, C1 07:24-07:25:10, T3 07:25-07:30:10",
     "B1 07:30-07:31:10, T2 07:31-07:34:10, T1 07:34-07:37:10, A2 07:37-",
   ]
-  on_long_line(trains, "101 Aby Bruck 07:00, 101 Bruck Dale {departs}, 202 Dale Aby 07:00", scene)
+  on_line(
+    long_line,
+    trains,
+    "101 Aby Bruck 07:00, 101 Bruck Dale {departs}, 202 Dale Aby 07:00",
+    scene,
+  )
 }
 
 test "a late train that's in time for its booked stop waits from its booked time" with scenarios {
@@ -941,7 +904,7 @@ test "a power dip along the line takes no train's name" with scenarios {
     "A2 07:05-07:10, T1 07:10-07:13, T2 07:13-07:16, B1 07:16-07:17, T3 07:17-07:22",
     "C1 07:22-07:23, T4 07:23-07:27, D1 07:27-",
   ]
-  on_long_line(dip + late, "101 Aby Dale 07:00", () => {
+  on_line(long_line, dip + late, "101 Aby Dale 07:00", () => {
     expect departures() == "101 10m late; not seen: none"
     expect printed("LATE ARRIVALS")
       == "101 reached Dale 10m late, at 1970-01-01 07:27:00\n  +10m  at Aby, leaving late"
@@ -959,7 +922,7 @@ test "a power dip along the line takes no train's name" with scenarios {
 }
 
 test "two flickers don't hide a cancellation" with scenarios {
-  on_long_line(["B1 08:00-08:00:02, T3 08:00:02-08:00:04"], "301 Bruck Dale 07:00", () => {
+  on_line(long_line, ["B1 08:00-08:00:02, T3 08:00:02-08:00:04"], "301 Bruck Dale 07:00", () => {
     expect printed("JOURNEYS") == "none"
     expect printed("DEPARTURES NOT SEEN") == "1970-01-01 07:00:00  301  Bruck to Dale"
     expect printed("UNEXPLAINED OCCUPANCY") == """
@@ -975,7 +938,7 @@ test "another train of the same name doesn't break a booked stop" with scenarios
     "C1 07:22-07:23, T4 07:23-07:27, D1 07:27-",
     "D2 06:55-07:05, T4 07:05-07:09, C2 07:09-07:12",
   ]
-  on_long_line(trains, "R1 Aby Bruck 07:00, R1 Bruck Dale 07:07, R1 Dale Carr 07:05", () => {
+  on_line(long_line, trains, "R1 Aby Bruck 07:00, R1 Bruck Dale 07:07, R1 Dale Carr 07:05", () => {
     expect run_command("{files} --causes").stdout
       .starts_with("1 of 2 arrivals late, by 10m in all. Not counted: 0 unfinished, 0 not seen.\n")
     expect printed("CAUSES", "--causes") == """
@@ -996,7 +959,7 @@ test "trains of one name that follow each other each keep their booked stop" wit
   ]
   rows = "R1 Aby Carr 07:00, R1 Aby Carr 07:10, R1 Carr Dale 07:13, R1 Carr Dale 07:23, "
     + "R1 Aby Bruck 08:00, R1 Bruck Aby 08:15, R1 Bruck Dale 09:00"
-  on_long_line(trains, rows, () => {
+  on_line(long_line, trains, rows, () => {
     expect printed("JOURNEYS").split_text("\n\n").map(journey => journey.cut_text(", 1970").0)
       == ["R1, Aby to Dale", "R1, Aby to Dale", "R1, Aby to Bruck", "R1, Bruck to Aby"]
     expect departures()
@@ -1016,7 +979,7 @@ test "a wait to be overtaken by a train that appears at the loop is a meeting" w
     "B1 08:08-08:10, T3 08:10-08:15, C1 08:15-08:16, T4 08:16-08:20, D1 08:20-08:25",
   ]
   rows = "101 Aby Bruck 07:00, 103 Aby Dale 07:05, 105 Aby Carr 08:00, 301 Bruck Dale 08:10"
-  on_long_line(trains, rows, () => {
+  on_line(long_line, trains, rows, () => {
     expect printed("MEETINGS") == """
       1970-01-01 07:04:00  Aby    101 waited 8m on the side track A2 for 103 to overtake
       1970-01-01 08:08:00  Bruck  105 waited 8m on the side track B2 for 301 to overtake
@@ -1042,7 +1005,7 @@ test "a trace gives a punctual train once, though a flicker divides the wait for
     "B2 06:50-07:00, T2 07:00-07:03, T1 07:03-07:06, A2 07:06-",
     "T1 07:01-07:01:03",
   ]
-  on_long_line(trains, "101 Aby Bruck 07:00, 202 Bruck Aby 07:00", () => {
+  on_line(long_line, trains, "101 Aby Bruck 07:00, 202 Bruck Aby 07:00", () => {
     expect printed("MEETINGS")
       == "1970-01-01 07:06:00  Aby  101 waited 5m57s on the main track A1 for 202 to cross"
     expect printed("LATE ARRIVALS") == """
@@ -1057,7 +1020,7 @@ test "a trace gives a punctual train once, though a flicker divides the wait for
 }
 
 test "each kind of failure has its exit code" with scenarios {
-  with_files("Z 0-5", "", () => {
+  on_line(even_line, ["Z 0-5"], "", () => {
     expect run_command(files) == CommandResult {
       exit_code: 1,
       stderr: "whowaited: records, line 2: the layout has no section Z\n",
@@ -1071,7 +1034,7 @@ test "each kind of failure has its exit code" with scenarios {
 }
 
 test "a reader that goes away ends the tool with 141" with scenarios {
-  with_files("A1 0-5", "", () => {
+  on_line(even_line, ["A1 0-5"], "", () => {
     process = start_command(files)
     process.close_output()
     expect process.wait_for_exit(1m) == 141

@@ -73,7 +73,7 @@ test "of two trains that are there from before the records, neither appears besi
 
 // The section beyond Bruck is a halt. Train 1 waits in B2 while 3 goes by, and into the halt.
 fn overtaken_before_a_halt(spells: Str, rows: Str) -> Text {
-  line = layout.read(fixtures.layout_text.replace("BC,,,", "BC,,Halt,"))
+  line = layout.read(fixtures.even_line.replace("BC,,,", "BC,,Halt,"))
   arriving = "A1 0-75, AB 60-315, B2 300-1015, A2 300-415, AB 400-655, B1 640-715, BC 700-955"
   met_on(line, "{arriving}, BC 1000-, {spells}", "3 Aby Halt 400, {rows}")
 }
