@@ -51,6 +51,7 @@ fn stamp(time: Str) -> Text {
 pub fn records_text(spells: Str) -> Text {
   var text = "time,section,state\n"
   for spell in spells.split(',') {
+    if spell.is_blank() { continue }
     (section, some(times)) = spell.trim().cut(' ') else panic("a spell has a section and times")
     (start, some(end)) = times.cut('-') else panic("a spell has a dash")
     for (time, state) in [(start, "occupied"), (end, "clear")] {

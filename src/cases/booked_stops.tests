@@ -1,6 +1,6 @@
 // How the command joins rows at booked stops, takes up runs there and counts waits there.
-import server/scenarios { run_command }
-import ../fixtures { long_line, short_line }
+import server/scenarios { CommandResult, run_command }
+import ../fixtures { long_line, short_line, to_carr }
 import ../main { departures, files, on_line, printed }
 
 test "another train of the same name doesn't break a booked stop" with scenarios {
@@ -37,6 +37,28 @@ test "trains of one name that follow each other each keep their booked stop" wit
       == "R1 on time, R1 on time, R1 on time, R1 on time; "
         + "not seen: 1970-01-01 09:00:00  R1  Bruck to Dale"
     expect printed("LATE ARRIVALS") == "none" and printed("UNEXPLAINED OCCUPANCY") == "none"
+  })
+}
+
+// The 07:02 is due at Carr at 07:08, and the 07:00 at 07:12.
+test "the last row that's due at a stop is the last to arrive, not the last to depart"
+    with scenarios {
+  rows = "R1 Aby Carr 07:00, R1 Bruck Carr 07:02, R1 Carr Dale 07:08, R1 Carr Dale 07:13"
+  on_line(long_line, [], rows, () => {
+    expect printed("DEPARTURES NOT SEEN") == """
+      1970-01-01 07:00:00  R1  Aby to Dale
+      1970-01-01 07:02:00  R1  Bruck to Dale
+      """
+  })
+}
+
+test "a row that leaves a stop before its train is due there is refused" with scenarios {
+  on_line(short_line, [to_carr(0)], "101 Aby Bruck 07:00, 101 Bruck Carr 07:02", () => {
+    expect run_command(files) == CommandResult {
+      exit_code: 1,
+      stderr: "whowaited: timetable, line 3: "
+        + "101 departs before it's due to arrive there, at 1970-01-01 07:03:00\n",
+    }
   })
 }
 
@@ -105,6 +127,21 @@ test "a train that starts at a booked stop is named in the timetable's order" wi
     expect departures()
       == "101 5m late, 105 10m late; not seen: 1970-01-01 07:00:00  101  Aby to Bruck"
     expect printed("UNEXPLAINED OCCUPANCY") == "none"
+  })
+}
+
+test "of two that turn back short, a departure that begins there keeps its name" with scenarios {
+  trains: List<Text> = [
+    "B1 07:24-07:25:40, T2 07:25:30-07:27:10, B1 07:27-07:28",
+    "B2 07:29-07:30:10, T2 07:30-07:32:10, B2 07:32-07:34",
+  ]
+  rows = "101 Aby Bruck 07:00, 101 Bruck Carr 07:30, 301 Bruck Carr 07:29"
+  on_line(short_line, trains, rows, () => {
+    expect departures()
+      == "unlisted #1, unlisted #2, 301 1m late, unlisted #3; "
+        + "not seen: 1970-01-01 07:00:00  101  Aby to Carr"
+    expect printed("UNEXPLAINED OCCUPANCY")
+      == "1970-01-01 07:24:00  B1  occupied until 1970-01-01 07:25:40"
   })
 }
 

@@ -84,3 +84,27 @@ test "a trace gives a punctual train once, though a flicker divides the wait for
       """
   })
 }
+
+// The file runs backward in time, has one row twice, and lacks the first train's clear of T1.
+test "records that are lost, doubled or out of order cost no train its journey" with scenarios {
+  spells: List<Text> = [
+    "C2 08:30-, C2 08:20-, C1 -08:09, T2 -08:07:10, C1 08:07-, B1 -08:04:10, T2 08:04-",
+    "T1 -08:03:10, B1 08:03-, B1 08:03-, A1 -08:00:10, T1 08:00-, A1 07:59-, B2 -07:30",
+    "C1 -07:09, T2 -07:07:10, C1 07:07-, B1 -07:04:10, T2 07:04-, B1 07:03-, A1 -07:00:10",
+    "T1 07:00-, B2 -06:50",
+  ]
+  on_line(short_line, spells, "101 Aby Carr 07:00, 103 Aby Carr 08:00", () => {
+    expect departures() == "101 on time, 103 on time; not seen: none"
+    expect printed("JOURNEYS").count("lost 0s, gained 0s, arrived on time.") == 2
+    expect printed("UNEXPLAINED OCCUPANCY") == """
+      1970-01-01 06:50:00  B2  occupied from before the records until 1970-01-01 06:50:00
+      1970-01-01 08:20:00  C2  occupied until a clear that's missing
+      1970-01-01 08:30:00  C2  occupied until the records end
+      """
+    expect printed("MISSING RECORDS") == """
+      1970-01-01 07:30:00  B2  clear again on line 15, with no "occupied" between
+      1970-01-01 08:00:00  T1  occupied again on line 13, with no "clear" between
+      1970-01-01 08:30:00  C2  occupied again on line 2, with no "clear" between
+      """
+  })
+}

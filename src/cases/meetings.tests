@@ -10,6 +10,34 @@ test "a meeting says who waited where, and for whom" with scenarios {
   })
 }
 
+test "on double track, two trains cross beside a crossover without waiting" with scenarios {
+  layout = """
+    main,side,place,seconds,crossover
+    A1,A2,Aby,60,
+    M1,M2,,120,
+    N1,N2,,120,yes
+    C1,C2,Carr,60,
+    """
+  trains: List<Text> = [
+    "A1 06:58-07:00:10, M1 07:00-07:02:10, N2 07:02-07:04:10, C2 07:04-07:06",
+    "C1 06:59-07:01:10, N1 07:01-07:03:10, M1 07:03-07:05:10, A1 07:05-07:07",
+  ]
+  on_line(layout, trains, "101 Aby Carr 07:00 07:06, 202 Carr Aby 07:01", () => {
+    expect printed("JOURNEYS").split_text("\n\n").first() == """
+      101, Aby to Carr, 1970-01-01
+        section  place        in        out       late  change
+        A1       Aby                    07:00:00    0s
+        M1                    07:00:00  07:02:00   -1m  -1m gained
+        N2       (side)       07:02:00  07:04:00   -2m  -1m gained
+        C2       Carr (side)  07:04:00
+        Left on time, lost 0s, gained 2m, arrived 2m early.
+      """
+    expect printed("MEETINGS")
+      == "1970-01-01 07:02:00  N1  202 on the main track N1 crossed 101 without waiting for it"
+    expect printed("LATE ARRIVALS") == "none"
+  })
+}
+
 test "a wait to be overtaken by a train that appears at the loop is a meeting" with scenarios {
   trains: List<Text> = [
     "A2 06:55-07:09, T1 07:09-07:12, T2 07:12-07:15, B2 07:15-07:20",

@@ -1,6 +1,6 @@
 // What the command prints with --causes --minutes.
 import server/scenarios
-import ../fixtures { short_line, to_carr }
+import ../fixtures { due_at, short_line, to_carr }
 import ../main { expect_causes, on_line, printed }
 
 test "--minutes gives every length of time in the ranking in minutes" with scenarios {
@@ -207,6 +207,42 @@ test "a figure is rounded the other way if the four parts wouldn't agree" with s
     """
   rows = "103 Aby Carr 07:00:30, 101 Aby Carr 08:00:30"
   expect_causes([to_carr(2), to_carr(62)], rows, expected, "--minutes")
+}
+
+// The trains are 1m40s, 1m31s and 1m45s late.
+test "the figure that's nearest to half a minute is the one that gives way" with scenarios {
+  spells: List<Text> = [
+    "A1 07:00:40-07:01:50, T1 07:01:40-07:04:50, B1 07:04:40-07:05:50, T2 07:05:40-07:08:50",
+    "C1 07:08:40-07:10:40",
+    "A1 08:00:31-08:01:41, T1 08:01:31-08:04:41, B1 08:04:31-08:05:41, T2 08:05:31-08:08:41",
+    "C1 08:08:31-08:10:31",
+    "A1 09:00:45-09:01:55, T1 09:01:45-09:04:55, B1 09:04:45-09:05:55, T2 09:05:45-09:08:55",
+    "C1 09:08:45-09:10:45",
+  ]
+  expected = """
+    3 of 3 arrivals late, by 5m in all. Not counted: 0 unfinished, 0 not seen.
+
+    BY TRAIN
+    train  causes  total  knock-on
+    105         1     2m        0m
+    101         1     2m        0m
+    103         1     1m        0m
+
+    BY PLACE
+    place  causes  total  knock-on
+    Aby         3     5m        0m
+
+    CAUSES
+    2m from 105 at Aby, leaving late, at 1970-01-01 09:01:45
+      2m  105 reached Carr 2m late, at 1970-01-01 09:08:45
+
+    2m from 101 at Aby, leaving late, at 1970-01-01 07:01:40
+      2m  101 reached Carr 2m late, at 1970-01-01 07:08:40
+
+    1m from 103 at Aby, leaving late, at 1970-01-01 08:01:31
+      1m  103 reached Carr 1m late, at 1970-01-01 08:08:31
+    """
+  expect_causes(spells, due_at([0, 60, 120]), expected, "--minutes")
 }
 
 // The shares are 25s and 20s.
