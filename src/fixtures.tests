@@ -1,9 +1,11 @@
-// Some small lines, and short ways to write their timetables and records.
-import ./clock
+// Some small lines, short ways to write their timetables and records, and the days that those make.
+import ./clock { Seconds }
+import ./holds { Movements }
 import ./journeys { Traffic }
 import ./layout { Layout }
+import ./railway { Kind }
 import ./records { Log }
-import ./timetable
+import ./timetable { Service }
 import ./tracking
 
 // The line that tests use unless they give another.
@@ -77,11 +79,6 @@ pub fn timetable_text(rows: Str) -> Text {
   text
 }
 
-pub fn traffic(spells: Str, rows: Str) -> Traffic {
-  services = timetable.read(timetable_text(rows), line())
-  journeys.identify(tracking.follow(log(spells).occupations, line()), services, line(), 7200)
-}
-
 // Train 1 goes down and stands in B2 from 300 to 930. Train 2 comes up, and clears BC at 915.
 pub const crossing = """
   A1 0-75, AB 60-315, B2 300-945, BC 930-1185, C1 1170-,
@@ -100,4 +97,52 @@ pub fn to_carr(minutes: Int) -> Text {
   t = past_seven(minutes)
   "A1 {t - 60}-{t + 10}, T1 {t}-{t + 190}, B1 {t + 180}-{t + 250}, "
     + "T2 {t + 240}-{t + 430}, C1 {t + 420}-{t + 540}"
+}
+
+// What was read from the three files, and the journeys that were found in it.
+pub data Day { line: Layout, services: List<Service>, log: Log, traffic: Traffic }
+
+pub fn Day.new(line: Layout, services: [Service], log: Log, max_delay: Seconds) -> Day {
+  paths = tracking.follow(log.occupations, line)
+  Day { line, services, log, traffic: journeys.identify(paths, services, line, max_delay) }
+}
+
+pub fn Day.movements(self) -> Movements { Movements(@log.occupations, @traffic.journeys) }
+
+// Takes the texts of the three files.
+pub fn read_day(
+  layout_csv: Str,
+  timetable_csv: Str,
+  records_csv: Str,
+  max_delay: Seconds = 7200,
+) -> Day {
+  track = layout.read(layout_csv)
+  Day(track, timetable.read(timetable_csv, track), records.read(records_csv, track), max_delay)
+}
+
+pub fn day(spells: Str, rows: Str, layout_csv: Str = even_line, max_delay: Seconds = 7200) -> Day {
+  read_day(layout_csv, timetable_text(rows), records_text(spells), max_delay)
+}
+
+// Which rows of the records are lost, and before which visits the section flickers.
+pub data Damage { lost: List<u8> = [], flickers: List<u8> = [] }
+
+pub fn simulated_day(seed: Int, kind: Kind, damage: Damage) -> Day {
+  simulated = railway.simulate_day(seed, kind)
+  var rows = simulated.records_text().lines().map(row => "{row}\n")
+  for row in damage.lost {
+    if rows.size > 1 { rows.remove(1 + Int(row) % (rows.size - 1)) }
+  }
+
+  visits = simulated.trains.flat_map(train => train.visits)
+  for index in damage.flickers {
+    visit = visits[Int(index) % visits.size]
+    for (before, state) in [(25, "occupied"), (10, "clear")] {
+      rows.push(
+        "{clock.date_and_time(visit.entered - before)},S{visit.block}-{visit.track},{state}\n"
+      )
+    }
+  }
+
+  read_day(simulated.layout_text(), simulated.timetable_text(), rows.join(""))
 }

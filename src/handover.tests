@@ -3,8 +3,8 @@ import ./report { Report }
 
 // The named train's shares at the end of its journey, largest first.
 fn carried(spells: Str, rows: Str, name: Str, late: Int = 60) -> List<Text> {
-  (line, log, traffic) = (fixtures.line(), fixtures.log(spells), fixtures.traffic(spells, rows))
-  report = Report(line, traffic, log)
+  day = fixtures.day(spells, rows)
+  report = Report(day.line, day.traffic, day.log)
   found = roots.find(report)
   journey = report.names.find(name) else panic("it ran")
   shares = follow(report.movements, report.ledgers, found, late).journeys[journey].shares

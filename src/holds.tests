@@ -2,10 +2,10 @@ import ./fixtures
 
 // Describes the holds in one stay of the named train.
 fn held(spells: Str, rows: Str, name: Str, stay: Size) -> Text {
-  log = fixtures.log(spells)
-  all = fixtures.traffic(spells, rows).journeys
+  day = fixtures.day(spells, rows)
+  all = day.traffic.journeys
   journey = all.find_where(each => each.service?.name == name) else panic("it ran")
-  holds = Movements(log.occupations, all).holds(Step { journey, stay })
+  holds = day.movements().holds(Step { journey, stay })
   holds
     .map(hold => {
       cause = match hold.cause {

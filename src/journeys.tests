@@ -4,7 +4,7 @@ import ./pairing
 
 fn identified(spells: Str, rows: Str) -> Text {
   line = fixtures.line()
-  traffic = fixtures.traffic(spells, rows)
+  traffic = fixtures.day(spells, rows).traffic
   found = traffic.journeys.map(journey => {
     sections = journey.stays.map(stay => line.name(stay.section)).join(" ")
     "{journey.service?.name else "?"}: {sections}"
@@ -79,7 +79,7 @@ test "flickers by themselves are all unexplained, and change no name" (seed: Int
   flickers = draw_flickers(seed)
   late_train = "A1 500-615, AB 600-855, B1 840-"
   rows = "1 Aby Bruck 0, 2 Dale Aby 0, 3 Bruck Dale 0, 4 Carr Bruck 0"
-  traffic = fixtures.traffic((flickers + [late_train]).join(","), rows)
+  traffic = fixtures.day((flickers + [late_train]).join(","), rows).traffic
   expect traffic.journeys.map(each => (each.service?.name else "?", each.departure()))
     == [("1", 600)]
   expect traffic.unseen.size == 3
@@ -149,11 +149,14 @@ test "departures that are due at once count in the order of their rows" {
 }
 
 test "trains that leave in the same second are named in the order of the records" {
-  line = layout.read("main,side,place,seconds\nA1,A2,Aby,60\nB1,B2,Bruck,60\n")
-  log = records.read(fixtures.records_text("A1 0-70, A2 10-70, B2 60-, B1 60-"), line)
-  services = timetable.read(fixtures.timetable_text("1 Aby Bruck 0, 3 Aby Bruck 60"), line)
-  found = identify(tracking.follow(log.occupations, line), services, line, 7200).journeys
-  expect found.map(each => "{each.service?.name else "?"}: {line.name(each.stays[1].section)}")
+  two_loops = "main,side,place,seconds\nA1,A2,Aby,60\nB1,B2,Bruck,60\n"
+  day = fixtures.day(
+    "A1 0-70, A2 10-70, B2 60-, B1 60-",
+    "1 Aby Bruck 0, 3 Aby Bruck 60",
+    two_loops,
+  )
+  found = day.traffic.journeys
+  expect found.map(each => "{each.service?.name else "?"}: {day.line.name(each.stays[1].section)}")
     == ["1: B2", "3: B1"]
 }
 
@@ -270,7 +273,7 @@ fn Hour.block(self, k: Int) -> Size {
 }
 
 // Each is named by its booking's position.
-fn Hour.services(self) -> List<Service> {
+fn Hour.rows(self) -> Text {
   line = fixtures.line()
   var rows = ""
   for name, booking in @bookings {
@@ -281,11 +284,11 @@ fn Hour.services(self) -> List<Service> {
     }
   }
 
-  timetable.read(fixtures.timetable_text(rows), line)
+  rows
 }
 
 // Each train is gone before the next one comes.
-fn Hour.traffic(self) -> Traffic {
+fn Hour.day(self) -> fixtures.Day {
   line = fixtures.line()
   var spells = List<Text>()
   for trip in @trips {
@@ -294,8 +297,7 @@ fn Hour.traffic(self) -> Traffic {
     spells.push(dash(trip.departure, route.map(k => line.blocks[@block(k)].main).join(" ")))
   }
 
-  paths = tracking.follow(fixtures.log(spells.join(",")).occupations, line)
-  identify(paths, @services(), line, @max_delay)
+  fixtures.day(spells.join(","), @rows(), max_delay: @max_delay)
 }
 
 // A departure as the report shows it. These compare in the timetable's order.
@@ -314,15 +316,16 @@ fn Hour.booked(self, service: Service) -> Booked {
 
 test "trains named for one origin and destination leave in the timetable's order" (seed: Int) {
   hour = busy_hour(seed)
-  named = hour.traffic().journeys.filter_map(journey => hour.booked(try journey.service))
+  named = hour.day().traffic.journeys.filter_map(journey => hour.booked(try journey.service))
   for _, route in named.group_by(each => (each.from, each.to)) { expect route.is_sorted() }
 }
 
 test "a row is unseen, or is part of one journey that left its origin in time" (seed: Int) {
   hour = busy_hour(seed)
-  traffic = hour.traffic()
+  day = hour.day()
+  traffic = day.traffic
   named = traffic.journeys.filter_map(journey => journey.service)
-  for service in hour.services() {
+  for service in day.services {
     match (traffic.unseen + named).filter(part => part.name == service.name) {
       [whole] => expect whole == service
       [missed, onward] => {
@@ -445,7 +448,7 @@ fn are_out_of_order(first: Booked?, second: Booked?) -> Bool {
 
 test "each place's trains get the names that the slow model gives them" (seed: Int) {
   hour = busy_hour(seed)
-  traffic = hour.traffic()
+  traffic = hour.day().traffic
   (names, unseen) = hour.model()
   found = traffic.journeys.filter(each => each.direction() == hour.direction)
   expect Map.of(found, each => (each.departure(), each.service.map(name => hour.booked(name))))

@@ -1,17 +1,13 @@
 import random
 import ./clock
-import ./fixtures
-import ./journeys
+import ./fixtures { Day }
 import ./railway { Railway, Train }
 import ./timetable { Leg, Service }
-import ./tracking
 import ./truth { Truth }
 
-fn met_on(line: Layout, spells: Str, rows: Str) -> Text {
-  log = records.read(fixtures.records_text(spells), line)
-  services = timetable.read(fixtures.timetable_text(rows), line)
-  all = journeys.identify(tracking.follow(log.occupations, line), services, line, 7200).journeys
-  movements = Movements(log.occupations, all)
+fn met(spells: Str, rows: Str, layout_csv: Str = fixtures.even_line) -> Text {
+  day = fixtures.day(spells, rows, layout_csv)
+  (line, all, movements) = (day.line, day.traffic.journeys, day.movements())
   find(movements, line)
     .map(each => {
       names = [each.first, each.second].map(step => all[step.journey].service?.name else "?")
@@ -20,8 +16,6 @@ fn met_on(line: Layout, spells: Str, rows: Str) -> Text {
     })
     .join(", ")
 }
-
-fn met(spells: Str, rows: Str) -> Text { met_on(fixtures.line(), spells, rows) }
 
 test "a train waits on the side track for one that comes the other way" {
   expect met(fixtures.crossing, "1 Aby Carr 60, 2 Carr Aby 660") == "crossing B2 1 2 555"
@@ -73,9 +67,9 @@ test "of two trains that are there from before the records, neither appears besi
 
 // The section beyond Bruck is a halt. Train 1 waits in B2 while 3 goes by, and into the halt.
 fn overtaken_before_a_halt(spells: Str, rows: Str) -> Text {
-  line = layout.read(fixtures.even_line.replace("BC,,,", "BC,,Halt,"))
+  with_halt = fixtures.even_line.replace("BC,,,", "BC,,Halt,")
   arriving = "A1 0-75, AB 60-315, B2 300-1015, A2 300-415, AB 400-655, B1 640-715, BC 700-955"
-  met_on(line, "{arriving}, BC 1000-, {spells}", "3 Aby Halt 400, {rows}")
+  met("{arriving}, BC 1000-, {spells}", "3 Aby Halt 400, {rows}", with_halt)
 }
 
 test "a train waits for one that overtakes it, even if that takes a new name just ahead" {
@@ -119,8 +113,8 @@ test "a train that's still there is overtaken only by one that has gone on" {
 }
 
 test "on double track, trains cross without waiting" {
-  line = layout.read("main,side,place,seconds\nA1,A2,Aby,60\nB1,B2,,60\nC1,C2,Carr,60\n")
-  expect met_on(line, "A1 0-75, B1 60-405, C1 390-, C2 0-105, B2 90-165, A2 150-", "")
+  double_track = "main,side,place,seconds\nA1,A2,Aby,60\nB1,B2,,60\nC1,C2,Carr,60\n"
+  expect met("A1 0-75, B1 60-405, C1 390-, C2 0-105, B2 90-165, A2 150-", "", double_track)
     == "crossing B1 ? ? 0"
 }
 
@@ -155,12 +149,15 @@ fn changes_of_order(a: Train, b: Train) -> Int {
   max(orders.size - 1, 0)
 }
 
+fn without_timetable(day: Railway) -> Day {
+  fixtures.read_day(day.layout_text(), fixtures.timetable_text(""), day.records_text())
+}
+
 test "simulated trains change order exactly as often as they're found to meet" (seed: Int) {
   day = railway.simulate_day(seed, each(:plain, :mixed))
-  line = layout.read(day.layout_text())
-  log = records.read(day.records_text(), line)
-  all = journeys.identify(tracking.follow(log.occupations, line), [], line, 0).journeys
-  found = find(Movements(log.occupations, all), line)
+  followed = without_timetable(day)
+  all = followed.traffic.journeys
+  found = find(followed.movements(), followed.line)
   for a, first in all {
     for b, second in all[..a] {
       trains = [first, second].map(
@@ -211,21 +208,17 @@ fn by_occupation(movements: Movements, met: Meeting) -> (Id, Id, Kind, Int?) {
 // A train that begins a journey in the loop waits from its booked time, so those are left out.
 test "a meeting and its wait are the same wherever trains take new names" (seed: Int) {
   day = railway.simulate_day(seed, :plain)
-  line = layout.read(day.layout_text())
-  log = records.read(day.records_text(), line)
-  paths = tracking.follow(log.occupations, line)
   var rng = random.new(seed), services = List<Service>()
   for train in day.trains { services.append(book_in_pieces(day, train, edit rng)) }
 
-  whole = journeys.identify(paths, [], line, 0).journeys
-  pieces = journeys.identify(paths, services, line, 0).journeys
-  unnamed = Movements(log.occupations, whole)
-  renamed = Movements(log.occupations, pieces)
-  origins = pieces.map(journey => journey.stays[0])
-  expect find(renamed, line)
+  whole = without_timetable(day)
+  pieces = Day(whole.line, services, whole.log, max_delay: 0)
+  (unnamed, renamed) = (whole.movements(), pieces.movements())
+  origins = pieces.traffic.journeys.map(journey => journey.stays[0])
+  expect find(renamed, pieces.line)
       .filter(met => met.first.stay > 0)
       .map(met => by_occupation(renamed, met))
-    == find(unnamed, line)
+    == find(unnamed, whole.line)
       .filter(met => not origins.has(unnamed.stay(met.first)))
       .map(met => by_occupation(unnamed, met))
 }
@@ -266,15 +259,12 @@ fn Truth.unfinished(self, cut: Int) -> List<(Int, Int, Bool)> {
 }
 
 fn expect_unfinished_meetings(real: Truth) {
-  line = layout.read(real.day.layout_text())
-  services = timetable.read(real.day.timetable_text(), line)
   rows = real.day.records_text().lines().map(row => "{row}\n")
   for cut in real.cuts() {
     recorded = rows.filter(row => (clock.parse(row.cut(',').0) else 0) <= cut)
-    log = records.read(recorded.join(""), line)
-    all = journeys.identify(tracking.follow(log.occupations, line), services, line, 7200).journeys
-    movements = Movements(log.occupations, all)
-    found: List<(Int, Int, Bool)> = find(movements, line)
+    day = fixtures.read_day(real.day.layout_text(), real.day.timetable_text(), recorded.join(""))
+    (all, movements) = (day.traffic.journeys, day.movements())
+    found: List<(Int, Int, Bool)> = find(movements, day.line)
       .filter(met => met.first.stay + 1 == all[met.first.journey].stays.size)
       .map(
         met => (

@@ -1,45 +1,16 @@
 // These tests check the rules in NOTES.md on whole simulated days, whose records may be damaged.
 import ./convention
+import ./fixtures { Damage, Day, simulated_day }
 import ./holds { Hold, Step }
 import ./railway { Kind }
 import ./ranking
-import ./tracking
 import ./truth { Point, Reason, Truth, finished_day }
-
-type Day { line: Layout, services: List<Service>, log: Log, traffic: Traffic }
-
-// Which rows are lost, and before which visits the section flickers.
-data Damage { lost: List<u8> = [], flickers: List<u8> = [] }
-
-fn analyze(seed: Int, kind: Kind, damage: Damage) -> Day {
-  simulated = railway.simulate_day(seed, kind)
-  var rows = simulated.records_text().lines().map(row => "{row}\n")
-  for row in damage.lost {
-    if rows.size > 1 { rows.remove(1 + Int(row) % (rows.size - 1)) }
-  }
-
-  visits = simulated.trains.flat_map(train => train.visits)
-  for index in damage.flickers {
-    visit = visits[Int(index) % visits.size]
-    for (before, state) in [(25, "occupied"), (10, "clear")] {
-      rows.push(
-        "{clock.date_and_time(visit.entered - before)},S{visit.block}-{visit.track},{state}\n"
-      )
-    }
-  }
-
-  line = layout.read(simulated.layout_text())
-  services = timetable.read(simulated.timetable_text(), line)
-  log = records.read(rows.join(""), line)
-  traffic = journeys.identify(tracking.follow(log.occupations, line), services, line, 7200)
-  Day { line, services, log, traffic }
-}
 
 test "no occupancy is dropped, and none without an approaching train is passed over" (
   seed: Int,
   damage: Damage,
 ) {
-  day = analyze(seed, each(Kind.all), damage)
+  day = simulated_day(seed, each(Kind.all), damage)
   all = day.log.occupations
   for each in all {
     is_reported = day.traffic.unexplained.has(each)
@@ -59,7 +30,7 @@ test "no occupancy is dropped, and none without an approaching train is passed o
 
 // On a crowded day, another reading of the records may leave one of the real stays over.
 test "with all its records, a day has nothing unexplained" (seed: Int) {
-  day = analyze(seed, each(:plain, :mixed), Damage {})
+  day = simulated_day(seed, each(:plain, :mixed), Damage {})
 
   // A train may be stuck at its origin when the day ends.
   expect day.traffic.unexplained.all(each => each.end is :still_occupied)
@@ -70,7 +41,7 @@ test "each row is part of one journey from its origin, or of one departure not s
   seed: Int,
   damage: Damage,
 ) {
-  day = analyze(seed, each(Kind.all), damage)
+  day = simulated_day(seed, each(Kind.all), damage)
   named = day.traffic.journeys.filter_map(journey => journey.service)
   expect (named + day.traffic.unseen).flat_map(service => service.legs).sorted_by(leg => leg.line)
     == day.services.flat_map(service => service.legs).sorted_by(leg => leg.line)
@@ -84,8 +55,8 @@ test "a train is held by whatever was in its way, and only until that was out of
   seed: Int,
   damage: Damage,
 ) {
-  day = analyze(seed, each(Kind.all), damage)
-  movements = Movements(day.log.occupations, day.traffic.journeys)
+  day = simulated_day(seed, each(Kind.all), damage)
+  movements = day.movements()
   for journey, each in day.traffic.journeys {
     for stay in 0..each.stays.size - 1 {
       found = movements.holds(Step { journey, stay })
@@ -179,7 +150,7 @@ fn figures(line: Str) -> List<Int> {
 }
 
 test "the figures that are printed add up" (seed: Int, damage: Damage) {
-  day = analyze(seed, each(Kind.all), damage)
+  day = simulated_day(seed, each(Kind.all), damage)
   printed = text(day.line, day.traffic, day.log, 1)
   var late = 0
   for line in printed.cut_text("MEETINGS").0.lines() {
@@ -211,7 +182,7 @@ test "the ranking of causes is that of a slow model, which follows each second" 
   seed: Int,
   damage: Damage,
 ) {
-  day = analyze(seed, each(Kind.all), damage)
+  day = simulated_day(seed, each(Kind.all), damage)
   late = each(1, 300)
   printed = ranking.text(day.line, day.traffic, day.log, late, :seconds)
   expect printed.lines().map(line => line.words().list().join(" "))
@@ -222,7 +193,7 @@ test "the ranking of causes is that of a slow model, which follows each second" 
 test "waits that faults divide are ranked as in the slow model" {
   var divided = 0
   for seed in 0..40 {
-    day = analyze(seed, :plain, Damage { flickers: List.filled_by(40, i => u8(3 * i)) })
+    day = simulated_day(seed, :plain, Damage { flickers: List.filled_by(40, i => u8(3 * i)) })
     printed = ranking.text(day.line, day.traffic, day.log, 1, :seconds)
     expect printed.lines().map(line => line.words().list().join(" "))
       == convention.ranking(day.line, day.traffic, day.log, 1)
@@ -280,7 +251,7 @@ test "in minutes, the ranking lists the same, adds up, and has the nearest figur
   seed: Int,
   damage: Damage,
 ) {
-  day = analyze(seed, each(Kind.all), damage)
+  day = simulated_day(seed, each(Kind.all), damage)
   late = each(1, 300)
   (exact, rounded) = (day.worded(late, :seconds), day.worded(late, :minutes))
   expect rounded.words == exact.words and exact.adds_up() and rounded.adds_up()
@@ -305,12 +276,10 @@ fn Truth.printed(self, title: Str) -> List<Text> { @paragraphs(title, 60).flat_m
 
 // Returns the lines of one part of the day's report, with single spaces between the words.
 fn Truth.paragraphs(self, title: Str, late: Int) -> List<List<Text>> {
-  line = layout.read(@day.layout_text())
-  services = timetable.read(@day.timetable_text(), line)
-  log = records.read(@day.records_text(), line)
   max_delay = 6 * 3600  // the whole day
-  traffic = journeys.identify(tracking.follow(log.occupations, line), services, line, max_delay)
-  lines = text(line, traffic, log, late).lines().map(each => each.words().list().join(" "))
+  day = fixtures.read_day(@day.layout_text(), @day.timetable_text(), @day.records_text(), max_delay)
+  lines =
+    text(day.line, day.traffic, day.log, late).lines().map(each => each.words().list().join(" "))
   rest = lines[(lines.find(title) else panic("every part is printed")) + 1..]
   end = rest.find_where(
     each => not each.is_empty() and each == each.upper_ascii() and not each.has(':')

@@ -2,8 +2,8 @@ import ./fixtures
 
 // Each root's time, wording, place and owner, and the trains that it delayed directly.
 fn found(spells: Str, rows: Str) -> List<Text> {
-  (line, log, traffic) = (fixtures.line(), fixtures.log(spells), fixtures.traffic(spells, rows))
-  report = Report(line, traffic, log)
+  day = fixtures.day(spells, rows)
+  report = Report(day.line, day.traffic, day.log)
   find(report).all.map(root => {
     owner = match root.owner {
       :train(name) => name

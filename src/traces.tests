@@ -1,11 +1,10 @@
 import ./fixtures
-import ./holds { Movements }
 
 fn traced(spells: Str, rows: Str) -> List<Text> {
-  all = fixtures.traffic(spells, rows).journeys
-  log = fixtures.log(spells)
-  movements = Movements(log.occupations, all)
-  ledgers = List.filled_by(all.size, i => ledger.of_journey(movements, fixtures.line(), i))
+  day = fixtures.day(spells, rows)
+  all = day.traffic.journeys
+  movements = day.movements()
+  ledgers = List.filled_by(all.size, i => ledger.of_journey(movements, day.line, i))
   late_arrivals(all, ledgers, 60).map(
     each => each.links
       .map(link => {
