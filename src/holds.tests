@@ -1,4 +1,5 @@
-import ./fixtures
+import ./fixtures { Damage, Day, simulated_day }
+import ./railway { Kind }
 
 // Describes the holds in one stay of the named train.
 fn held(spells: Str, rows: Str, name: Str, stay: Size) -> Text {
@@ -67,4 +68,69 @@ test "a train can't leave before it has come in from its last journey" {
 test "a lost clear doesn't make a train seem to be in the way for longer" {
   spells = "A1 0-515, B1 -115, AB 100-, A2 340-400, AB 500-800"
   expect held(spells, "1 Aby Carr 60", "1", 0) == "train ? 0-340"
+}
+
+test "a train is held by whatever was in its way, and only until that was out of it" (
+  seed: Int,
+  damage: Damage,
+) {
+  day = simulated_day(seed, each(Kind.all), damage)
+  movements = day.movements()
+  for journey, each in day.traffic.journeys {
+    for stay in 0..each.stays.size - 1 {
+      found = movements.holds(Step { journey, stay })
+      for i, hold in found {
+        expect hold.from <= hold.until and (i == 0 or found[i - 1].until <= hold.from)
+        day.expect_true(hold, each, stay)
+      }
+
+      day.expect_complete(found, each, stay)
+      expect_unbroken(found, each, stay)
+    }
+  }
+}
+
+fn Day.expect_true(self, hold: Hold, journey: Journey, stay: Size) {
+  (here, next) = (journey.stays[stay], journey.stays[stay + 1])
+  match hold.cause {
+    :train(other) => {
+      ahead = @traffic.journeys[other.journey].stays[other.stay]
+      expect ahead.section == next.section
+      expect here.start <= hold.from and hold.until <= (ahead.cleared() else next.start)
+    }
+    :inbound(other) => {
+      incoming = @traffic.journeys[other.journey]
+      expect stay == 0 and other.stay == incoming.stays.size - 1 and incoming.last_stay() == here
+      expect hold.from == journey.service?.departure() and hold.until == here.start
+    }
+    :unexplained(id) => {
+      ahead = @log.occupations[id]
+      expect ahead.section == next.section and @traffic.unexplained.has(ahead)
+      expect hold.from == max(here.start, ahead.start) and hold.until == ahead.cleared()
+    }
+    :booked_time => panic("only the ledger knows that a train was early")
+  }
+}
+
+// A late incoming train has a hold, and so has each other that cleared the section ahead in time.
+fn Day.expect_complete(self, found: [Hold], journey: Journey, stay: Size) {
+  (here, next) = (journey.stays[stay], journey.stays[stay + 1])
+  incoming = @traffic.journeys.first_where(other => other.last_stay() == here)
+  is_late = journey.service is some(service) and service.departure() < here.start
+  expect found.any(hold => hold.cause is :inbound(_)) == (incoming is not none and is_late)
+  for ahead in @log.occupations[..next.id] {
+    if ahead.section != next.section or incoming?.stays.has(ahead) == true { continue }
+    if ahead.cleared() is some(time) and time > here.start {
+      expect found.any(hold => hold.until == time)
+    }
+  }
+}
+
+// A train that left promptly was held for every second until the last train was out of its way.
+fn expect_unbroken(found: [Hold], journey: Journey, stay: Size) {
+  last_train = found.find_last_where(hold => hold.cause is :train(_)) else return
+  if journey.stays[stay + 1].start > found[found.size - 1].until + 180 { return }
+  held = found[..last_train + 1].filter(hold => hold.cause is not :inbound(_))
+  expect held.sum(hold => hold.until - hold.from)
+    == found[last_train].until - journey.stays[stay].start
 }

@@ -1,6 +1,7 @@
 import random
-import ./fixtures
+import ./fixtures { Damage, simulated_day }
 import ./pairing
+import ./railway { Kind }
 
 fn identified(spells: Str, rows: Str) -> Text {
   line = fixtures.line()
@@ -462,4 +463,49 @@ test "each place's trains get the names that the slow model gives them" (seed: I
         and hour.bookings[given.name].from == trip.from)
   )
   expect traffic.unexplained.map(stay => stay.start) == appearing.map(trip => trip.departure - 10)
+}
+
+test "no occupancy is dropped, and none without an approaching train is passed over" (
+  seed: Int,
+  damage: Damage,
+) {
+  day = simulated_day(seed, each(Kind.all), damage)
+  all = day.log.occupations
+  for each in all {
+    is_reported = day.traffic.unexplained.has(each)
+    expect is_reported or day.traffic.journeys.any(journey => journey.stays.has(each))
+
+    is_origin = day.traffic.journeys.any(
+      journey => journey.service?.is_onward() == false and journey.stays[0] == each
+    )
+    has_neighbor = all.any(
+      other => (other.section.block - each.section.block).abs() == 1
+        and other.start <= each.start <= (other.cleared() else each.start) + 30
+    )
+    has_source = is_origin or each.is_initial or day.line.is_end(each.section.block)
+    expect is_reported or has_neighbor or has_source
+  }
+}
+
+// On a crowded day, another reading of the records may leave one of the real stays over.
+test "with all its records, a day has nothing unexplained" (seed: Int) {
+  day = simulated_day(seed, each(:plain, :mixed), Damage {})
+
+  // A train may be stuck at its origin when the day ends.
+  expect day.traffic.unexplained.all(each => each.end is :still_occupied)
+  expect day.log.repeats == []
+}
+
+test "each row is part of one journey from its origin, or of one departure not seen" (
+  seed: Int,
+  damage: Damage,
+) {
+  day = simulated_day(seed, each(Kind.all), damage)
+  named = day.traffic.journeys.filter_map(journey => journey.service)
+  expect (named + day.traffic.unseen).flat_map(service => service.legs).sorted_by(leg => leg.line)
+    == day.services.flat_map(service => service.legs).sorted_by(leg => leg.line)
+  for journey in day.traffic.journeys {
+    service = journey.service else continue
+    expect journey.origin() == service.origin and journey.direction() == service.direction()
+  }
 }

@@ -1,3 +1,35 @@
+import ./convention
+import ./fixtures { Damage, Day, simulated_day }
+import ./lengths { figures, seconds_in }
+import ./railway { Kind }
+
+test "the ranking of causes is that of a slow model, which follows each second" (
+  seed: Int,
+  damage: Damage,
+) {
+  day = simulated_day(seed, each(Kind.all), damage)
+  late = each(1, 300)
+  printed = text(day.line, day.traffic, day.log, late, :seconds)
+  expect printed.lines().map(line => line.words().list().join(" "))
+    == convention.ranking(day.line, day.traffic, day.log, late)
+}
+
+// A few flickers seldom fall in mid-wait, so these days have one before every third visit.
+test "waits that faults divide are ranked as in the slow model" {
+  var divided = 0
+  for seed in 0..40 {
+    day = simulated_day(seed, :plain, Damage { flickers: List.filled_by(40, i => u8(3 * i)) })
+    printed = text(day.line, day.traffic, day.log, 1, :seconds)
+    expect printed.lines().map(line => line.words().list().join(" "))
+      == convention.ranking(day.line, day.traffic, day.log, 1)
+    for account in Report(day.line, day.traffic, day.log).ledgers.filter_map(each => each) {
+      divided += account.entries.count(entry => entry.whole_delays().size < entry.delays.size)
+    }
+  }
+
+  expect divided >= 10
+}
+
 // Takes each row's exact total and knock-on, and its rounded causes' sum, and returns minutes.
 fn in_minutes(figures: [(Int, Int, Int)]) -> List<(Int, Int)> {
   var rows = List<Row>(), of_causes = List<Row>()
@@ -46,4 +78,70 @@ test "the check refuses a ranking with any one figure out" {
   }
 
   expect not ranking.is_consistent()
+}
+
+// A ranking's words, with a "_" for each length of time, and those lengths by line.
+data Worded { words: List<Text>, figures: List<List<Int>> }
+
+fn Day.worded(self, late: Int, unit: Unit) -> Worded {
+  lines = text(@line, @traffic, @log, late, unit).lines().map(line => "{line}")
+  words = lines.map(
+    line => line.words()
+      .map(word => {
+        seconds = seconds_in(word) else return "{word}"
+        if unit is :minutes { expect word == "{seconds / 60}m" }
+        "_"
+      })
+      .join(" ")
+  )
+
+  Worded { words, figures: lines.map(line => figures(line)) }
+}
+
+// Each arrival and each cause is the sum of its shares, and the four parts have the same total.
+fn Worded.adds_up(self) -> Bool {
+  var part = "", totals = Map<Text, Int>(), left_over = Map<Text, Int>(), cause = ""
+  for i, line in @words {
+    if line is "BY TRAIN" | "BY PLACE" | "CAUSES" { part = line }
+    match @figures[i] {
+      [] => {}
+      [share, lateness] if part == "CAUSES" => {
+        left_over[cause] -= share
+        left_over.get_or_insert(line, lateness) -= share
+      }
+      [total, ..] => {
+        totals.get_or_insert(part, 0) += total
+        if part == "CAUSES" {
+          cause = line
+          left_over[cause] = total
+        }
+      }
+    }
+  }
+
+  left_over.all((_, seconds) => seconds == 0) and totals.all((_, total) => total == totals[""])
+}
+
+test "in minutes, the ranking lists the same, adds up, and has the nearest figures if they do" (
+  seed: Int,
+  damage: Damage,
+) {
+  day = simulated_day(seed, each(Kind.all), damage)
+  late = each(1, 300)
+  (exact, rounded) = (day.worded(late, :seconds), day.worded(late, :minutes))
+  expect rounded.words == exact.words and exact.adds_up() and rounded.adds_up()
+  for i, line in exact.figures {
+    for k, seconds in line { expect (rounded.figures[i][k] - seconds).abs() < 60 }
+  }
+
+  // Neither a knock-on nor a share is more than what it's a part of.
+  for i, line in rounded.figures {
+    if line is [first, second] {
+      expect if rounded.words[i].contains(" reached ") { first <= second } else { second <= first }
+    }
+  }
+
+  nearest = exact.figures.map(line => line.map(seconds => (seconds + 30) / 60 * 60))
+  expect rounded.figures[0] == nearest[0]
+  if Worded { ..exact, figures: nearest }.adds_up() { expect rounded.figures == nearest }
 }

@@ -1,153 +1,8 @@
-// These tests check the rules in NOTES.md on whole simulated days, whose records may be damaged.
-import ./convention
-import ./fixtures { Damage, Day, simulated_day }
-import ./holds { Hold, Step }
+// These tests read the report of whole simulated days. The fixed cases are in cases/.
+import ./fixtures { Damage, simulated_day }
+import ./lengths { figures }
 import ./railway { Kind }
-import ./ranking
 import ./truth { Point, Reason, Truth, finished_day }
-
-test "no occupancy is dropped, and none without an approaching train is passed over" (
-  seed: Int,
-  damage: Damage,
-) {
-  day = simulated_day(seed, each(Kind.all), damage)
-  all = day.log.occupations
-  for each in all {
-    is_reported = day.traffic.unexplained.has(each)
-    expect is_reported or day.traffic.journeys.any(journey => journey.stays.has(each))
-
-    is_origin = day.traffic.journeys.any(
-      journey => journey.service?.is_onward() == false and journey.stays[0] == each
-    )
-    has_neighbor = all.any(
-      other => (other.section.block - each.section.block).abs() == 1
-        and other.start <= each.start <= (other.cleared() else each.start) + 30
-    )
-    has_source = is_origin or each.is_initial or day.line.is_end(each.section.block)
-    expect is_reported or has_neighbor or has_source
-  }
-}
-
-// On a crowded day, another reading of the records may leave one of the real stays over.
-test "with all its records, a day has nothing unexplained" (seed: Int) {
-  day = simulated_day(seed, each(:plain, :mixed), Damage {})
-
-  // A train may be stuck at its origin when the day ends.
-  expect day.traffic.unexplained.all(each => each.end is :still_occupied)
-  expect day.log.repeats == []
-}
-
-test "each row is part of one journey from its origin, or of one departure not seen" (
-  seed: Int,
-  damage: Damage,
-) {
-  day = simulated_day(seed, each(Kind.all), damage)
-  named = day.traffic.journeys.filter_map(journey => journey.service)
-  expect (named + day.traffic.unseen).flat_map(service => service.legs).sorted_by(leg => leg.line)
-    == day.services.flat_map(service => service.legs).sorted_by(leg => leg.line)
-  for journey in day.traffic.journeys {
-    service = journey.service else continue
-    expect journey.origin() == service.origin and journey.direction() == service.direction()
-  }
-}
-
-test "a train is held by whatever was in its way, and only until that was out of it" (
-  seed: Int,
-  damage: Damage,
-) {
-  day = simulated_day(seed, each(Kind.all), damage)
-  movements = day.movements()
-  for journey, each in day.traffic.journeys {
-    for stay in 0..each.stays.size - 1 {
-      found = movements.holds(Step { journey, stay })
-      for i, hold in found {
-        expect hold.from <= hold.until and (i == 0 or found[i - 1].until <= hold.from)
-        day.expect_true(hold, each, stay)
-      }
-
-      day.expect_complete(found, each, stay)
-      expect_unbroken(found, each, stay)
-    }
-  }
-}
-
-fn Day.expect_true(self, hold: Hold, journey: Journey, stay: Size) {
-  (here, next) = (journey.stays[stay], journey.stays[stay + 1])
-  match hold.cause {
-    :train(other) => {
-      ahead = @traffic.journeys[other.journey].stays[other.stay]
-      expect ahead.section == next.section
-      expect here.start <= hold.from and hold.until <= (ahead.cleared() else next.start)
-    }
-    :inbound(other) => {
-      incoming = @traffic.journeys[other.journey]
-      expect stay == 0 and other.stay == incoming.stays.size - 1 and incoming.last_stay() == here
-      expect hold.from == journey.service?.departure() and hold.until == here.start
-    }
-    :unexplained(id) => {
-      ahead = @log.occupations[id]
-      expect ahead.section == next.section and @traffic.unexplained.has(ahead)
-      expect hold.from == max(here.start, ahead.start) and hold.until == ahead.cleared()
-    }
-    :booked_time => panic("only the ledger knows that a train was early")
-  }
-}
-
-// A late incoming train has a hold, and so has each other that cleared the section ahead in time.
-fn Day.expect_complete(self, found: [Hold], journey: Journey, stay: Size) {
-  (here, next) = (journey.stays[stay], journey.stays[stay + 1])
-  incoming = @traffic.journeys.first_where(other => other.last_stay() == here)
-  is_late = journey.service is some(service) and service.departure() < here.start
-  expect found.any(hold => hold.cause is :inbound(_)) == (incoming is not none and is_late)
-  for ahead in @log.occupations[..next.id] {
-    if ahead.section != next.section or incoming?.stays.has(ahead) == true { continue }
-    if ahead.cleared() is some(time) and time > here.start {
-      expect found.any(hold => hold.until == time)
-    }
-  }
-}
-
-// A train that left promptly was held for every second until the last train was out of its way.
-fn expect_unbroken(found: [Hold], journey: Journey, stay: Size) {
-  last_train = found.find_last_where(hold => hold.cause is :train(_)) else return
-  if journey.stays[stay + 1].start > found[found.size - 1].until + 180 { return }
-  held = found[..last_train + 1].filter(hold => hold.cause is not :inbound(_))
-  expect held.sum(hold => hold.until - hold.from)
-    == found[last_train].until - journey.stays[stay].start
-}
-
-// Reads a word such as "+1h02m05s" or "40s,", or returns none for any other.
-fn seconds_in(word: Str) -> Int? {
-  var total = 0, digits = ""
-  for c in word.trim_chars(ascii_set("+-,.")).bytes {
-    if c.is_digit() {
-      digits.push(c)
-    } else {
-      unit = match c {
-        'h' => 3600
-        'm' => 60
-        's' => 1
-        else => return none
-      }
-
-      total += unit * try digits.to_int()
-      digits.clear()
-    }
-  }
-
-  if not digits.is_empty() { return none }
-  if word.starts_with("-") { -total } else { total }
-}
-
-// The lengths of time on a line, with "early" as a minus and "on time" as 0.
-fn figures(line: Str) -> List<Int> {
-  words = line.replace("on time", "0s").words().map(word => "{word}")
-  List.filled_by(words.size, i => i).filter_map(i => {
-    seconds = try seconds_in(words[i])
-    is_early = not words[i].starts_with("-") and (words.get(i + 1) else "").starts_with("early")
-    if is_early { -seconds } else { seconds }
-  })
-}
 
 test "the figures that are printed add up" (seed: Int, damage: Damage) {
   day = simulated_day(seed, each(Kind.all), damage)
@@ -176,99 +31,6 @@ test "the figures that are printed add up" (seed: Int, damage: Damage) {
   for block in blocks {
     expect if block[0] > 0 { block[1..].sum() == block[0] } else { block.size == 1 }
   }
-}
-
-test "the ranking of causes is that of a slow model, which follows each second" (
-  seed: Int,
-  damage: Damage,
-) {
-  day = simulated_day(seed, each(Kind.all), damage)
-  late = each(1, 300)
-  printed = ranking.text(day.line, day.traffic, day.log, late, :seconds)
-  expect printed.lines().map(line => line.words().list().join(" "))
-    == convention.ranking(day.line, day.traffic, day.log, late)
-}
-
-// A few flickers seldom fall in mid-wait, so these days have one before every third visit.
-test "waits that faults divide are ranked as in the slow model" {
-  var divided = 0
-  for seed in 0..40 {
-    day = simulated_day(seed, :plain, Damage { flickers: List.filled_by(40, i => u8(3 * i)) })
-    printed = ranking.text(day.line, day.traffic, day.log, 1, :seconds)
-    expect printed.lines().map(line => line.words().list().join(" "))
-      == convention.ranking(day.line, day.traffic, day.log, 1)
-    for account in Report(day.line, day.traffic, day.log).ledgers.filter_map(each => each) {
-      divided += account.entries.count(entry => entry.whole_delays().size < entry.delays.size)
-    }
-  }
-
-  expect divided >= 10
-}
-
-// A ranking's words, with a "_" for each length of time, and those lengths by line.
-data Worded { words: List<Text>, figures: List<List<Int>> }
-
-fn Day.worded(self, late: Int, unit: ranking.Unit) -> Worded {
-  lines = ranking.text(@line, @traffic, @log, late, unit).lines().map(line => "{line}")
-  words = lines.map(
-    line => line.words()
-      .map(word => {
-        seconds = seconds_in(word) else return "{word}"
-        if unit is :minutes { expect word == "{seconds / 60}m" }
-        "_"
-      })
-      .join(" ")
-  )
-
-  Worded { words, figures: lines.map(line => figures(line)) }
-}
-
-// Each arrival and each cause is the sum of its shares, and the four parts have the same total.
-fn Worded.adds_up(self) -> Bool {
-  var part = "", totals = Map<Text, Int>(), left_over = Map<Text, Int>(), cause = ""
-  for i, line in @words {
-    if line is "BY TRAIN" | "BY PLACE" | "CAUSES" { part = line }
-    match @figures[i] {
-      [] => {}
-      [share, lateness] if part == "CAUSES" => {
-        left_over[cause] -= share
-        left_over.get_or_insert(line, lateness) -= share
-      }
-      [total, ..] => {
-        totals.get_or_insert(part, 0) += total
-        if part == "CAUSES" {
-          cause = line
-          left_over[cause] = total
-        }
-      }
-    }
-  }
-
-  left_over.all((_, seconds) => seconds == 0) and totals.all((_, total) => total == totals[""])
-}
-
-test "in minutes, the ranking lists the same, adds up, and has the nearest figures if they do" (
-  seed: Int,
-  damage: Damage,
-) {
-  day = simulated_day(seed, each(Kind.all), damage)
-  late = each(1, 300)
-  (exact, rounded) = (day.worded(late, :seconds), day.worded(late, :minutes))
-  expect rounded.words == exact.words and exact.adds_up() and rounded.adds_up()
-  for i, line in exact.figures {
-    for k, seconds in line { expect (rounded.figures[i][k] - seconds).abs() < 60 }
-  }
-
-  // Neither a knock-on nor a share is more than what it's a part of.
-  for i, line in rounded.figures {
-    if line is [first, second] {
-      expect if rounded.words[i].contains(" reached ") { first <= second } else { second <= first }
-    }
-  }
-
-  nearest = exact.figures.map(line => line.map(seconds => (seconds + 30) / 60 * 60))
-  expect rounded.figures[0] == nearest[0]
-  if Worded { ..exact, figures: nearest }.adds_up() { expect rounded.figures == nearest }
 }
 
 // The tests below compare the printed report with what really happened.
