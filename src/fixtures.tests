@@ -1,5 +1,6 @@
 // Some small lines, short ways to write their timetables and records, and the days that those make.
 import ./clock { Seconds }
+import ./findings { Findings }
 import ./holds { Movements }
 import ./journeys { Traffic }
 import ./layout { Layout }
@@ -108,6 +109,8 @@ pub fn Day.new(line: Layout, services: [Service], log: Log, max_delay: Seconds) 
 }
 
 pub fn Day.movements(self) -> Movements { Movements(@log.occupations, @traffic.journeys) }
+
+pub fn Day.findings(self) -> Findings { Findings(@line, @traffic, @log) }
 
 // Takes the texts of the three files.
 pub fn read_day(

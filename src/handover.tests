@@ -1,13 +1,12 @@
 import ./fixtures
-import ./report { Report }
 
 // The named train's shares at the end of its journey, largest first.
 fn carried(spells: Str, rows: Str, name: Str, late: Int = 60) -> List<Text> {
   day = fixtures.day(spells, rows)
-  report = Report(day.line, day.traffic, day.log)
-  found = roots.find(report)
-  journey = report.names.find(name) else panic("it ran")
-  shares = follow(report.movements, report.ledgers, found, late).journeys[journey].shares
+  findings = day.findings()
+  found = roots.find(findings)
+  journey = findings.names.find(name) else panic("it ran")
+  shares = follow(findings.movements, findings.ledgers, found, late).journeys[journey].shares
   shares.offer(shares.total, late: 0).map(each => "{each.seconds} {found.all[each.root].wording}")
 }
 

@@ -52,6 +52,9 @@ pub fn Layout.name(self, section: Section) -> Str {
   }
 }
 
+// The block's place, or else its main section.
+pub fn Layout.place_name(self, block: Size) -> Str { @blocks[block].place else @blocks[block].main }
+
 // Reads a row for each block, from one end of the line to the other.
 pub fn read(text: Str) -> Layout {
   var layout = Layout {}, last_line = 1

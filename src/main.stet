@@ -3,6 +3,7 @@ import cli
 import io
 import system
 import ./clock { Seconds }
+import ./findings { Findings }
 import ./journeys
 import ./layout
 import ./ranking
@@ -45,11 +46,12 @@ fn run(options: Options) {
 
   paths = tracking.follow(log.occupations, line)
   traffic = journeys.identify(paths, services, line, Seconds(options.max_delay.seconds()))
+  findings = Findings(line, traffic, log)
   late = max(options.late.seconds(), 1)  // With --late 0s, a train that's on time still isn't late.
   text = if options.causes {
-    ranking.text(line, traffic, log, late, if options.minutes { :minutes } else { :seconds })
+    ranking.text(findings, late, if options.minutes { :minutes } else { :seconds })
   } else {
-    report.text(line, traffic, log, late)
+    report.text(findings, late)
   }
 
   io.with_stdout(print => print(text)) catch e {

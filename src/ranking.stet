@@ -1,17 +1,15 @@
 // Adds up the late arrivals' shares by cause, by train and by place, and words that for --causes.
 import unicode
 import ./clock
+import ./findings { Findings }
 import ./handover
-import ./holds
 import ./journeys { Traffic }
-import ./layout { Layout }
 import ./ledger { Ledger }
-import ./records { Log }
-import ./report { Report, part }
 import ./roots { Owner, Root, Roots }
 import ./rounding { Flow }
 import ./shares { RootId, Shares }
 import ./traces
+import ./wording { part }
 
 // A late arrival, and its shares as it arrived.
 data Arrival { journey: Size, shares: read Shares }
@@ -43,17 +41,15 @@ fn Unit.length(self, seconds: Int) -> Text {
   }
 }
 
-pub fn text(line: Layout, traffic: Traffic, log: Log, late: Int, unit: Unit) -> Text {
-  proved require holds.are_from(traffic.journeys, log.occupations)
-
-  findings = Report(line, traffic, log)
+pub fn text(findings: Findings, late: Int, unit: Unit) -> Text {
+  traffic = findings.traffic
   found = roots.find(findings)
   var ranking = Ranking(findings, found, late)
   if unit is :minutes { ranking = ranking.rounded(found.all) }
   reached = List.filled_by(ranking.arrivals.size, at => {
     journey = ranking.arrivals[at]
     how_late = "{unit.length(ranking.lateness[at])} late"
-    findings.reached(journey, traffic.journeys[journey].stays.size - 1, how_late)
+    wording.reached(journey, traffic.journeys[journey].stays.size - 1, how_late, findings)
   })
 
   paragraphs = ranking.causes.map(each => paragraph(each, found.all[each.root], reached, unit))
@@ -84,7 +80,7 @@ spec fn adds_up(cause: Ranked) -> Bool {
     and 0 <= cause.knock_on <= cause.total
 }
 
-fn Ranking.new(findings: Report, found: Roots, late: Int) -> Ranking {
+fn Ranking.new(findings: Findings, found: Roots, late: Int) -> Ranking {
   // Every second of each late arrival is listed under one cause.
   claim every at, journey in result.arrivals {
     result.causes.sum(cause => share_in(cause, at)) == lateness_of(journey, findings.ledgers)

@@ -9,7 +9,7 @@ test "the ranking of causes is that of a slow model, which follows each second" 
 ) {
   day = simulated_day(seed, each(Kind.all), damage)
   late = each(1, 300)
-  printed = text(day.line, day.traffic, day.log, late, :seconds)
+  printed = text(day.findings(), late, :seconds)
   expect printed.lines().map(line => line.words().list().join(" "))
     == convention.ranking(day.line, day.traffic, day.log, late)
 }
@@ -19,10 +19,10 @@ test "waits that faults divide are ranked as in the slow model" {
   var divided = 0
   for seed in 0..40 {
     day = simulated_day(seed, :plain, Damage { flickers: List.filled_by(40, i => u8(3 * i)) })
-    printed = text(day.line, day.traffic, day.log, 1, :seconds)
+    printed = text(day.findings(), 1, :seconds)
     expect printed.lines().map(line => line.words().list().join(" "))
       == convention.ranking(day.line, day.traffic, day.log, 1)
-    for account in Report(day.line, day.traffic, day.log).ledgers.filter_map(each => each) {
+    for account in day.findings().ledgers.filter_map(each => each) {
       divided += account.entries.count(entry => entry.whole_delays().size < entry.delays.size)
     }
   }
@@ -84,7 +84,7 @@ test "the check refuses a ranking with any one figure out" {
 data Worded { words: List<Text>, figures: List<List<Int>> }
 
 fn Day.worded(self, late: Int, unit: Unit) -> Worded {
-  lines = text(@line, @traffic, @log, late, unit).lines().map(line => "{line}")
+  lines = text(@findings(), late, unit).lines().map(line => "{line}")
   words = lines.map(
     line => line.words()
       .map(word => {

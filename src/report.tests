@@ -6,7 +6,7 @@ import ./truth { Point, Reason, Truth, finished_day }
 
 test "the figures that are printed add up" (seed: Int, damage: Damage) {
   day = simulated_day(seed, each(Kind.all), damage)
-  printed = text(day.line, day.traffic, day.log, 1)
+  printed = text(day.findings(), 1)
   var late = 0
   for line in printed.cut_text("MEETINGS").0.lines() {
     match figures(line) {
@@ -40,8 +40,7 @@ fn Truth.printed(self, title: Str) -> List<Text> { @paragraphs(title, 60).flat_m
 fn Truth.paragraphs(self, title: Str, late: Int) -> List<List<Text>> {
   max_delay = 6 * 3600  // the whole day
   day = fixtures.read_day(@day.layout_text(), @day.timetable_text(), @day.records_text(), max_delay)
-  lines =
-    text(day.line, day.traffic, day.log, late).lines().map(each => each.words().list().join(" "))
+  lines = text(day.findings(), late).lines().map(each => each.words().list().join(" "))
   rest = lines[(lines.find(title) else panic("every part is printed")) + 1..]
   end = rest.find_where(
     each => not each.is_empty() and each == each.upper_ascii() and not each.has(':')

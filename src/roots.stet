@@ -1,8 +1,9 @@
 // Words each loss of time as an original cause, here called a root to tell it from a hold's Cause.
 import ./clock { Time }
+import ./findings { Findings }
 import ./holds { Cause, Step }
-import ./report { Report }
 import ./shares { RootId }
+import ./wording
 
 // Time that a named train lost in one stay, to what held it or else by itself.
 pub data Loss { step: Step, held_by: Cause? }
@@ -24,8 +25,8 @@ pub type Roots {
   pub readonly ids: Map<Loss, RootId>,
 }
 
-pub fn find(report: Report) -> Roots {
-  var worded = losses(report).map(loss => (loss, describe(loss, report)))
+pub fn find(findings: Findings) -> Roots {
+  var worded = losses(findings).map(loss => (loss, describe(loss, findings)))
   worded.sort_by(((_, root)) => (root.time, root.wording[..]))
 
   var all = List<Root>(), ids = Map<Loss, RootId>()
@@ -46,9 +47,9 @@ pub fn Roots.id(self, step: Step, held_by: Cause?) -> RootId {
   @ids.get(Loss { step, held_by }) else panic("every loss has a root")
 }
 
-fn losses(report: Report) -> List<Loss> {
+fn losses(findings: Findings) -> List<Loss> {
   var found = List<Loss>()
-  for journey, listed in report.ledgers {
+  for journey, listed in findings.ledgers {
     account = listed else continue
     for stay, entry in account.entries {
       step = Step { journey, stay }
@@ -63,24 +64,24 @@ fn losses(report: Report) -> List<Loss> {
   found
 }
 
-fn describe(loss: Loss, report: Report) -> Root {
+fn describe(loss: Loss, findings: Findings) -> Root {
   step = loss.step
   cause = loss.held_by else {
     what = if step.stay == 0 { "leaving late" } else { "losing time" }
-    return in_stay(step, what, :train(report.names[step.journey]), report)
+    return in_stay(step, what, :train(findings.names[step.journey]), findings)
   }
 
   match cause {
     :train(other) | :inbound(other) => {
-      owner: Owner = if report.ledgers[other.journey] is none { :unlisted } else { :other_waits }
-      in_stay(step, report.reason(cause), owner, report)
+      owner: Owner = if findings.ledgers[other.journey] is none { :unlisted } else { :other_waits }
+      in_stay(step, wording.reason(cause, findings), owner, findings)
     }
     :unexplained(id) => {
-      fault = report.movements.occupations[id]
+      fault = findings.log.occupations[id]
       Root {
         time: fault.start,
-        wording: "unexplained occupancy of {report.section(fault)}",
-        place: report.place(fault.section.block),
+        wording: wording.fault(id, findings),
+        place: findings.line.place_name(fault.section.block),
         owner: :unexplained,
         delayed: [step.journey],
       }
@@ -89,11 +90,11 @@ fn describe(loss: Loss, report: Report) -> Root {
   }
 }
 
-fn in_stay(step: Step, what: Str, take owner: Owner, report: Report) -> Root {
-  place = report.place(report.movements.stay(step).section.block)
+fn in_stay(step: Step, what: Str, take owner: Owner, findings: Findings) -> Root {
+  place = findings.line.place_name(findings.movements.stay(step).section.block)
   Root {
-    time: report.movements.next_stay(step).start,
-    wording: "{report.names[step.journey]} at {place}, {what}",
+    time: findings.movements.next_stay(step).start,
+    wording: "{findings.names[step.journey]} at {place}, {what}",
     place,
     owner,
     delayed: [step.journey],

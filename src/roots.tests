@@ -3,14 +3,14 @@ import ./fixtures
 // Each root's time, wording, place and owner, and the trains that it delayed directly.
 fn found(spells: Str, rows: Str) -> List<Text> {
   day = fixtures.day(spells, rows)
-  report = Report(day.line, day.traffic, day.log)
-  find(report).all.map(root => {
+  findings = day.findings()
+  find(findings).all.map(root => {
     owner = match root.owner {
       :train(name) => name
       else => "{root.owner}"
     }
 
-    delayed = root.delayed.map(journey => report.names[journey]).join(" ")
+    delayed = root.delayed.map(journey => findings.names[journey]).join(" ")
     "{root.time}; {root.wording}; {root.place}; {owner}; {delayed}"
   })
 }

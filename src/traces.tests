@@ -3,9 +3,7 @@ import ./fixtures
 fn traced(spells: Str, rows: Str) -> List<Text> {
   day = fixtures.day(spells, rows)
   all = day.traffic.journeys
-  movements = day.movements()
-  ledgers = List.filled_by(all.size, i => ledger.of_journey(movements, day.line, i))
-  late_arrivals(all, ledgers, 60).map(
+  late_arrivals(all, day.findings().ledgers, 60).map(
     each => each.links
       .map(link => {
         onward = link.continued_in.map(other => " see {all[other].service?.name else "?"}") else ""

@@ -1,0 +1,29 @@
+// The phrases that the report and the ranking of causes share.
+import ./clock
+import ./findings { Findings }
+import ./holds { Cause }
+import ./records { Id }
+
+pub fn part(title: Str, body: Str) -> Text {
+  "{title}\n{if body.is_empty() { "none\n" } else { body }}"
+}
+
+pub fn reason(cause: Cause, findings: Findings) -> Text {
+  match cause {
+    :train(step) => "waiting for {findings.names[step.journey]}"
+    :inbound(step) => "coming in as {findings.names[step.journey]}"
+    :unexplained(id) => "held by {fault(id, findings)}"
+    :booked_time => "using up early running"
+  }
+}
+
+pub fn fault(id: Id, findings: Findings) -> Text {
+  "unexplained occupancy of {findings.line.name(findings.log.occupations[id].section)}"
+}
+
+// Says where a named train got to with this many of its ledger's entries, when, and how late.
+pub fn reached(journey: Size, entries: Size, how_late: Str, findings: Findings) -> Text {
+  stay = findings.traffic.journeys[journey].stays[entries]
+  "{findings.names[journey]} reached {findings.line.place_name(stay.section.block)} "
+    + "{how_late}, at {clock.date_and_time(stay.start)}\n"
+}
