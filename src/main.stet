@@ -2,11 +2,11 @@
 import cli
 import io
 import system
+import ./causes_report
 import ./clock { Seconds }
 import ./findings { Findings }
 import ./journeys
 import ./layout
-import ./ranking
 import ./records
 import ./report
 import ./sheet { Mistake }
@@ -49,7 +49,7 @@ fn run(options: Options) {
   findings = Findings(line, traffic, log)
   late = max(options.late.seconds(), 1)  // With --late 0s, a train that's on time still isn't late.
   text = if options.causes {
-    ranking.text(findings, late, if options.minutes { :minutes } else { :seconds })
+    causes_report.text(findings, late, if options.minutes { :minutes } else { :seconds })
   } else {
     report.text(findings, late)
   }

@@ -1,118 +1,103 @@
-// Rounds lengths of time to whole minutes, so that figures which added up in seconds still do.
+// Rounds the ranking to whole minutes, so that figures which added up in seconds still do.
+import ./network { Flow, balance, nearest }
+import ./ranking { Ranked, Ranking, Row, add_up, label }
+import ./roots { Root }
 
-// A figure in a network, where as much time goes into each node as comes out of it.
-pub data Flow { from: Size, to: Size, seconds: Int }
-
-// These are the seconds rounded up or down. A whole number of minutes can only stay as it is.
-pub spec fn is_rounded(minutes: Int, seconds: Int) -> Bool { (60 * minutes - seconds).abs() < 60 }
-
-// Half a minute goes up.
-pub fn nearest(seconds: Int) -> Int {
-  claim -30 < 60 * result - seconds <= 30
-
-  (seconds + 30).floor_div(60)
+spec fn have_same_rows(rounded: [Row], exact: [Row]) -> Bool {
+  rounded.size == exact.size and every at, row in exact {
+    rounded[at].label == row.label and rounded[at].causes == row.causes
+  }
 }
 
-type Network {
-  flows: [Flow],
-  minutes: List<Int>,          // for each flow
-  spare: List<Int>,            // for each node, the minutes that go in less those that come out
-  touching: List<List<Size>>,  // and the flows that it may round the other way
+spec fn is_same_cause(rounded: Ranked, exact: Ranked) -> Bool {
+  rounded.root == exact.root
+    and rounded.portions.size == exact.portions.size
+    and every at, portion in exact.portions { rounded.portions[at].arrival == portion.arrival }
 }
-  claim @minutes.size == @flows.size
-  claim every i, flow in @flows { is_rounded(@minutes[i], flow.seconds) }
 
-// Returns each flow's minutes, with as many going into each node as come out. They're the nearest
-// if that balances, and the first flow's always are. Such a rounding is known to exist for every
-// network, but it takes a search to find one.
-pub fn balance(flows: [Flow], nodes: Size) -> List<Int> {
-  claim result.size == flows.size
-  claim every i, flow in flows { is_rounded(result[i], flow.seconds) }
+// Rounds every figure that's printed to whole minutes, which are still given in seconds. If each
+// went to the nearest by itself, shares might not add up, nor the four parts agree.
+pub fn in_minutes(exact: Ranking, all: [Root]) -> Ranking {
+  claim is_consistent(result)
 
-  var network = Network(flows, nodes)
+  // The same arrivals, rows, causes and shares are listed, in the same order.
+  claim result.arrivals == exact.arrivals
+  claim have_same_rows(result.by_train, exact.by_train)
+    and have_same_rows(result.by_place, exact.by_place)
+  claim result.causes.size == exact.causes.size
+    and every at, cause in exact.causes { is_same_cause(result.causes[at], cause) }
 
-  // Allowing a second more at a time keeps the worst error as small as it can be.
-  for max_error in 30..60 {
-    while network.spare.any(each => each > 0) and network.pass_on_spare(max_error) {}
+  var rounded = copy exact
+  minutes = balance(flows_of(exact), 2 + exact.arrivals.size + exact.causes.size)
+  var figures = Deque.of(minutes.map(each => 60 * each))
+  rounded.total = next_figure(edit figures)
+  for edit seconds in rounded.lateness { seconds = next_figure(edit figures) }
+  for edit cause in rounded.causes {
+    cause.total = next_figure(edit figures)
+    for edit portion in cause.portions { portion.seconds = next_figure(edit figures) }
   }
 
-  network.minutes
+  by_train = add_up(rounded.causes, id => label(all[id].owner))
+  by_place = add_up(rounded.causes, id => all[id].place)
+  rounded.by_train = round_rows(exact.by_train, by_train)
+  rounded.by_place = round_rows(exact.by_place, by_place)
+  if not is_consistent(rounded) { panic("there's always a rounding that adds up") }
+  rounded
 }
 
-fn Network.new(flows: [Flow], nodes: Size) -> Network {
-  minutes = flows.map(flow => nearest(flow.seconds))
-  var spare = List.filled(nodes, 0), touching = List.filled(nodes, List<Size>())
-  for i, flow in flows {
-    spare[flow.from] -= minutes[i]
-    spare[flow.to] += minutes[i]
+fn next_figure(edit figures: Deque<Int>) -> Int {
+  figures.pop_front() else panic("each figure has a flow")
+}
+
+// The total flows out to the arrivals, on through their shares to the causes, and back.
+fn flows_of(exact: Ranking) -> List<Flow> {
+  (start, end, first_arrival, first_cause) = (0, 1, 2, 2 + exact.arrivals.size)
+  var flows: List<Flow> = [Flow { from: end, to: start, seconds: exact.total }]
+  for at, seconds in exact.lateness {
+    flows.push(Flow { from: start, to: first_arrival + at, seconds })
   }
 
-  // Of equal flows, the first is the first to go up, and the last is the first to go down.
-  for i in 1..flows.size { touching[flows[i].from].push(i) }
-  for i in reverse 1..flows.size { touching[flows[i].to].push(i) }
-  Network { flows, minutes, spare, touching }
-}
-
-// Where a node's spare minute would go if a flow were rounded the other way. That's on along one
-// that goes up, or back along one that goes down.
-fn Network.across(self, node: Size, index: Size, max_error: Int) -> Size? {
-  flow = @flows[index]
-  error = 60 * @minutes[index] - flow.seconds
-  if 60 - error.abs() > max_error { return none }
-  (from, to) = if error < 0 { (flow.from, flow.to) } else { (flow.to, flow.from) }
-  if from == node { to } else { none }
-}
-
-// How few flows it takes to bring a spare minute to each node.
-fn Network.distances(self, max_error: Int) -> List<Int?> {
-  var distances: List<Int?> = List.filled(@spare.size, none), queue = Deque<(Size, Int)>()
-  for node, spare in @spare {
-    if spare > 0 { queue.push_back((node, 0)) }
-  }
-
-  while queue.pop_front() is some((node, distance)) {
-    if distances[node] is not none { continue }
-    distances[node] = distance
-    for index in @touching[node] {
-      if @across(node, index, max_error) is some(next) { queue.push_back((next, distance + 1)) }
+  for at, cause in exact.causes {
+    node = first_cause + at
+    flows.push(Flow { from: node, to: end, seconds: cause.total })
+    for portion in cause.portions {
+      flows.push(Flow { from: first_arrival + portion.arrival, to: node, seconds: portion.seconds })
     }
   }
 
-  distances
+  flows
 }
 
-// Moves spare minutes by the shortest ways to nodes that lack them, and says whether any moved.
-// This is a round of Dinic's algorithm, which tries each flow only once from each end.
-fn Network.pass_on_spare(edit self, max_error: Int) -> Bool {
-  distances = @distances(max_error)
-  var tried = List.filled(@spare.size, 0), has_moved = false
-  for start in 0..@spare.size {
-    var path: List<Size> = [start]
-    while @spare[start] > 0 and path.last() is some(node) {
-      if @spare[node] < 0 {
-        for each in path[..path.size - 1] { @round_other_way(@touching[each][tried[each]]) }
-        path.truncate(1)
-        has_moved = true
-      } else if @touching[node].get(tried[node]) is some(index) {
-        if @across(node, index, max_error) is some(next) and distances[next] == path.size {
-          path.push(next)
-        } else {
-          tried[node] += 1
-        }
-      } else {
-        _ = path.pop()
-        if path.last() is some(before) { tried[before] += 1 }
-      }
-    }
+// Rounds a table to the same total as `of_causes`, which has its rows as sums of rounded causes.
+fn round_rows(rows: [Row], of_causes: [Row]) -> List<Row> {
+  claim have_same_rows(result, rows)
+  claim every row in result { row.knock_on <= row.total }
+
+  sums = Map.of(of_causes, row => (row.label, row.total))
+  var rounded = rows.map(row => Row { ..row, total: row.total - row.total % 60 })
+  missing = (of_causes.sum(row => row.total) - rounded.sum(row => row.total)) / 60
+
+  // Those that are nearer to the next minute go up first, so none goes the other way needlessly.
+  order = List.filled_by(rows.size, i => i).filter(i => rows[i].total % 60 > 0).sorted_by(i => {
+    rest = rows[i].total % 60
+    (rest < 30, sums[rows[i].label] < rows[i].total, -rest)
+  })
+
+  for i in order[..missing] { rounded[i].total += 60 }
+
+  // Knock-on is a part of the total, so it follows one that had to go down.
+  rounded.map(row => Row { ..row, knock_on: min(60 * nearest(row.knock_on), row.total) })
+}
+
+fn is_consistent(ranking: Ranking) -> Bool {
+  var listed = List.filled(ranking.arrivals.size, 0)
+  for cause in ranking.causes {
+    for portion in cause.portions { listed[portion.arrival] += portion.seconds }
   }
 
-  has_moved
-}
-
-fn Network.round_other_way(edit self, index: Size) {
-  flow = @flows[index]
-  change = (flow.seconds - 60 * @minutes[index]).sign()
-  @minutes[index] += change
-  @spare[flow.from] -= change
-  @spare[flow.to] += change
+  listed == ranking.lateness
+    and ranking.causes.all(cause => cause.total == cause.portions.sum(portion => portion.seconds))
+    and ranking.causes.sum(cause => cause.total) == ranking.total
+    and ranking.by_train.sum(row => row.total) == ranking.total
+    and ranking.by_place.sum(row => row.total) == ranking.total
 }

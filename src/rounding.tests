@@ -1,77 +1,121 @@
-test nearest {
-  0    => 0
-  28   => 0
-  29   => 0
-  30   => 1
-  89   => 1
-  150  => 3
-  6574 => 110
-}
+import ./causes_report { Unit }
+import ./fixtures { Damage, Day, simulated_day }
+import ./lengths { figures, seconds_in }
+import ./railway { Kind }
+import ./ranking { Portion }
 
-// Rounds a total, and then the parts of it.
-fn with_total(parts: [Int]) -> List<Int> {
-  flows: List<Flow> = [Flow { from: 0, to: 1, seconds: parts.sum() }]
-  balance(flows + parts.map(seconds => Flow { from: 1, to: 0, seconds }), 2)
-}
-
-test "the parts that are nearest to half a minute give way to their total" {
-  expect with_total([150, 28]) == [3, 3, 0]
-  expect with_total([100, 91, 100]) == [5, 2, 1, 2]
-  expect with_total([20, 25, 120]) == [3, 0, 1, 2]
-}
-
-test "of equal parts, a later one is never the larger" {
-  expect with_total([90, 90]) == [3, 2, 1]
-  expect with_total([20, 20, 20]) == [1, 1, 0, 0]
-}
-
-type Line = u8 where it < 3
-type Cell { row: Line, column: Line, seconds: u8 }
-
-// The total goes to each row, through the cells to the columns, and back.
-fn grid(cells: [Cell]) -> List<Flow> {
-  var flows: List<Flow> = [Flow { from: 0, to: 1, seconds: cells.sum(cell => Int(cell.seconds)) }]
-  for line in 0..3 {
-    row = cells.filter(cell => cell.row == line).sum(cell => Int(cell.seconds))
-    column = cells.filter(cell => cell.column == line).sum(cell => Int(cell.seconds))
-    flows.push(Flow { from: 1, to: 2 + line, seconds: row })
-    flows.push(Flow { from: 5 + line, to: 0, seconds: column })
+// Takes each row's exact total and knock-on, and its rounded causes' sum, and returns minutes.
+fn rounded_rows(figures: [(Int, Int, Int)]) -> List<(Int, Int)> {
+  var rows = List<Row>(), of_causes = List<Row>()
+  for i, (total, knock_on, minutes) in figures {
+    rows.push(Row { label: "{i}", total, knock_on })
+    of_causes.push(Row { label: "{i}", total: 60 * minutes })
   }
 
-  flows + cells.map(cell => Flow { from: 2 + cell.row, to: 5 + cell.column, seconds: cell.seconds })
+  round_rows(rows, of_causes).map(row => (row.total / 60, row.knock_on / 60))
 }
 
-fn is_balanced(flows: [Flow], minutes: [Int]) -> Bool {
-  var spare = [0; 8]
-  for i, flow in flows {
-    spare[flow.from] -= minutes[i]
-    spare[flow.to] += minutes[i]
+test "rows keep their nearest minutes if those add up, whatever their causes come to" {
+  expect rounded_rows([(180, 90, 4), (160, 29, 2)]) == [(3, 2), (3, 0)]
+}
+
+test "a row that has to give way does so toward its causes, and then if it's nearest to a half" {
+  expect rounded_rows([(100, 0, 1), (91, 0, 2)]) == [(1, 0), (2, 0)]
+  expect rounded_rows([(100, 0, 1), (91, 0, 1), (60, 0, 2)]) == [(2, 0), (1, 0), (1, 0)]
+  expect rounded_rows([(25, 0, 0), (20, 0, 1)]) == [(0, 0), (1, 0)]
+}
+
+test "knock-on is never more than a total that went down" {
+  expect rounded_rows([(90, 90, 2), (90, 90, 1)]) == [(2, 2), (1, 1)]
+}
+
+test "the check refuses a ranking with any one figure out" {
+  rows: List<Row> = [Row { label: "1", total: 60 }]
+  cause = Ranked { root: 0, total: 60, portions: [Portion { arrival: 0, seconds: 60 }] }
+  var ranking = Ranking {
+    arrivals: [0],
+    lateness: [60],
+    total: 60,
+    by_train: rows,
+    by_place: rows,
+    causes: [cause],
   }
 
-  spare.all(each => each == 0)
+  expect is_consistent(ranking)
+  match each(0..6) {
+    0 => ranking.total = 0
+    1 => ranking.lateness[0] = 0
+    2 => ranking.by_train[0].total = 0
+    3 => ranking.by_place[0].total = 0
+    4 => ranking.causes[0].total = 0
+    else => (ranking.lateness[0], ranking.causes[0].portions[0].seconds) = (0, 0)
+  }
+
+  expect not is_consistent(ranking)
 }
 
-fn worst_error(flows: [Flow], minutes: [Int]) -> Int {
-  List.filled_by(flows.size, i => (60 * minutes[i] - flows[i].seconds).abs()).max() else 0
+// A ranking's words, with a "_" for each length of time, and those lengths by line.
+data Worded { words: List<Text>, figures: List<List<Int>> }
+
+fn Day.worded(self, late: Int, unit: Unit) -> Worded {
+  lines = causes_report.text(@findings(), late, unit).lines().map(line => "{line}")
+  words = lines.map(
+    line => line.words()
+      .map(word => {
+        seconds = seconds_in(word) else return "{word}"
+        if unit is :minutes { expect word == "{seconds / 60}m" }
+        "_"
+      })
+      .join(" ")
+  )
+
+  Worded { words, figures: lines.map(line => figures(line)) }
 }
 
-test "a grid adds up both ways, and is rounded to the nearest if that does" (cells: List<Cell>) {
-  flows = grid(cells)
-  minutes = balance(flows, 8)
-  plain = flows.map(flow => (flow.seconds + 30) / 60)
-  expect is_balanced(flows, minutes) and worst_error(flows, minutes) < 60
-  expect minutes[0] == plain[0]
-  if is_balanced(flows, plain) { expect minutes == plain }
-}
-
-test "no other rounding that adds up has a smaller worst error" (cells: [Cell; 6]) {
-  flows = grid(cells)
-  found = balance(flows, 8)
-  for ups in 0..1 << (flows.size - 1) {
-    var other: List<Int> = [found[0]]
-    for i, flow in flows[1..] { other.push(flow.seconds / 60 + ((ups >> i) & 1)) }
-    if is_balanced(flows, other) {
-      expect worst_error(flows, other) >= worst_error(flows, found)
+// Each arrival and each cause is the sum of its shares, and the four parts have the same total.
+fn Worded.adds_up(self) -> Bool {
+  var part = "", totals = Map<Text, Int>(), left_over = Map<Text, Int>(), cause = ""
+  for i, line in @words {
+    if line is "BY TRAIN" | "BY PLACE" | "CAUSES" { part = line }
+    match @figures[i] {
+      [] => {}
+      [share, lateness] if part == "CAUSES" => {
+        left_over[cause] -= share
+        left_over.get_or_insert(line, lateness) -= share
+      }
+      [total, ..] => {
+        totals.get_or_insert(part, 0) += total
+        if part == "CAUSES" {
+          cause = line
+          left_over[cause] = total
+        }
+      }
     }
   }
+
+  left_over.all((_, seconds) => seconds == 0) and totals.all((_, total) => total == totals[""])
+}
+
+test "in minutes, the ranking lists the same, adds up, and has the nearest figures if they do" (
+  seed: Int,
+  damage: Damage,
+) {
+  day = simulated_day(seed, each(Kind.all), damage)
+  late = each(1, 300)
+  (exact, rounded) = (day.worded(late, :seconds), day.worded(late, :minutes))
+  expect rounded.words == exact.words and exact.adds_up() and rounded.adds_up()
+  for i, line in exact.figures {
+    for k, seconds in line { expect (rounded.figures[i][k] - seconds).abs() < 60 }
+  }
+
+  // Neither a knock-on nor a share is more than what it's a part of.
+  for i, line in rounded.figures {
+    if line is [first, second] {
+      expect if rounded.words[i].contains(" reached ") { first <= second } else { second <= first }
+    }
+  }
+
+  nearest = exact.figures.map(line => line.map(seconds => (seconds + 30) / 60 * 60))
+  expect rounded.figures[0] == nearest[0]
+  if Worded { ..exact, figures: nearest }.adds_up() { expect rounded.figures == nearest }
 }
