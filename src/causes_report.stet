@@ -23,7 +23,7 @@ pub fn text(findings: Findings, late: Int, unit: Unit) -> Text {
   traffic = findings.traffic
   found = roots.find(findings)
   var ranking = Ranking(findings, found, late)
-  if unit is :minutes { ranking = rounding.in_minutes(ranking, found.all) }
+  if unit is :minutes { ranking = rounding.in_minutes(ranking) }
   reached = List.filled_by(ranking.arrivals.size, at => {
     journey = ranking.arrivals[at]
     how_late = "{unit.length(ranking.lateness[at])} late"
@@ -51,7 +51,7 @@ fn table_of(heading: Str, rows: [Row], unit: Unit) -> Text {
   if rows.is_empty() { return "" }
   var cells: List<List<Text>> = [[heading, "causes", "total", "knock-on"]]
   for row in rows {
-    cells.push([row.label, "{row.causes}", unit.length(row.total), unit.length(row.knock_on)])
+    cells.push([row.label, "{row.causes.size}", unit.length(row.total), unit.length(row.knock_on)])
   }
 
   unicode.format_table(cells, [:left, :right, :right, :right])

@@ -1,6 +1,7 @@
 // Rounds the flows of time through a network to whole minutes, so that each node still balances.
 
-// A figure in a network, where as much time goes into each node as comes out of it.
+// A figure in a network, where as much time goes into each node as comes out of it. The nodes are
+// numbered from 0.
 pub data Flow { from: Size, to: Size, seconds: Int }
 
 // These are the seconds rounded up or down. A whole number of minutes can only stay as it is.
@@ -25,11 +26,11 @@ type Network {
 // Returns each flow's minutes, with as many going into each node as come out. They're the nearest
 // if that balances, and the first flow's always are. Such a rounding is known to exist for every
 // network, but it takes a search to find one.
-pub fn balance(flows: [Flow], nodes: Size) -> List<Int> {
+pub fn balance(flows: [Flow]) -> List<Int> {
   claim result.size == flows.size
   claim every i, flow in flows { is_rounded(result[i], flow.seconds) }
 
-  var network = Network(flows, nodes)
+  var network = Network(flows)
 
   // Allowing a second more at a time keeps the worst error as small as it can be.
   for max_error in 30..60 {
@@ -39,7 +40,10 @@ pub fn balance(flows: [Flow], nodes: Size) -> List<Int> {
   network.minutes
 }
 
-fn Network.new(flows: [Flow], nodes: Size) -> Network {
+fn Network.new(flows: [Flow]) -> Network {
+  var nodes = 0
+  for flow in flows { nodes = max(nodes, max(flow.from, flow.to) + 1) }
+
   minutes = flows.map(flow => nearest(flow.seconds))
   var spare = List.filled(nodes, 0), touching = List.filled(nodes, List<Size>())
   for i, flow in flows {

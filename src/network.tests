@@ -11,7 +11,7 @@ test nearest {
 // Rounds a total, and then the parts of it.
 fn with_total(parts: [Int]) -> List<Int> {
   flows: List<Flow> = [Flow { from: 0, to: 1, seconds: parts.sum() }]
-  balance(flows + parts.map(seconds => Flow { from: 1, to: 0, seconds }), 2)
+  balance(flows + parts.map(seconds => Flow { from: 1, to: 0, seconds }))
 }
 
 test "the parts that are nearest to half a minute give way to their total" {
@@ -57,7 +57,7 @@ fn worst_error(flows: [Flow], minutes: [Int]) -> Int {
 
 test "a grid adds up both ways, and is rounded to the nearest if that does" (cells: List<Cell>) {
   flows = grid(cells)
-  minutes = balance(flows, 8)
+  minutes = balance(flows)
   plain = flows.map(flow => (flow.seconds + 30) / 60)
   expect is_balanced(flows, minutes) and worst_error(flows, minutes) < 60
   expect minutes[0] == plain[0]
@@ -66,7 +66,7 @@ test "a grid adds up both ways, and is rounded to the nearest if that does" (cel
 
 test "no other rounding that adds up has a smaller worst error" (cells: [Cell; 6]) {
   flows = grid(cells)
-  found = balance(flows, 8)
+  found = balance(flows)
   for ups in 0..1 << (flows.size - 1) {
     var other: List<Int> = [found[0]]
     for i, flow in flows[1..] { other.push(flow.seconds / 60 + ((ups >> i) & 1)) }

@@ -14,7 +14,12 @@ pub data Portion { arrival: Size, seconds: Int }
 
 pub data Ranked { root: RootId, total: Int = 0, knock_on: Int = 0, portions: List<Portion> = [] }
 
-pub data Row { label: Text, causes: Int = 0, total: Int = 0, knock_on: Int = 0 }
+pub data Row {
+  label: Text,
+  causes: List<Size> = [],  // by their positions in the ranking
+  total: Int = 0,
+  knock_on: Int = 0,
+}
 
 pub data Ranking {
   arrivals: List<Size>,  // the late ones' journeys
@@ -130,7 +135,7 @@ fn count_in(edit causes: Map<RootId, Ranked>, at: Size, arrival: Arrival, all: [
 }
 
 // Makes a row for each label, largest total first.
-pub fn add_up(causes: [Ranked], label_of: fn(RootId) -> Text) -> List<Row> {
+fn add_up(causes: [Ranked], label_of: fn(RootId) -> Text) -> List<Row> {
   claim result.sum(row => row.total) == causes.sum(cause => cause.total)
 
   var rows = Map<Text, Row>()
@@ -139,7 +144,7 @@ pub fn add_up(causes: [Ranked], label_of: fn(RootId) -> Text) -> List<Row> {
 
     name = label_of(cause.root)
     edit row = rows.get_or_insert(name, Row { label: name })
-    row.causes += 1
+    row.causes.push(at)
     row.total += cause.total
     row.knock_on += cause.knock_on
   }
@@ -147,7 +152,7 @@ pub fn add_up(causes: [Ranked], label_of: fn(RootId) -> Text) -> List<Row> {
   rows.values().sorted_by(row => (-row.total, row.label[..]))
 }
 
-pub fn label(owner: Owner) -> Text {
+fn label(owner: Owner) -> Text {
   match owner {
     :train(name) => name
     :unexplained => "(unexplained)"

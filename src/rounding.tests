@@ -6,13 +6,13 @@ import ./ranking { Portion }
 
 // Takes each row's exact total and knock-on, and its rounded causes' sum, and returns minutes.
 fn rounded_rows(figures: [(Int, Int, Int)]) -> List<(Int, Int)> {
-  var rows = List<Row>(), of_causes = List<Row>()
+  var rows = List<Row>(), causes = List<Ranked>()
   for i, (total, knock_on, minutes) in figures {
-    rows.push(Row { label: "{i}", total, knock_on })
-    of_causes.push(Row { label: "{i}", total: 60 * minutes })
+    rows.push(Row { label: "{i}", causes: [i], total, knock_on })
+    causes.push(Ranked { root: i, total: 60 * minutes })
   }
 
-  round_rows(rows, of_causes).map(row => (row.total / 60, row.knock_on / 60))
+  round_rows(rows, causes).map(row => (row.total / 60, row.knock_on / 60))
 }
 
 test "rows keep their nearest minutes if those add up, whatever their causes come to" {
