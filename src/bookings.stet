@@ -57,9 +57,11 @@ pub fn Bookings.is_punctual(self, start: Start, time: Time) -> Bool {
 // A service from its origin, or from a booked stop onward.
 pub data Departure { position: Size, service: Service }
 
-pub spec fn are_in_order(due: [Departure]) -> Bool {
-  every j in 0..due.size {
-    every i in 0..j { due[i].service.departure() <= due[j].service.departure() }
+pub spec fn are_in_order(departures: [Departure]) -> Bool {
+  every j in 0..departures.size {
+    every i in 0..j {
+      departures[i].service.departure() <= departures[j].service.departure()
+    }
   }
 }
 

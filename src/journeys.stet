@@ -134,7 +134,7 @@ pub fn identify(paths: [Path], services: [Service], line: Layout, max_delay: Sec
   claim are_in_order(result.journeys)
 
   var waiting = all_runs(paths, line).group_by(run => run.start())
-  var booked = bookings.by_start(services), left = Bookings(services)
+  var booked = bookings.by_start(services), remaining = Bookings(services)
   var journeys = List<Journey>()
 
   // Origins are taken in the order of travel, since a train may go on under a new name, and a run
@@ -147,7 +147,7 @@ pub fn identify(paths: [Path], services: [Service], line: Layout, max_delay: Sec
 
     invariant are_waiting(waiting)
     invariant every row: Leg {
-      uses(row, journeys) + left.rows_left(row) == rows_in(services, row)
+      uses(row, journeys) + remaining.rows_left(row) == rows_in(services, row)
     }
 
     invariant every journey in journeys {
@@ -157,14 +157,14 @@ pub fn identify(paths: [Path], services: [Service], line: Layout, max_delay: Sec
 
     invariant are_in_order(journeys)
 
-    due = left.departures(booked.swap_remove(start) else [], start)
-    departed = depart(waiting.swap_remove(start) else [], due, edit left, max_delay)
+    departures = remaining.departures(booked.swap_remove(start) else [], start)
+    departed = depart(waiting.swap_remove(start) else [], departures, edit remaining, max_delay)
     journeys.append(take departed.journeys)
-    wait_for_names(edit waiting, take departed.onward)
+    wait_for_names(edit waiting, take departed.remainders)
   }
 
   journeys.sort_by_int(journey => journey.stays[1].id)
-  Traffic { unexplained: unexplained(paths, journeys, line), journeys, unseen: left.unseen() }
+  Traffic { unexplained: unexplained(paths, journeys, line), journeys, unseen: remaining.unseen() }
 }
 
 fn Journey.start(self) -> Start { (@direction(), @origin()) }
@@ -199,54 +199,54 @@ fn wait_for_names(edit waiting: Map<Start, List<Journey>>, take runs: List<Journ
 // What became of the runs from one start.
 data Departed {
   journeys: List<Journey>,
-  onward: List<Journey>,  // what's left of those that go on beyond their destinations
+  remainders: List<Journey>,  // what's left of those that go on beyond their destinations
 }
 
 fn depart(
   take leaving: List<Journey>,
-  due: [Departure],
-  edit left: Bookings,
+  departures: [Departure],
+  edit remaining: Bookings,
   max_delay: Seconds,
 ) -> Departed {
-  proved require bookings.are_in_order(due)
+  proved require bookings.are_in_order(departures)
   proved require every run in leaving {
-    run.service is none and every each in due { start_of(each.service) == run.start() }
+    run.service is none and every each in departures { start_of(each.service) == run.start() }
   }
 
   claim every row: Leg {
-    uses(row, result.journeys) + left.rows_left(row) == (old left).rows_left(row)
+    uses(row, result.journeys) + remaining.rows_left(row) == (old remaining).rows_left(row)
   }
 
   claim every journey in result.journeys {
     fits_its_name(journey, max_delay)
       and if journey.service is some(service) {
-        any each in due { each.service == service }
+        any each in departures { each.service == service }
       }
   }
 
   claim are_in_order(result.journeys)
-  claim every run in result.onward { run.service is none }
+  claim every run in result.remainders { run.service is none }
   claim every stay: Occupation {
-    (is_in(stay, result.journeys) or is_in(stay, result.onward)) == is_in(stay, old leaving)
+    (is_in(stay, result.journeys) or is_in(stay, result.remainders)) == is_in(stay, old leaving)
   }
 
   leaving.sort_by_int(run => run.departure())
-  name_departures(edit leaving, due, edit left, max_delay)
+  name_departures(edit leaving, departures, edit remaining, max_delay)
   spec named = leaving
-  var journeys = List<Journey>(), onward = List<Journey>()
+  var journeys = List<Journey>(), remainders = List<Journey>()
   for at, run in take leaving {
     invariant journeys.size == at and every i in 0..at { begin_alike(journeys[i], named[i]) }
     invariant every row: Leg { uses(row, journeys) == uses(row, named[..at]) }
     invariant every stay: Occupation {
-      (is_in(stay, journeys) or is_in(stay, onward)) == is_in(stay, named[..at])
+      (is_in(stay, journeys) or is_in(stay, remainders)) == is_in(stay, named[..at])
     }
 
     (journey, rest) = cut_at_destination(run)
     journeys.push(journey)
-    if rest is some(going_on) { onward.push(going_on) }
+    if rest is some(going_on) { remainders.push(going_on) }
   }
 
-  Departed { journeys, onward }
+  Departed { journeys, remainders }
 }
 
 fn is_train(path: Path, line: Layout) -> Bool {
@@ -288,35 +288,35 @@ fn runs(path: Path) -> List<Journey> {
 // Gives each run its service, whose rows are then no longer left.
 fn name_departures(
   edit leaving: List<Journey>,
-  due: [Departure],
-  edit left: Bookings,
+  departures: [Departure],
+  edit remaining: Bookings,
   max_delay: Seconds,
 ) {
-  proved require bookings.are_in_order(due) and every run in leaving { run.service is none }
+  proved require bookings.are_in_order(departures) and every run in leaving { run.service is none }
   claim leaving.size == (old leaving).size
   claim every i, run in leaving { run.stays == (old leaving)[i].stays }
   claim every row: Leg {
-    uses(row, leaving) + left.rows_left(row) == (old left).rows_left(row)
+    uses(row, leaving) + remaining.rows_left(row) == (old remaining).rows_left(row)
   }
 
   claim every run in leaving {
     if run.service is some(service) {
-      is_in_time(run, service, max_delay) and any each in due { each.service == service }
+      is_in_time(run, service, max_delay) and any each in departures { each.service == service }
     }
   }
 
   claim are_in_order(leaving)
 
-  names = naming.choose_names(leaving, due.map(each => each.service), left, max_delay)
+  names = naming.choose_names(leaving, departures.map(each => each.service), remaining, max_delay)
   for at, name in names {
     invariant every i, run in leaving {
       run.stays == (old leaving)[i].stays
         and if run.service is some(service) {
-          i < at and names[i] is some(index) and service == due[index].service
+          i < at and names[i] is some(index) and service == departures[index].service
         }
     }
 
-    if name is some(index) { leaving[at].service = left.hand_out(due[index]) }
+    if name is some(index) { leaving[at].service = remaining.hand_out(departures[index]) }
   }
 }
 

@@ -11,20 +11,20 @@ import ./timetable { Service }
 pub spec fn are_good_names(
   names: [Size?],
   leaving: [Journey],
-  due: [Service],
+  services: [Service],
   max_delay: Seconds,
 ) -> Bool {
   names.size == leaving.size
     and (every i, name in names {
       if name is some(index) {
-        index < due.size and is_in_time(leaving[i], due[index], max_delay)
+        index < services.size and is_in_time(leaving[i], services[index], max_delay)
       }
     })
     and every i in 0..names.size {
       every j in 0..names.size {
         if names[i] is some(first)
             and names[j] is some(second)
-            and due[first].destination == due[second].destination
+            and services[first].destination == services[second].destination
             and leaving[i].departure() < leaving[j].departure() {
           first <= second
         }
@@ -32,42 +32,50 @@ pub spec fn are_good_names(
     }
 }
 
-pub spec fn is_in_order_of_time(due: [Service]) -> Bool {
-  every j in 0..due.size {
-    every i in 0..j { due[i].departure() <= due[j].departure() }
+pub spec fn is_in_order_of_time(services: [Service]) -> Bool {
+  every j in 0..services.size {
+    every i in 0..j { services[i].departure() <= services[j].departure() }
   }
 }
 
 // Returns the position of each run's service.
 pub fn choose_names(
   leaving: [Journey],
-  due: [Service],
+  services: [Service],
   booked: Bookings,
   max_delay: Seconds,
 ) -> List<Size?> {
-  proved require is_in_order_of_time(due)
-  claim are_good_names(result, leaving, due, max_delay)
+  proved require is_in_order_of_time(services)
+  claim are_good_names(result, leaving, services, max_delay)
 
-  times = due.map(service => service.departure())
+  times = services.map(service => service.departure())
   endings = leaving.map(run => {
-    punctual_to = pairing.punctual_for(run.departure(), times).map(i => due[i].destination)
+    punctual_to = pairing.punctual_for(run.departure(), times).map(i => services[i].destination)
     ending(run, punctual_to, booked)
   })
 
-  every_service = List.filled_by(due.size, i => i)
-  beginning = every_service.filter(i => not due[i].is_onward())
-  var pairs = pair_runs([], leaving, endings, due, beginning, max_delay)
-  var names = put_in_order(pairs, leaving, due, max_delay, pair => is_short(pair, leaving, due))
+  every_service = List.filled_by(services.size, i => i)
+  beginning = every_service.filter(i => not services[i].is_onward())
+  var pairs = pair_runs([], leaving, endings, services, beginning, max_delay)
+  var names =
+    put_in_order(pairs, leaving, services, max_delay, pair => is_short(pair, leaving, services))
 
   // A run that's taken up at a booked stop gets only a train that those leave unlisted.
-  onward = every_service.filter(i => due[i].is_onward())
-  pairs = pair_runs(pairs_in(names), leaving, endings, due, onward, max_delay)
+  onward = every_service.filter(i => services[i].is_onward())
+  pairs = pair_runs(pairs_in(names), leaving, endings, services, onward, max_delay)
 
   // If that train turns back short, it's fitted in last, so that it costs no other its name.
-  firm = pairs.filter(pair => not is_short_onward(pair, leaving, due))
-  names = put_in_order(firm, leaving, due, max_delay, pair => is_short(pair, leaving, due))
-  pairs = pairs_in(names) + pairs.filter(pair => is_short_onward(pair, leaving, due))
-  put_in_order(pairs, leaving, due, max_delay, pair => is_short_onward(pair, leaving, due))
+  firm = pairs.filter(pair => not is_short_onward(pair, leaving, services))
+  names =
+    put_in_order(firm, leaving, services, max_delay, pair => is_short(pair, leaving, services))
+  pairs = pairs_in(names) + pairs.filter(pair => is_short_onward(pair, leaving, services))
+  put_in_order(
+    pairs,
+    leaving,
+    services,
+    max_delay,
+    pair => is_short_onward(pair, leaving, services),
+  )
 }
 
 // Where a run counts as ending, for the first claim. It left punctually for departures to the
@@ -87,18 +95,18 @@ fn ending(run: Journey, punctual_to: [Size], booked: Bookings) -> Size {
   last
 }
 
-fn is_short(pair: Pair, leaving: [Journey], due: [Service]) -> Bool {
-  leaving[pair.seen].turns_back_short_of(due[pair.due])
+fn is_short(pair: Pair, leaving: [Journey], services: [Service]) -> Bool {
+  leaving[pair.run].turns_back_short_of(services[pair.service])
 }
 
-fn is_short_onward(pair: Pair, leaving: [Journey], due: [Service]) -> Bool {
-  is_short(pair, leaving, due) and due[pair.due].is_onward()
+fn is_short_onward(pair: Pair, leaving: [Journey], services: [Service]) -> Bool {
+  is_short(pair, leaving, services) and services[pair.service].is_onward()
 }
 
 fn pairs_in(names: [Size?]) -> List<Pair> {
-  claim every pair in result { names.get(pair.seen) == some(some(pair.due)) }
+  claim every pair in result { names.get(pair.run) == some(some(pair.service)) }
 
-  List.filled_by(names.size, i => i).filter_map(seen => Pair { seen, due: try names[seen] })
+  List.filled_by(names.size, i => i).filter_map(run => Pair { run, service: try names[run] })
 }
 
 // Gives each destination's names to its runs in order. A pair that gives way takes no part in that,
@@ -106,22 +114,22 @@ fn pairs_in(names: [Size?]) -> List<Pair> {
 fn put_in_order(
   pairs: [Pair],
   leaving: [Journey],
-  due: [Service],
+  services: [Service],
   max_delay: Seconds,
   gives_way: fn(Pair) -> Bool,
 ) -> List<Size?> {
-  proved require is_in_order_of_time(due) and are_in_time(pairs, leaving, due, max_delay)
-  claim are_good_names(result, leaving, due, max_delay)
+  proved require is_in_order_of_time(services) and are_in_time(pairs, leaving, services, max_delay)
+  claim are_good_names(result, leaving, services, max_delay)
 
   var names: List<Size?> = List.filled(leaving.size, none)
-  routes = pairs.group_by(pair => due[pair.due].destination)
+  routes = pairs.group_by(pair => services[pair.service].destination)
   for _, route in routes {
-    invariant are_good_names(names, leaving, due, max_delay)
+    invariant are_good_names(names, leaving, services, max_delay)
     invariant every name in names {
-      if name is some(index) { not _rest.has(due[index].destination) }
+      if name is some(index) { not _rest.has(services[index].destination) }
     }
 
-    name_route(edit names, route, leaving, due, max_delay, gives_way)
+    name_route(edit names, route, leaving, services, max_delay, gives_way)
   }
 
   names
@@ -132,62 +140,73 @@ fn name_route(
   edit names: List<Size?>,
   pairs: [Pair],
   leaving: [Journey],
-  due: [Service],
+  services: [Service],
   max_delay: Seconds,
   gives_way: fn(Pair) -> Bool,
 ) {
-  proved require is_in_order_of_time(due) and are_in_time(pairs, leaving, due, max_delay)
-  proved require are_good_names(names, leaving, due, max_delay)
+  proved require is_in_order_of_time(services) and are_in_time(pairs, leaving, services, max_delay)
+  proved require are_good_names(names, leaving, services, max_delay)
   proved require every a in pairs {
-    every b in pairs { due[a.due].destination == due[b.due].destination }
+    every b in pairs {
+      services[a.service].destination == services[b.service].destination
+    }
   }
 
   proved require every name in names {
     every pair in pairs {
-      if name is some(index) { due[index].destination != due[pair.due].destination }
+      if name is some(index) {
+        services[index].destination != services[pair.service].destination
+      }
     }
   }
 
-  claim are_good_names(names, leaving, due, max_delay)
+  claim are_good_names(names, leaving, services, max_delay)
   claim every i, name in names {
-    name is none or name == (old names)[i] or any pair in pairs { name == pair.due }
+    name is none or name == (old names)[i] or any pair in pairs { name == pair.service }
   }
 
   // The ids also tell apart runs that left in the same second.
-  route = pairs.sorted_by(pair => (leaving[pair.seen].departure(), leaving[pair.seen].stays[1].id))
-  trains = route.map(pair => order.Train { name: pair.due, turns_back_short: gives_way(pair) })
+  route = pairs.sorted_by(pair => (leaving[pair.run].departure(), leaving[pair.run].stays[1].id))
+  trains = route.map(pair => order.Train { name: pair.service, turns_back_short: gives_way(pair) })
 
   exchanged = order.exchange_names(trains)
   prove every j in 0..route.size {
     every i in 0..j {
-      leaving[route[i].seen].departure() <= leaving[route[j].seen].departure()
+      leaving[route[i].run].departure() <= leaving[route[j].run].departure()
     }
   }
 
   prove every name in exchanged {
     if name is some(index) {
-      any pair in route { pair.due == index }
+      any pair in route { pair.service == index }
     }
   }
 
   prove every k, name in exchanged {
-    if name is some(index) { is_in_time(leaving[route[k].seen], due[index], max_delay) }
+    if name is some(index) {
+      is_in_time(leaving[route[k].run], services[index], max_delay)
+    }
   }
 
   for at, name in exchanged {
     invariant every i, given in names {
-      given == (old names)[i] or any k in 0..at { route[k].seen == i and exchanged[k] == given }
+      given == (old names)[i] or any k in 0..at { route[k].run == i and exchanged[k] == given }
     }
 
-    names[route[at].seen] = name
+    names[route[at].run] = name
   }
 }
 
-spec fn are_in_time(pairs: [Pair], leaving: [Journey], due: [Service], max_delay: Seconds) -> Bool {
+spec fn are_in_time(
+  pairs: [Pair],
+  leaving: [Journey],
+  services: [Service],
+  max_delay: Seconds,
+) -> Bool {
   every pair in pairs {
-    pair.seen < leaving.size
-      and pair.due < due.size
-      and is_in_time(leaving[pair.seen], due[pair.due], max_delay)
+    pair.run < leaving.size
+      and pair.service < services.size
+      and is_in_time(leaving[pair.run], services[pair.service], max_delay)
   }
 }
 
@@ -198,25 +217,25 @@ fn pair_runs(
   take pairs: List<Pair>,
   leaving: [Journey],
   endings: [Size],
-  due: [Service],
+  services: [Service],
   some_services: [Int],
   max_delay: Seconds,
 ) -> List<Pair> {
-  proved require are_in_time(pairs, leaving, due, max_delay)
-  claim are_in_time(result, leaving, due, max_delay)
+  proved require are_in_time(pairs, leaving, services, max_delay)
+  claim are_in_time(result, leaving, services, max_delay)
 
   every_run = List.filled_by(leaving.size, i => i)
-  for destination, route in some_services.group_by(i => due[i].destination) {
-    invariant are_in_time(pairs, leaving, due, max_delay)
+  for destination, route in some_services.group_by(i => services[i].destination) {
+    invariant are_in_time(pairs, leaving, services, max_delay)
 
     arriving = every_run.filter(i => endings[i] == destination)
 
     // One pairing keeps the order, so it can leave over a late run and a service that it could
     // take.
-    while pair_more(edit pairs, leaving, arriving, due, route, max_delay) {}
+    while pair_more(edit pairs, leaving, arriving, services, route, max_delay) {}
   }
 
-  _ = pair_more(edit pairs, leaving, every_run, due, some_services, max_delay)
+  _ = pair_more(edit pairs, leaving, every_run, services, some_services, max_delay)
   pairs
 }
 
@@ -226,22 +245,22 @@ fn pair_more(
   edit pairs: List<Pair>,
   leaving: [Journey],
   some_runs: [Int],
-  due: [Service],
+  services: [Service],
   some_services: [Int],
   max_delay: Seconds,
 ) -> Bool {
-  claim if are_in_time(old pairs, leaving, due, max_delay) {
-    are_in_time(pairs, leaving, due, max_delay)
+  claim if are_in_time(old pairs, leaving, services, max_delay) {
+    are_in_time(pairs, leaving, services, max_delay)
   }
 
-  named = Set.of(pairs.map(pair => pair.seen))
-  taken = Set.of(pairs.map(pair => pair.due))
+  named = Set.of(pairs.map(pair => pair.run))
+  taken = Set.of(pairs.map(pair => pair.service))
   open = some_runs.filter(i => not named.has(i))
   left = some_services.filter(i => not taken.has(i))
   seen = open.map(i => leaving[i].departure())
-  found = pairing.pair_up(seen, left.map(i => due[i].departure()), max_delay)
+  found = pairing.pair_up(seen, left.map(i => services[i].departure()), max_delay)
   for pair in found {
-    pairs.push(Pair { seen: open[pair.seen], due: left[pair.due] })
+    pairs.push(Pair { run: open[pair.run], service: left[pair.service] })
   }
 
   not found.is_empty()

@@ -310,7 +310,7 @@ fn Hour.names_at(self, trips: [Trip], beginning: [Booked], stopping: [Booked]) -
       left = due.filter(each => not names.has(each) and (end is none or end == each.to))
       seen = open.map(i => trips[i].departure)
       for pair in pairing.pair_up(seen, left.map(each => each.due), @max_delay) {
-        names[open[pair.seen]] = left[pair.due]
+        names[open[pair.run]] = left[pair.service]
       }
     }
 

@@ -25,14 +25,14 @@ pub fn punctual_for(seen: Time, due: [Time]) -> List<Size> {
   List.filled_by(end - first, i => first + i)
 }
 
-// Positions in the two lists of times.
-pub data Pair { seen: Size, due: Size }
+// A run's position among the times that were seen, and a service's among those that were due.
+pub data Pair { run: Size, service: Size }
 
 // The train left no more than five minutes early, or `max_delay` late.
 pub spec fn is_in_time(pair: Pair, seen: [Time], due: [Time], max_delay: Seconds) -> Bool {
-  pair.seen < seen.size
-    and pair.due < due.size
-    and -300 <= seen[pair.seen] - due[pair.due] <= max_delay
+  pair.run < seen.size
+    and pair.service < due.size
+    and -300 <= seen[pair.run] - due[pair.service] <= max_delay
 }
 
 // The last pair of a pairing, with the worth of all of it.
@@ -55,7 +55,7 @@ pub fn pair_up(seen: [Time], due: [Time], max_delay: Seconds) -> List<Pair> {
       worth = fit(time - due[j], max_delay) else panic("it's within the limits")
       total = total_of(links, best[j]) + worth
       if total > total_of(links, best[j + 1]) {
-        links.push(Link { pair: Pair { seen: i, due: j }, total, earlier: best[j] })
+        links.push(Link { pair: Pair { run: i, service: j }, total, earlier: best[j] })
         best[j + 1] = links.size - 1
       }
     }

@@ -1,7 +1,7 @@
 // Takes minutes, and gives each pair as (seen, due).
 fn paired(seen: List<Int>, due: List<Int>) -> List<(Int, Int)> {
   pairs = pair_up(seen.map(each => Time(each * 60)), due.map(each => Time(each * 60)), 7200)
-  pairs.map(pair => (seen[pair.seen], due[pair.due]))
+  pairs.map(pair => (seen[pair.run], due[pair.service]))
 }
 
 test "late trains keep their own names, though they leave nearer to the next one's time" {
@@ -39,9 +39,10 @@ test "each time is used once, and no other pairing fits better" (
   max_delay = Int(limit) * 60
   pairs = pair_up(seen, due, max_delay)
   for i in 1..pairs.size {
-    expect pairs[i - 1].seen < pairs[i].seen and pairs[i - 1].due < pairs[i].due
+    expect pairs[i - 1].run < pairs[i].run and pairs[i - 1].service < pairs[i].service
   }
 
-  worths = pairs.map(pair => fit(seen[pair.seen] - due[pair.due], max_delay) else panic("too far"))
+  worths =
+    pairs.map(pair => fit(seen[pair.run] - due[pair.service], max_delay) else panic("too far"))
   expect worths.sum() == best_worth(seen, due, max_delay)
 }
