@@ -2,7 +2,7 @@
 import ./bookings { Bookings }
 import ./clock { Seconds }
 import ./journeys { Journey, is_in_time }
-import ./order
+import ./order { Standing, Train }
 import ./pairing { Pair }
 import ./timetable { Service }
 
@@ -54,28 +54,17 @@ pub fn choose_names(
     ending(run, punctual_to, booked)
   })
 
+  // The departures that begin here choose their trains first, and their names are put in order.
   every_service = List.filled_by(services.size, i => i)
   beginning = every_service.filter(i => not services[i].is_onward())
-  var pairs = pair_runs([], leaving, endings, services, beginning, max_delay)
-  var names =
-    put_in_order(pairs, leaving, services, max_delay, pair => is_short(pair, leaving, services))
+  first_pairs = pair_runs([], leaving, endings, services, beginning, max_delay)
+  first_names = put_in_order(first_pairs, leaving, services, max_delay)
 
-  // A run that's taken up at a booked stop gets only a train that those leave unlisted.
+  // A run that's taken up at a booked stop gets only a train that those leave unlisted. Then all
+  // the names are put in order again.
   onward = every_service.filter(i => services[i].is_onward())
-  pairs = pair_runs(pairs_in(names), leaving, endings, services, onward, max_delay)
-
-  // If that train turns back short, it's fitted in last, so that it costs no other its name.
-  firm = pairs.filter(pair => not is_short_onward(pair, leaving, services))
-  names =
-    put_in_order(firm, leaving, services, max_delay, pair => is_short(pair, leaving, services))
-  pairs = pairs_in(names) + pairs.filter(pair => is_short_onward(pair, leaving, services))
-  put_in_order(
-    pairs,
-    leaving,
-    services,
-    max_delay,
-    pair => is_short_onward(pair, leaving, services),
-  )
+  all_pairs = pair_runs(pairs_in(first_names), leaving, endings, services, onward, max_delay)
+  put_in_order(all_pairs, leaving, services, max_delay)
 }
 
 // Where a run counts as ending, for the first claim. It left punctually for departures to the
@@ -95,28 +84,18 @@ fn ending(run: Journey, punctual_to: [Size], booked: Bookings) -> Size {
   last
 }
 
-fn is_short(pair: Pair, leaving: [Journey], services: [Service]) -> Bool {
-  leaving[pair.run].turns_back_short_of(services[pair.service])
-}
-
-fn is_short_onward(pair: Pair, leaving: [Journey], services: [Service]) -> Bool {
-  is_short(pair, leaving, services) and services[pair.service].is_onward()
-}
-
 fn pairs_in(names: [Size?]) -> List<Pair> {
   claim every pair in result { names.get(pair.run) == some(some(pair.service)) }
 
   List.filled_by(names.size, i => i).filter_map(run => Pair { run, service: try names[run] })
 }
 
-// Gives each destination's names to its runs in order. A pair that gives way takes no part in that,
-// and is kept only if it fits.
+// Gives each destination's names to its runs in order. One that turns back short may lose its name.
 fn put_in_order(
   pairs: [Pair],
   leaving: [Journey],
   services: [Service],
   max_delay: Seconds,
-  gives_way: fn(Pair) -> Bool,
 ) -> List<Size?> {
   proved require is_in_order_of_time(services) and are_in_time(pairs, leaving, services, max_delay)
   claim are_good_names(result, leaving, services, max_delay)
@@ -129,7 +108,7 @@ fn put_in_order(
       if name is some(index) { not _rest.has(services[index].destination) }
     }
 
-    name_route(edit names, route, leaving, services, max_delay, gives_way)
+    name_route(edit names, route, leaving, services, max_delay)
   }
 
   names
@@ -142,7 +121,6 @@ fn name_route(
   leaving: [Journey],
   services: [Service],
   max_delay: Seconds,
-  gives_way: fn(Pair) -> Bool,
 ) {
   proved require is_in_order_of_time(services) and are_in_time(pairs, leaving, services, max_delay)
   proved require are_good_names(names, leaving, services, max_delay)
@@ -167,34 +145,54 @@ fn name_route(
 
   // The ids also tell apart runs that left in the same second.
   route = pairs.sorted_by(pair => (leaving[pair.run].departure(), leaving[pair.run].stays[1].id))
-  trains = route.map(pair => order.Train { name: pair.service, turns_back_short: gives_way(pair) })
+  trains = route.map(pair => Train {
+    name: pair.service,
+    standing: standing(leaving[pair.run], services[pair.service]),
+  })
 
-  exchanged = order.exchange_names(trains)
+  settled = order.settle_names(trains)
   prove every j in 0..route.size {
     every i in 0..j {
       leaving[route[i].run].departure() <= leaving[route[j].run].departure()
     }
   }
 
-  prove every name in exchanged {
+  prove trains.size == route.size and every k, train in trains { train.name == route[k].service }
+  prove every name in settled {
+    if name is some(index) { trains.count(train => train.name == index) > 0 }
+  }
+
+  prove every name in settled {
     if name is some(index) {
       any pair in route { pair.service == index }
     }
   }
 
-  prove every k, name in exchanged {
+  prove every k, name in settled {
+    if name is some(index) {
+      (any i in 0..k + 1 { route[i].service >= index })
+        and any j in k..route.size { route[j].service <= index }
+    }
+  }
+
+  prove every k, name in settled {
     if name is some(index) {
       is_in_time(leaving[route[k].run], services[index], max_delay)
     }
   }
 
-  for at, name in exchanged {
+  for at, name in settled {
     invariant every i, given in names {
-      given == (old names)[i] or any k in 0..at { route[k].run == i and exchanged[k] == given }
+      given == (old names)[i] or any k in 0..at { route[k].run == i and settled[k] == given }
     }
 
     names[route[at].run] = name
   }
+}
+
+fn standing(run: Journey, service: Service) -> Standing {
+  if not run.turns_back_short_of(service) { return :firm }
+  if service.is_onward() { :short_onward } else { :short }
 }
 
 spec fn are_in_time(
