@@ -2,6 +2,7 @@
 import unicode
 import ./clock
 import ./findings { Findings }
+import ./holds
 import ./journeys { Traffic }
 import ./ranking { Ranked, Ranking, Row }
 import ./roots { Root }
@@ -25,9 +26,9 @@ pub fn text(findings: Findings, late: Int, unit: Unit) -> Text {
   var ranking = Ranking(findings, found, late)
   if unit is :minutes { ranking = rounding.in_minutes(ranking) }
   reached = List.filled_by(ranking.arrivals.size, at => {
-    journey = ranking.arrivals[at]
+    end = holds.end_of(ranking.arrivals[at], traffic.journeys)
     how_late = "{unit.length(ranking.lateness[at])} late"
-    wording.reached(journey, traffic.journeys[journey].stays.size - 1, how_late, findings)
+    wording.reached(end, how_late, findings)
   })
 
   paragraphs = ranking.causes.map(each => paragraph(each, found.all[each.root], reached, unit))

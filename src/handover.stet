@@ -4,18 +4,18 @@ import ./ledger { Entry, Ledger }
 import ./roots { Loss, Roots }
 import ./shares { RootId, Share, Shares }
 
-// A journey's shares after this many of its ledger's entries.
-pub data Progress { entries: Size, shares: Shares }
+// How far a train has been followed, and its shares as it got there.
+pub data Progress { reached: Step, shares: Shares }
 
 pub type Handover {
   pub readonly journeys: List<Progress>,
-  // What a train offered as it left a stay. Only as much is kept as its longest wait can copy.
+  // What a train offered as it reached a stay. Only as much is kept as the longest wait can copy.
   pub readonly offers: Map<Step, List<Share>>,
 }
 
-// How late a train was after this many entries, or 0 if it was early.
-spec fn late_by(account: Ledger, entries: Int) -> Int {
-  max(account.entries.get(entries - 1)?.lateness else 0, 0)
+// How late a train was as it reached a stay, or 0 if it was early.
+spec fn late_by(account: Ledger, stay: Int) -> Int {
+  max(account.entries.get(stay - 1)?.lateness else 0, 0)
 }
 
 // In this stay, the cause delayed the train directly, or was offered by one that it waited for.
@@ -33,22 +33,23 @@ spec fn came_in_stay(
           and roots.ids.get(Loss { step, held_by: delay.cause }) == root)
         or (delay.cause is :train(other) | :inbound(other)
           and ledgers.get(other.journey) is some(some(theirs))
-          and offers.get(Step { ..other, stay: min(other.stay, theirs.entries.size - 1) })
+          and offers.get(Step { ..other, stay: min(other.stay + 1, theirs.entries.size) })
             is some(offered)
           and shares.has_share(offered, root))
     }
 }
 
+// The cause had come to the train by when it reached this stay.
 spec fn came_by(
   root: RootId,
   journey: Size,
-  entries: Int,
+  reached: Int,
   offers: Map<Step, List<Share>>,
   ledgers: [Ledger?],
   roots: Roots,
 ) -> Bool {
   ledgers.get(journey) is some(some(account)) and any stay, entry in account.entries {
-    stay < entries and came_in_stay(root, Step { journey, stay }, entry, offers, ledgers, roots)
+    stay < reached and came_in_stay(root, Step { journey, stay }, entry, offers, ledgers, roots)
   }
 }
 
@@ -56,12 +57,12 @@ spec fn came_by(
 spec fn Handover.is_earned(self, ledgers: [Ledger?], roots: Roots) -> Bool {
   (every journey, progress in @journeys {
     every root, _ in progress.shares.sizes {
-      came_by(root, journey, progress.entries, @offers, ledgers, roots)
+      came_by(root, journey, progress.reached.stay, @offers, ledgers, roots)
     }
   })
     and every step, offered in @offers {
       every share in offered {
-        came_by(share.root, step.journey, step.stay + 1, @offers, ledgers, roots)
+        came_by(share.root, step.journey, step.stay, @offers, ledgers, roots)
       }
     }
 }
@@ -69,8 +70,8 @@ spec fn Handover.is_earned(self, ledgers: [Ledger?], roots: Roots) -> Bool {
 spec fn Handover.adds_up(self, ledgers: [Ledger?]) -> Bool {
   @journeys.size == ledgers.size and every journey, progress in @journeys {
     if ledgers[journey] is some(account) {
-      progress.entries <= account.entries.size
-        and progress.shares.total == late_by(account, progress.entries)
+      progress.reached.stay <= account.entries.size
+        and progress.shares.total == late_by(account, progress.reached.stay)
     }
   }
 }
@@ -79,56 +80,56 @@ spec fn Handover.adds_up(self, ledgers: [Ledger?]) -> Bool {
 pub fn follow(movements: Movements, ledgers: [Ledger?], roots: Roots, late: Int) -> Handover {
   claim result.journeys.size == ledgers.size and every journey, progress in result.journeys {
     if ledgers[journey] is some(account) {
-      progress.entries == account.entries.size
+      progress.reached.stay == account.entries.size
         and progress.shares.total == max(account.final_lateness(), 0)
     }
   }
 
   claim result.is_earned(ledgers, roots)
 
-  start = Progress { entries: 0, shares: Shares() }
-  var handover = Handover { journeys: List.filled(ledgers.size, start), offers: Map() }
+  at_origins = List.filled_by(ledgers.size, journey => Progress {
+    reached: Step { journey, stay: 0 },
+    shares: Shares(),
+  })
+
+  var handover = Handover { journeys: at_origins, offers: Map() }
 
   // Two trains may each wait for the other in turn, so they can't be taken one by one. But a train
   // is always out of the way before the one that waited goes on, so the order of time will do.
   waits = longest_waits(ledgers)
-  steps = waits.keys().sorted_by(step => movements.next_stay(step).id)
+  steps = waits.keys().sorted_by(step => movements.stay(step).id)
   for at, step in steps {
     invariant handover.adds_up(ledgers) and handover.is_earned(ledgers, roots)
     invariant every k in at..steps.size { not handover.offers.has(steps[k]) }
 
-    handover.advance(step.journey, step.stay + 1, ledgers, roots, late)
+    handover.advance(step, ledgers, roots, late)
     handover.offers[step] = handover.journeys[step.journey].shares.offer(waits[step], late)
   }
 
   for journey, listed in ledgers {
     invariant handover.adds_up(ledgers) and handover.is_earned(ledgers, roots)
     invariant every done in 0..journey {
-      if ledgers[done] is some(account) { handover.journeys[done].entries == account.entries.size }
+      if ledgers[done] is some(account) {
+        handover.journeys[done].reached.stay == account.entries.size
+      }
     }
 
     if listed is some(account) {
-      handover.advance(journey, account.entries.size, ledgers, roots, late)
+      handover.advance(Step { journey, stay: account.entries.size }, ledgers, roots, late)
     }
   }
 
   handover
 }
 
-// The stay that a train had just left when it was out of the way, or else when it ended its journey
-// there. It's none for an unlisted train, which has no shares.
-fn last_left(awaited: Step, ledgers: [Ledger?]) -> Step? {
-  account = try ledgers[awaited.journey]
-  Step { ..awaited, stay: min(awaited.stay, account.entries.size - 1) }
-}
-
+// The longest wait for each train, by how far it had got once it was out of the way.
 fn longest_waits(ledgers: [Ledger?]) -> Map<Step, Int> {
   var waits = Map<Step, Int>()
   for listed in ledgers {
     account = listed else continue
     for delay in account.entries.flat_map(entry => entry.whole_delays()) {
       if delay.cause is :train(other) | :inbound(other)
-          and last_left(other, ledgers) is some(step) {
+          and ledger.out_of_the_way(other, ledgers) is some(step) {
         waits[step] = max(waits.get(step) else 0, delay.seconds)
       }
     }
@@ -137,24 +138,19 @@ fn longest_waits(ledgers: [Ledger?]) -> Map<Step, Int> {
   waits
 }
 
-fn Handover.advance(
-  edit self,
-  journey: Size,
-  entries: Size,
-  ledgers: [Ledger?],
-  roots: Roots,
-  late: Int,
-) {
-  require @journeys[journey].entries <= entries
+// Follows a train on to a later stay.
+fn Handover.advance(edit self, to: Step, ledgers: [Ledger?], roots: Roots, late: Int) {
+  require @journeys[to.journey].reached.stay <= to.stay
   proved require @adds_up(ledgers) and @is_earned(ledgers, roots)
   claim @adds_up(ledgers) and @is_earned(ledgers, roots) and identical(@offers, old @offers)
   claim every each, progress in @journeys {
-    progress.entries == if each == journey { entries } else { (old @journeys)[each].entries }
+    progress.reached == if each == to.journey { to } else { (old @journeys)[each].reached }
   }
 
+  journey = to.journey
   account = ledgers[journey] else panic("only a named train has shares")
   edit progress = @journeys[journey]
-  for stay in progress.entries..entries {
+  for stay in progress.reached.stay..to.stay {
     invariant stay <= account.entries.size and progress.shares.total == late_by(account, stay)
     invariant every root, _ in progress.shares.sizes {
       came_by(root, journey, stay, @offers, ledgers, roots)
@@ -164,7 +160,7 @@ fn Handover.advance(
     share_out(edit progress.shares, step, account.entries[stay], @offers, ledgers, roots, late)
   }
 
-  progress.entries = entries
+  progress.reached = to
 }
 
 // Takes one stay's changes in the order that they're printed, with a divided wait as one.
@@ -195,8 +191,9 @@ fn share_out(
     if delay.cause is :booked_time { continue }
 
     root = roots.id(step, delay.cause)
-    if delay.cause is :train(other) | :inbound(other) and last_left(other, ledgers) is some(left) {
-      theirs = offers.get(left) else panic("the other train was out of the way first")
+    if delay.cause is :train(other) | :inbound(other)
+        and ledger.out_of_the_way(other, ledgers) is some(reached) {
+      theirs = offers.get(reached) else panic("the other train was out of the way first")
       shares.wait(delay.seconds, theirs, root, late)
     } else {
       shares.lose(root, delay.seconds)

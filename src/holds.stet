@@ -6,8 +6,12 @@ import ./records { Id, Occupation }
 // A train that leaves within this many seconds of its way being clear was waiting for that.
 const prompt_start = 180
 
-// One stay of one journey, by their positions.
+// One stay of one journey, by their positions. It also says how far that train had got.
 pub data Step { journey: Size, stay: Size }
+
+pub fn end_of(journey: Size, all: [Journey]) -> Step {
+  Step { journey, stay: all[journey].stays.size - 1 }
+}
 
 pub type Cause =
   | train(Step)      // another train was in the way, in this stay of its own

@@ -154,15 +154,25 @@ pub fn of_journey(movements: Movements, line: Layout, journey: Size) -> Ledger? 
 // On arrival, or where the train was last seen.
 pub fn Ledger.final_lateness(self) -> Int { @entries[@entries.size - 1].lateness }
 
-// Lists where the other trains were that delayed this one in its first `count` stays.
-pub fn Ledger.trains_waited_for(self, count: Size) -> List<Step> {
+// How late the train was as it reached a stay, which mustn't be its first.
+pub fn Ledger.lateness_at(self, stay: Size) -> Int { @entries[stay - 1].lateness }
+
+// How far a train had got once it was out of the way of one that waited for it. That's the stay
+// after the awaited one, unless its journey ended there. It's none for an unlisted train.
+pub fn out_of_the_way(awaited: Step, ledgers: [Ledger?]) -> Step? {
+  account = try ledgers[awaited.journey]
+  Step { ..awaited, stay: min(awaited.stay + 1, account.entries.size) }
+}
+
+// Lists where the other trains were that had delayed this one by when it reached a stay.
+pub fn Ledger.trains_waited_for(self, stay: Size) -> List<Step> {
   claim every step in result {
-    any entry in @entries[..count] {
+    any entry in @entries[..stay] {
       any delay in entry.delays { delay.cause == :train(step) or delay.cause == :inbound(step) }
     }
   }
 
-  @entries[..count].flat_map(entry => entry.delays).filter_map(delay => match delay.cause {
+  @entries[..stay].flat_map(entry => entry.delays).filter_map(delay => match delay.cause {
     :train(step) | :inbound(step) => step
     :unexplained(_) | :booked_time => none
   })

@@ -142,17 +142,13 @@ fn trace_text(chain: Trace, findings: Findings) -> Text {
 
 // Says how late a train was by some point, with the gains and losses that add up to that.
 fn link_text(link: Link, findings: Findings) -> Text {
-  journey = findings.traffic.journeys[link.journey]
-  account = findings.ledgers[link.journey] else panic("a trace has only trains from the timetable")
-  entries = account.entries[..link.entries]
-  heading = wording.reached(
-    link.journey,
-    link.entries,
-    lateness(entries[link.entries - 1].lateness),
-    findings,
-  )
+  reached = link.reached
+  account = findings.ledgers[reached.journey] else panic("a trace has only named trains")
+  heading = wording.reached(reached, lateness(account.lateness_at(reached.stay)), findings)
   if not link.is_late { return heading }
 
+  journey = findings.traffic.journeys[reached.journey]
+  entries = account.entries[..reached.stay]
   var rows = List<List<Text>>()
   for k, entry in entries {
     place = findings.line.place_name(journey.stays[k].section.block)

@@ -9,8 +9,7 @@ const max_repeated_links = 10
 
 // A journey as far as it matters to a trace.
 pub data Link {
-  journey: Size,
-  entries: Size,               // how many of its ledger's entries came by then
+  reached: Step,
   is_late: Bool,               // if not, the trace goes no farther this way
   continued_in: Size? = none,  // the late arrival whose trace goes on from here
 }
@@ -18,41 +17,39 @@ pub data Link {
 // The first link is the late arrival itself.
 pub data Trace { links: List<Link> }
 
-// How much of a journey has been followed back, and for which late arrival.
-data Traced { entries: Size, arrival: Size }
-
 // The link's train was late, and by then had been delayed by this step of another.
 spec fn waited_for(link: Link, step: Step, ledgers: [Ledger?]) -> Bool {
   link.is_late
-    and ledgers.get(link.journey) is some(some(account))
-    and link.entries <= account.entries.size
-    and any entry in account.entries[..link.entries] {
+    and ledgers.get(link.reached.journey) is some(some(account))
+    and link.reached.stay <= account.entries.size
+    and any entry in account.entries[..link.reached.stay] {
       any delay in entry.delays { delay.cause == :train(step) or delay.cause == :inbound(step) }
     }
 }
 
-// The link follows the step's train until it left that stay, or else to its end.
-spec fn is_about(link: Link, step: Step, ledgers: [Ledger?]) -> Bool {
-  link.journey == step.journey
+// The point is where the step's train had left that stay, or else its end.
+spec fn is_about(point: Step, step: Step, ledgers: [Ledger?]) -> Bool {
+  point.journey == step.journey
     and ledgers.get(step.journey) is some(some(account))
-    and link.entries == min(step.stay + 1, account.entries.size)
+    and point.stay == min(step.stay + 1, account.entries.size)
 }
 
-// Each link after the first is about a train that one above it waited for, where it did.
-spec fn is_chain(links: [Link], ledgers: [Ledger?]) -> Bool {
-  every i in 1..links.size {
-    any step: Step {
-      is_about(links[i], step, ledgers) and any k in 0..i { waited_for(links[k], step, ledgers) }
-    }
+// The point is about a train that one of these links waited for, where it did.
+spec fn is_led_to(point: Step, links: [Link], ledgers: [Ledger?]) -> Bool {
+  any step: Step {
+    is_about(point, step, ledgers) and any link in links { waited_for(link, step, ledgers) }
   }
+}
+
+// Each link after the first is led to by one above it.
+spec fn is_chain(links: [Link], ledgers: [Ledger?]) -> Bool {
+  every i in 1..links.size { is_led_to(links[i].reached, links[..i], ledgers) }
 }
 
 // No train's reaching of one point is given twice.
 spec fn has_no_repeats(links: [Link]) -> Bool {
   every i in 0..links.size {
-    every k in 0..i {
-      links[k].journey != links[i].journey or links[k].entries != links[i].entries
-    }
+    every k in 0..i { links[k].reached != links[i].reached }
   }
 }
 
@@ -70,56 +67,83 @@ pub fn arrived_late(all: [Journey], ledgers: [Ledger?], late: Int) -> List<Size>
 pub fn late_arrivals(all: [Journey], ledgers: [Ledger?], late: Int) -> List<Trace> {
   claim every each in result { is_chain(each.links, ledgers) and has_no_repeats(each.links) }
 
-  var traced = Map<Size, Traced>()
-  arrived_late(all, ledgers, late).map(
-    i => follow_back(Step { journey: i, stay: all[i].stays.size - 1 }, ledgers, late, edit traced)
-  )
+  var earlier = EarlierTraces {}
+  arrived_late(all, ledgers, late).map(journey => {
+    chain = follow_back(holds.end_of(journey, all), ledgers, late, earlier)
+    earlier.add(chain)
+    chain
+  })
 }
 
-fn follow_back(
-  arrival: Step,
-  ledgers: [Ledger?],
-  late: Int,
-  edit traced: Map<Size, Traced>,
-) -> Trace {
+fn follow_back(arrival: Step, ledgers: [Ledger?], late: Int, earlier: EarlierTraces) -> Trace {
   claim is_chain(result.links, ledgers)
   claim has_no_repeats(result.links)
 
-  var links = List<Link>(), shown = Map<Size, Size>(), pending: List<Step> = [arrival]
-  var reached = Set<(Size, Size)>()  // each link's journey and entries, even if it wasn't late
-  while pending.pop() is some(step) {
+  var links = List<Link>(), covered = Covered {}, pending: List<Step> = [arrival]
+  while pending.pop() is some(reached) {
     invariant is_chain(links, ledgers) and has_no_repeats(links)
-    invariant every link in links { reached.has((link.journey, link.entries)) }
+    invariant every link in links { covered.listed.has(link.reached) }
     invariant if links.is_empty() {
       pending.size <= 1
     } else {
-      every each in pending {
-        any k in 0..links.size { waited_for(links[k], each, ledgers) }
-      }
+      every each in pending { is_led_to(each, links, ledgers) }
     }
 
-    account = ledgers[step.journey] else continue  // An unlisted train has no lateness to trace.
-    entries = min(step.stay + 1, account.entries.size)
-    point: (Size, Size) = (step.journey, entries)
-    if reached.has(point) or entries <= (shown.get(step.journey) else 0) { continue }
-    reached.add(point)
+    if covered.has(reached) { continue }
 
-    is_late = account.entries[entries - 1].lateness >= late
-    if is_late { shown[step.journey] = entries }
-    var link = Link { journey: step.journey, entries, is_late }
-    causes = if is_late { account.trains_waited_for(entries) } else { [] }
-    if traced.get(step.journey) is some(earlier) and earlier.entries >= entries {
-      if links.size >= max_repeated_links and not causes.is_empty() {
-        link.continued_in = earlier.arrival
-      }
-    } else if is_late {
-      traced[step.journey] = Traced { entries, arrival: arrival.journey }
+    account = ledgers[reached.journey] else panic("a trace has only named trains")
+    var link = Link { reached, is_late: account.lateness_at(reached.stay) >= late }
+    awaited = if link.is_late { account.trains_waited_for(reached.stay) } else { [] }
+    if links.size >= max_repeated_links and not awaited.is_empty() {
+      link.continued_in = earlier.explaining(reached)
     }
 
-    // The latest cause is taken first, and so stands for earlier waits for the same train.
-    if link.continued_in is none { pending.append(causes) }
+    // The latest wait is taken first, and so stands for earlier waits for the same train.
+    if link.continued_in is none {
+      pending.append(awaited.filter_map(step => ledger.out_of_the_way(step, ledgers)))
+    }
+
+    covered.add(link)
     links.push(link)
   }
 
   Trace { links }
+}
+
+// What one trace has given so far. A late link explains its train's whole way to that point, so it
+// covers the earlier points too. One that isn't late explains nothing, and covers only itself.
+type Covered {
+  listed: Set<Step> = Set(),           // each link's point
+  explained: Map<Size, Step> = Map(),  // by journey, the farthest point of a late link
+}
+
+fn Covered.has(self, point: Step) -> Bool {
+  @listed.has(point) or (@explained.get(point.journey) is some(far) and point.stay <= far.stay)
+}
+
+fn Covered.add(edit self, link: Link) {
+  @listed.add(link.reached)
+  if link.is_late { @explained[link.reached.journey] = link.reached }
+}
+
+// What the traces before this one explained. That doesn't keep a link out, but a long trace refers
+// to it in place of going on.
+type EarlierTraces { farthest: Map<Size, Traced> = Map() }  // by journey
+
+// A point that was explained, and the late arrival whose trace first did so.
+data Traced { reached: Step, arrival: Size }
+
+// The late arrival whose trace explains a train's way as far as this point, if any does.
+fn EarlierTraces.explaining(self, point: Step) -> Size? {
+  traced = try @farthest.get(point.journey)
+  if point.stay <= traced.reached.stay { traced.arrival } else { none }
+}
+
+fn EarlierTraces.add(edit self, chain: Trace) {
+  arrival = chain.links[0].reached.journey
+  for link in chain.links {
+    if link.is_late and @explaining(link.reached) is none {
+      @farthest[link.reached.journey] = Traced { reached: link.reached, arrival }
+    }
+  }
 }

@@ -7,7 +7,7 @@ fn traced(spells: Str, rows: Str) -> List<Text> {
     each => each.links
       .map(link => {
         onward = link.continued_in.map(other => " see {all[other].service?.name else "?"}") else ""
-        "{all[link.journey].service?.name else "?"}{onward}"
+        "{all[link.reached.journey].service?.name else "?"}{onward}"
       })
       .join(" < ")
   )

@@ -1,7 +1,7 @@
 // The phrases that the report and the ranking of causes share.
 import ./clock
 import ./findings { Findings }
-import ./holds { Cause }
+import ./holds { Cause, Step }
 import ./records { Id }
 
 pub fn part(title: Str, body: Str) -> Text {
@@ -21,9 +21,9 @@ pub fn fault(id: Id, findings: Findings) -> Text {
   "unexplained occupancy of {findings.line.name(findings.log.occupations[id].section)}"
 }
 
-// Says where a named train got to with this many of its ledger's entries, when, and how late.
-pub fn reached(journey: Size, entries: Size, how_late: Str, findings: Findings) -> Text {
-  stay = findings.traffic.journeys[journey].stays[entries]
-  "{findings.names[journey]} reached {findings.line.place_name(stay.section.block)} "
+// Says where a named train got to, when, and how late.
+pub fn reached(step: Step, how_late: Str, findings: Findings) -> Text {
+  stay = findings.movements.stay(step)
+  "{findings.names[step.journey]} reached {findings.line.place_name(stay.section.block)} "
     + "{how_late}, at {clock.date_and_time(stay.start)}\n"
 }
