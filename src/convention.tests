@@ -88,6 +88,7 @@ fn Model.entering(edit self, journey: Int, next: Int) -> Carried {
     train.seconds = largest_first(train.seconds).first_items(max(train.lateness, 0))
   }
 
+  train.lateness += entry.early_running
   for delay in rejoined(entry.delays) {
     @hold(edit train, journey, stay, delay.cause, delay.seconds)
   }
@@ -104,7 +105,6 @@ fn Model.entering(edit self, journey: Int, next: Int) -> Carried {
 
 fn Model.hold(edit self, edit train: Carried, journey: Int, stay: Int, cause: Cause, seconds: Int) {
   match cause {
-    :booked_time => train.lateness += seconds
     :unexplained(id) => {
       fault = @log.occupations[id]
       wording = "unexplained occupancy of {@line.name(fault.section)}"

@@ -29,8 +29,7 @@ spec fn came_in_stay(
 ) -> Bool {
   (entry.own > 0 and roots.ids.get(Loss { step, held_by: none }) == root)
     or any delay in entry.delays {
-      (delay.cause is not :booked_time
-          and roots.ids.get(Loss { step, held_by: delay.cause }) == root)
+      roots.ids.get(Loss { step, held_by: delay.cause }) == root
         or (delay.cause is :train(other) | :inbound(other)
           and ledgers.get(other.journey) is some(some(theirs))
           and offers.get(Step { ..other, stay: min(other.stay + 1, theirs.entries.size) })
@@ -187,8 +186,6 @@ fn share_out(
     invariant every root, _ in shares.sizes {
       (old shares.sizes).has(root) or came_in_stay(root, step, entry, offers, ledgers, roots)
     }
-
-    if delay.cause is :booked_time { continue }
 
     root = roots.id(step, delay.cause)
     if delay.cause is :train(other) | :inbound(other)

@@ -17,7 +17,6 @@ pub type Cause =
   | train(Step)      // another train was in the way, in this stay of its own
   | inbound(Step)    // the train was still on its previous journey, which ended with this stay
   | unexplained(Id)  // the section ahead was occupied by no train
-  | booked_time      // the train was early, and waited for its time
 
 pub data Hold { cause: Cause, from: Time, until: Time }
 
@@ -128,7 +127,6 @@ pub spec fn Movements.release(self, step: Step, cause: Cause) -> Time? {
 
       if ahead.end is :cleared(time) { time } else { none }
     }
-    :booked_time => none
   }
 }
 

@@ -13,7 +13,6 @@ fn held(spells: Str, rows: Str, name: Str, stay: Size) -> Text {
         :train(step) => "train {all[step.journey].service?.name else "?"}"
         :inbound(step) => "inbound {all[step.journey].service?.name else "?"}"
         :unexplained(_) => "unexplained"
-        :booked_time => "booked"
       }
 
       "{cause} {hold.from}-{hold.until}"
@@ -108,7 +107,6 @@ fn Day.expect_true(self, hold: Hold, journey: Journey, stay: Size) {
       expect ahead.section == next.section and @traffic.unexplained.has(ahead)
       expect hold.from == max(here.start, ahead.start) and hold.until == ahead.cleared()
     }
-    :booked_time => panic("only the ledger knows that a train was early")
   }
 }
 

@@ -7,14 +7,15 @@ import ./layout { Layout }
 pub data Delay { cause: Cause, seconds: Int }
 
 // What happened to a train's lateness in one stay. At its origin, it starts from nothing. A gain of
-// its own comes before the delays, and a loss after them.
+// its own comes first, then the early running and the delays, and a loss of its own last.
 pub data Entry {
+  early_running: Int,  // how long it stood for its booked time, because it was early
   delays: List<Delay>,
   own: Int,       // what it lost with nothing in its way, or gained if this is negative
   lateness: Int,  // as it left
 }
 
-pub fn Entry.change(self) -> Int { @own + @delays.sum(delay => delay.seconds) }
+pub fn Entry.change(self) -> Int { @own + @early_running + @delays.sum(delay => delay.seconds) }
 
 spec fn time_for(cause: Cause, delays: [Delay]) -> Int {
   delays.sum(delay => if delay.cause == cause { delay.seconds } else { 0 })
@@ -67,7 +68,7 @@ pub type Ledger { pub readonly entries: List<Entry> }
     adds_up_while_late(entry, if k == 0 { 0 } else { @entries[k - 1].lateness })
   }
 
-spec fn change_of(entry: Entry) -> Int { entry.own + entry.delays.sum(delay => delay.seconds) }
+spec fn change_of(entry: Entry) -> Int { entry.own + entry.early_running + time_held(entry.delays) }
 
 // Using up early running never makes a train late, and comes before anything that does.
 pub spec fn adds_up_while_late(entry: Entry, lateness_before: Int) -> Bool {
@@ -79,13 +80,11 @@ pub spec fn late_after(entry: Entry, late_before: Int) -> Int {
   max(late_before + min(entry.own, 0), 0) + time_held(entry.delays) + max(entry.own, 0)
 }
 
-pub spec fn time_held(delays: [Delay]) -> Int {
-  delays.sum(delay => if delay.cause is :booked_time { 0 } else { delay.seconds })
-}
+pub spec fn time_held(delays: [Delay]) -> Int { delays.sum(delay => delay.seconds) }
 
-// The delays in a stay come to no more than was lost there, or at a booked stop, than the train
-// stood after it could have left. Each one's cause was in the train's way, and is blamed only for
-// time while it was, after the train was due to leave.
+// The early running and the delays in a stay come to no more than was lost there, or at a booked
+// stop, than the train stood after it could have left. Each delay's cause was in the train's way,
+// and is blamed only for time while it was, after the train was due to leave.
 pub spec fn is_fair(entry: Entry, movements: Movements, line: Layout, step: Step) -> Bool {
   journey = movements.journeys.get(step.journey) else return false
   service = journey.service else return false
@@ -94,17 +93,17 @@ pub spec fn is_fair(entry: Entry, movements: Movements, line: Layout, step: Step
     journey.stays.get(step.stay + 1),
     service.due.get(step.stay),
   ) else return false
-  blamed = entry.delays.sum(delay => delay.seconds)
-  (blamed <= max(change_of(entry), 0)
+  blamed = entry.early_running + time_held(entry.delays)
+  entry.early_running >= 0
+    and (blamed <= max(change_of(entry), 0)
       or (service.legs[1..].any(leg => leg.origin == here.section.block)
         and line.blocks.get(here.section.block) is some(block)
         and blamed <= next.start - max(due, here.start + block.running_time)))
     and every delay in entry.delays {
       from = if delay.cause is :inbound(_) { due } else { max(due, here.start) }
       delay.seconds > 0
-        and (delay.cause is :booked_time
-          or (movements.release(step, delay.cause) is some(until)
-            and delay.seconds <= min(until, next.start) - from))
+        and movements.release(step, delay.cause) is some(until)
+        and delay.seconds <= min(until, next.start) - from
     }
 }
 
@@ -174,7 +173,7 @@ pub fn Ledger.trains_waited_for(self, stay: Size) -> List<Step> {
 
   @entries[..stay].flat_map(entry => entry.delays).filter_map(delay => match delay.cause {
     :train(step) | :inbound(step) => step
-    :unexplained(_) | :booked_time => none
+    :unexplained(_) => none
   })
 }
 
@@ -199,21 +198,20 @@ pub fn Ledger.totals(self) -> Totals {
 // to each hold, and what's left to the train itself. At a booked stop, a late train may be able to
 // leave sooner, and then the holds count from that time.
 fn settle(passage: Passage, lateness_before: Int) -> Entry {
-  proved require every hold in passage.holds { hold.cause is not :booked_time }
   spec lost = passage.left - passage.due - lateness_before
   claim result.lateness == passage.left - passage.due
-  claim result.own + result.delays.sum(delay => delay.seconds) == lost
+  claim change_of(result) == lost
   claim adds_up_while_late(result, lateness_before)
 
   // Others are blamed for no more than was lost, counting what a booked stop would have made up.
-  spec blamed = result.delays.sum(delay => delay.seconds)
+  spec blamed = result.early_running + time_held(result.delays)
   claim blamed <= max(lost, 0)
     or (passage.ready is some(ready) and blamed <= passage.left - max(passage.due, ready))
-  claim every delay in result.delays { delay.seconds > 0 }
+  claim result.early_running >= 0 and every delay in result.delays { delay.seconds > 0 }
 
   // Nor for time before the train was due, or when they weren't holding it.
   claim every delay in result.delays {
-    delay.cause is :booked_time or any hold in passage.holds {
+    any hold in passage.holds {
       hold.cause == delay.cause
         and delay.seconds <= min(hold.until, passage.left) - max(hold.from, passage.due)
     }
@@ -221,15 +219,9 @@ fn settle(passage: Passage, lateness_before: Int) -> Entry {
 
   on_pace = passage.due + lateness_before
   soonest = min(on_pace, max(passage.due, passage.ready else on_pace))
-  var delays = List<Delay>(), settled = soonest
-  if soonest < min(passage.due, passage.left) {
-    settled = min(passage.due, passage.left)
-    delays.push(Delay { cause: :booked_time, seconds: settled - soonest })
-  }
-
-  spec early_running = settled - soonest
+  early_running = max(min(passage.due, passage.left) - soonest, 0)
+  var delays = List<Delay>(), settled = soonest + early_running
   for hold in passage.holds {
-    invariant time_held(delays) == delays.sum(delay => delay.seconds) - early_running
     invariant 0 <= time_held(delays) <= settled - soonest - early_running
     invariant settled <= max(soonest, passage.left)
 
@@ -241,6 +233,6 @@ fn settle(passage: Passage, lateness_before: Int) -> Entry {
     }
   }
 
-  own = passage.left - on_pace - delays.sum(delay => delay.seconds)
-  Entry { delays, own, lateness: passage.left - passage.due }
+  own = passage.left - on_pace - early_running - delays.sum(delay => delay.seconds)
+  Entry { early_running, delays, own, lateness: passage.left - passage.due }
 }

@@ -4,10 +4,10 @@ const other: Cause = :train(Step { journey: 1, stay: 0 })
 fn settled(lateness_before: Int, held_until: Time, left: Time, ready: Int? = none) -> Text {
   holds: List<Hold> = [Hold { cause: other, from: 0, until: held_until }]
   entry = settle(Passage { left, due: 1000, holds, ready }, lateness_before)
-  delays = entry.delays.map(
-    each => "{if each.cause == other { "other" } else { "booked" }} {each.seconds}"
-  )
-  (delays + ["own {entry.own}"]).join(", ")
+  expect entry.delays.all(each => each.cause == other)
+  var parts = entry.delays.map(each => "other {each.seconds}")
+  if entry.early_running != 0 { parts.insert(0, "booked {entry.early_running}") }
+  (parts + ["own {entry.own}"]).join(", ")
 }
 
 test "a wait is a delay only for as long as it makes the train later" {
@@ -46,17 +46,17 @@ test "each second goes to the first thing that held the train then" (
     .map(spell => Hold { cause: :unexplained(spell.until), from: spell.from, until: spell.until })
   entry =
     settle(Passage { left, due, holds, ready: ready.map(time => Int(time)) }, Int(on_pace) - due)
-  var expected = Map<Cause, Int>(), found = Map<Cause, Int>()
+  var expected = Map<Cause, Int>(), found = Map<Cause, Int>(), early_running = 0
   for second in 0..Int(left) {
     could_have_left = ready is some(time) and second >= time and second >= due
     if second < on_pace and not could_have_left { continue }
     if second < due {
-      expected.increment(:booked_time)
+      early_running += 1
     } else if holds.first_where(hold => hold.from <= second < hold.until) is some(hold) {
       expected.increment(hold.cause)
     }
   }
 
   for delay in entry.delays { found.get_or_insert(delay.cause, 0) += delay.seconds }
-  expect found == expected
+  expect found == expected and entry.early_running == early_running
 }

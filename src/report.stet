@@ -76,13 +76,23 @@ fn lateness(seconds: Int) -> Text {
 }
 
 fn changes(entry: Entry, findings: Findings, is_origin: Bool) -> Text {
-  var parts = entry.delays.map(delay => "{signed(delay.seconds)} {reason(delay.cause, findings)}")
+  var parts = waits(entry, findings).map(((seconds, why)) => "{signed(seconds)} {why}")
   if entry.own != 0 {
     at = if entry.own < 0 { 0 } else { parts.size }
     parts.insert(at, "{signed(entry.own)} {own_reason(entry.own, is_origin)}")
   }
 
   parts.join(", ")
+}
+
+// The time that a train stood in a stay for its booked time or for others, each with its reason.
+fn waits(entry: Entry, findings: Findings) -> List<(Int, Text)> {
+  var found = entry.delays.map(delay => (delay.seconds, reason(delay.cause, findings)))
+  if entry.early_running > 0 {
+    found.insert(0, (entry.early_running, "using up early running"))
+  }
+
+  found
 }
 
 table own_reason(seconds: Int, is_origin: Bool) -> Str {
@@ -152,8 +162,8 @@ fn link_text(link: Link, findings: Findings) -> Text {
   var rows = List<List<Text>>()
   for k, entry in entries {
     place = findings.line.place_name(journey.stays[k].section.block)
-    for delay in entry.delays {
-      rows.push([signed(delay.seconds), "at {place}, {reason(delay.cause, findings)}"])
+    for (seconds, why) in waits(entry, findings) {
+      rows.push([signed(seconds), "at {place}, {why}"])
     }
 
     if k == 0 and entry.own != 0 {

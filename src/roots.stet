@@ -53,10 +53,7 @@ fn losses(findings: Findings) -> List<Loss> {
     account = listed else continue
     for stay, entry in account.entries {
       step = Step { journey, stay }
-      for delay in entry.delays {
-        if delay.cause is not :booked_time { found.push(Loss { step, held_by: delay.cause }) }
-      }
-
+      for delay in entry.delays { found.push(Loss { step, held_by: delay.cause }) }
       if entry.own > 0 { found.push(Loss { step, held_by: none }) }
     }
   }
@@ -86,7 +83,6 @@ fn describe(loss: Loss, findings: Findings) -> Root {
         delayed: [step.journey],
       }
     }
-    :booked_time => panic("using up early running isn't a loss")
   }
 }
 

@@ -13,7 +13,6 @@ pub fn reason(cause: Cause, findings: Findings) -> Text {
     :train(step) => "waiting for {findings.names[step.journey]}"
     :inbound(step) => "coming in as {findings.names[step.journey]}"
     :unexplained(id) => "held by {fault(id, findings)}"
-    :booked_time => "using up early running"
   }
 }
 
