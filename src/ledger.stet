@@ -2,6 +2,7 @@
 import ./clock { Time }
 import ./holds { Cause, Hold, Movements, Step }
 import ./layout { Layout }
+import ./moves
 
 // Time that was lost to something that held the train.
 pub data Delay { cause: Cause, seconds: Int }
@@ -50,12 +51,9 @@ pub fn Entry.whole_delays(self) -> List<Delay> {
 }
 
 // When a train left a stay, when it was due to, and what held it there.
-data Passage {
-  left: Time,
-  due: Time,
-  holds: List<Hold>,
-  ready: Int? = none,  // at a booked stop, when it would have run through, had it not stopped
-}
+data Passage { left: Time, due: Time, holds: List<Hold>, stop: BookedStop? = none }
+
+data BookedStop { run_through_time: Int }
 
 // An entry for each stay of a journey but the last.
 pub type Ledger { pub readonly entries: List<Entry> }
@@ -130,16 +128,12 @@ pub fn of_journey(movements: Movements, line: Layout, journey: Size) -> Ledger? 
     invariant if stay > 0 { change_of(entries[0]) == entries[0].lateness }
 
     here = each.stays[stay]
-    block = here.section.block
+    stop = BookedStop { run_through_time: moves.run_through_time(here, line) }
     passage = Passage {
       left: each.stays[stay + 1].start,
       due: service.due[stay],
       holds: movements.holds(Step { journey, stay }),
-      ready: if service.stops_at(block) {
-        here.start + line.blocks[block].running_time
-      } else {
-        none
-      },
+      stop: if service.stops_at(here.section.block) { stop } else { none },
     }
 
     entry = settle(passage, lateness)
@@ -193,10 +187,17 @@ pub fn Ledger.totals(self) -> Totals {
   Totals { lost, gained }
 }
 
-// A train that came in with some lateness would keep it by leaving that long after it's due. The
-// time from then until it did leave is shared out in order: to the timetable if it was early, then
-// to each hold, and what's left to the train itself. At a booked stop, a late train may be able to
-// leave sooner, and then the holds count from that time.
+// When a train's waits begin to count. That's usually `on_pace`, when it would have left by keeping
+// its lateness. But at a booked stop, it could have left at its booked time or when it would have
+// run through, whichever is later, and so a late train's waits may count from sooner.
+fn soonest_departure(passage: Passage, on_pace: Int) -> Int {
+  stop = passage.stop else return on_pace
+  could_have_left = max(passage.due, stop.run_through_time)
+  min(on_pace, could_have_left)
+}
+
+// The time from a train's soonest departure until it did leave is shared out in order: to its early
+// running, and then to each hold. The rest of its change in lateness is its own.
 fn settle(passage: Passage, lateness_before: Int) -> Entry {
   spec lost = passage.left - passage.due - lateness_before
   claim result.lateness == passage.left - passage.due
@@ -206,7 +207,8 @@ fn settle(passage: Passage, lateness_before: Int) -> Entry {
   // Others are blamed for no more than was lost, counting what a booked stop would have made up.
   spec blamed = result.early_running + time_held(result.delays)
   claim blamed <= max(lost, 0)
-    or (passage.ready is some(ready) and blamed <= passage.left - max(passage.due, ready))
+    or (passage.stop is some(stop)
+      and blamed <= passage.left - max(passage.due, stop.run_through_time))
   claim result.early_running >= 0 and every delay in result.delays { delay.seconds > 0 }
 
   // Nor for time before the train was due, or when they weren't holding it.
@@ -218,7 +220,7 @@ fn settle(passage: Passage, lateness_before: Int) -> Entry {
   }
 
   on_pace = passage.due + lateness_before
-  soonest = min(on_pace, max(passage.due, passage.ready else on_pace))
+  soonest = soonest_departure(passage, on_pace)
   early_running = max(min(passage.due, passage.left) - soonest, 0)
   var delays = List<Delay>(), settled = soonest + early_running
   for hold in passage.holds {

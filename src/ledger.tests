@@ -3,7 +3,8 @@ const other: Cause = :train(Step { journey: 1, stay: 0 })
 // A train that's due to leave at 1000, and is held by another from 0.
 fn settled(lateness_before: Int, held_until: Time, left: Time, ready: Int? = none) -> Text {
   holds: List<Hold> = [Hold { cause: other, from: 0, until: held_until }]
-  entry = settle(Passage { left, due: 1000, holds, ready }, lateness_before)
+  stop = ready.map(time => BookedStop { run_through_time: time })
+  entry = settle(Passage { left, due: 1000, holds, stop }, lateness_before)
   expect entry.delays.all(each => each.cause == other)
   var parts = entry.delays.map(each => "other {each.seconds}")
   if entry.early_running != 0 { parts.insert(0, "booked {entry.early_running}") }
@@ -44,8 +45,8 @@ test "each second goes to the first thing that held the train then" (
   holds = spells
     .sorted_by(spell => spell.from)
     .map(spell => Hold { cause: :unexplained(spell.until), from: spell.from, until: spell.until })
-  entry =
-    settle(Passage { left, due, holds, ready: ready.map(time => Int(time)) }, Int(on_pace) - due)
+  stop = ready.map(time => BookedStop { run_through_time: time })
+  entry = settle(Passage { left, due, holds, stop }, Int(on_pace) - due)
   var expected = Map<Cause, Int>(), found = Map<Cause, Int>(), early_running = 0
   for second in 0..Int(left) {
     could_have_left = ready is some(time) and second >= time and second >= due

@@ -2,6 +2,7 @@
 import ./holds { Movements, Step }
 import ./journeys { Journey }
 import ./layout { Layout, Track }
+import ./moves
 import ./records { Id }
 
 pub type Kind = crossing | overtaking
@@ -104,11 +105,10 @@ fn has_left(movements: Movements, step: Step, moment: Id) -> Bool {
 // was due to leave.
 fn waits_in(movements: Movements, line: Layout, step: Step) -> Waits {
   var waits: Waits = Map()
-  stay = movements.stay(step)
   ready = if step.stay == 0 {
     movements.due(step) else return waits
   } else {
-    stay.start + line.blocks[stay.section.block].running_time
+    moves.run_through_time(movements.stay(step), line)
   }
 
   for hold in movements.holds(step) {

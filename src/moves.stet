@@ -1,5 +1,5 @@
 // What a train can physically do, and the paths that keep to it.
-import ./layout { Track }
+import ./layout { Layout, Track }
 import ./records { Id, Log, Occupation }
 
 // A signal may report a section clear this many seconds before it reports the next one occupied.
@@ -26,6 +26,11 @@ fn fits_ends(from: Occupation, to: Occupation) -> Bool {
     :unrecorded => true
     :still_occupied => to.cleared() is none
   }
+}
+
+// When the train in a stay would have entered the next block, had it not stopped.
+pub fn run_through_time(stay: Occupation, line: Layout) -> Int {
+  stay.start + line.blocks[stay.section.block].running_time
 }
 
 pub data Move { from: Id, to: Id }
