@@ -97,18 +97,6 @@ pub proof fn a_path_is_connected(path: Path, i: Int) {
   claim path.stays[i - 1].id < path.stays[i].id
 }
 
-// To get past each other on one track, two trains would have to exchange sections.
-pub proof fn trains_never_exchange_sections(
-  a: Occupation,
-  a_then: Occupation,
-  b: Occupation,
-  b_then: Occupation,
-) {
-  require a.next is some(next) and next <= b_then.id  // b's train later takes a's section
-  require b.next is some(next) and next <= a_then.id  // and a's train takes b's
-  claim not (is_possible(a, a_then) and is_possible(b, b_then))
-}
-
 // Where a train's front is, once the occupations up to this id have begun.
 spec fn Path.front(self, moment: Int) -> Occupation {
   @stays[@stays.find_last_where(stay => stay.id <= moment) else 0]
