@@ -156,14 +156,14 @@ fn Handover.advance(edit self, to: Step, ledgers: [Ledger?], roots: Roots, late:
     }
 
     step = Step { journey, stay }
-    share_out(edit progress.shares, step, account.entries[stay], @offers, ledgers, roots, late)
+    apply_entry(edit progress.shares, step, account.entries[stay], @offers, ledgers, roots, late)
   }
 
   progress.reached = to
 }
 
 // Takes one stay's changes in the order that they're printed, with a divided wait as one.
-fn share_out(
+fn apply_entry(
   edit shares: Shares,
   step: Step,
   entry: Entry,

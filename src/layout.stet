@@ -1,10 +1,10 @@
-// The track. The line is a row of blocks, and a block has one section, or two side by side.
+// The track. The line is a chain of blocks, and a block has one section, or two side by side.
 import ./clock { Seconds }
 import ./sheet { Mistake, Row }
 
 pub type Track = main | side
 
-// Down is the order of the layout's rows.
+// Down is the order in which the layout lists the blocks.
 pub table Direction | step: Int {
   down              | 1
   up                | -1

@@ -69,7 +69,7 @@ pub fn Path.advance(edit self, next: Occupation) {
 }
 
 // Each occupation is in exactly one of the paths, and nothing else is.
-pub spec fn share_out(paths: [Path], all: [Occupation]) -> Bool {
+pub spec fn is_partition(paths: [Path], all: [Occupation]) -> Bool {
   (every occupation in all {
     any path in paths { path.stays.has(occupation) }
   })
@@ -125,7 +125,7 @@ pub proof fn trains_pass_only_side_by_side(
   from: Int,
   until: Int,
 ) {
-  require share_out(paths, log.occupations) and a < paths.size and b < paths.size
+  require is_partition(paths, log.occupations) and a < paths.size and b < paths.size
   require from <= until and paths[a].is_followed(from, until) and paths[b].is_followed(from, until)
   require gap(paths[a], paths[b], from) < 0 and gap(paths[a], paths[b], until) > 0
   claim any moment in from..until { are_side_by_side(paths[a], paths[b], moment) }

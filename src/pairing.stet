@@ -11,7 +11,8 @@ const least_worth = 3600
 
 // How much a pair is worth, or none if the train can't be that one. Even the latest is worth an
 // hour, so that a day of long delays isn't read as cancellations and extra trains. A punctual one
-// counts double, so that one cancellation and one extra don't shift all the pairs between them.
+// counts double, so that a cancellation and an extra are less likely to shift the pairs between
+// them.
 fn fit(lateness: Int, max_delay: Seconds) -> Int? {
   if not -max_early <= lateness <= max_delay { return none }
   worth = least_worth + max_delay - lateness.abs()

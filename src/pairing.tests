@@ -9,7 +9,9 @@ test "late trains keep their own names, though they leave nearer to the next one
   expect paired([65, 125, 130], [0, 60, 120]) == [(65, 0), (125, 60), (130, 120)]
 }
 
-test "a canceled train and an extra one don't rename the train between them" {
+// Naming goes on to pair the two that are left over, and to put the names in order. So the command
+// does rename the punctual train, as cases/names.tests shows for the same times.
+test "one pairing prefers a punctual match to two late ones" {
   expect paired([60, 90], [0, 60]) == [(60, 60)]
 }
 

@@ -2,7 +2,7 @@
 import random
 
 // One block. The simulation calls its sections S3-0 and S3-1, and the place at a loop P3.
-pub data Stretch { tracks: Int, seconds: Int, is_place: Bool = false, has_crossover: Bool = false }
+pub data Block { tracks: Int, seconds: Int, is_place: Bool = false, has_crossover: Bool = false }
 
 pub data Visit { block: Int, track: Int, entered: Int, cleared: Int? = none }
 
@@ -35,7 +35,7 @@ pub data Train {
 fn Train.step(self) -> Int { @trips[@trip].step() }
 
 pub type Railway {
-  pub readonly blocks: List<Stretch>,
+  pub readonly blocks: List<Block>,
   pub readonly trains: List<Train>,
   kind: Kind,
   rng: random.Rng,
@@ -78,14 +78,14 @@ pub fn simulate_day(seed: Int, kind: Kind) -> Railway {
   railway
 }
 
-fn draw_line(kind: Kind, edit rng: random.Rng) -> List<Stretch> {
-  loop_block = Stretch { tracks: 2, seconds: 60, is_place: true }
-  var blocks: List<Stretch> = [loop_block]
+fn draw_line(kind: Kind, edit rng: random.Rng) -> List<Block> {
+  loop_block = Block { tracks: 2, seconds: 60, is_place: true }
+  var blocks: List<Block> = [loop_block]
   for _ in 0..rng.between(1, 4) {
     double_share = if kind is not :plain and rng.chance(0.4) { 0.8 } else { 0.0 }
     for _ in 0..rng.between(1, 3) {
       tracks = if rng.chance(double_share) { 2 } else { 1 }
-      blocks.push(Stretch { tracks, seconds: rng.between(60, 240) })
+      blocks.push(Block { tracks, seconds: rng.between(60, 240) })
     }
 
     blocks.push(loop_block)
@@ -101,7 +101,7 @@ fn draw_line(kind: Kind, edit rng: random.Rng) -> List<Stretch> {
 
 fn draw_trips(
   kind: Kind,
-  blocks: [Stretch],
+  blocks: [Block],
   train: Int,
   due: Int,
   edit rng: random.Rng,
@@ -131,14 +131,7 @@ fn draw_trips(
   trips
 }
 
-fn plan(
-  blocks: [Stretch],
-  take name: Text?,
-  from: Int,
-  to: Int,
-  departure: Int,
-  stop: Int?,
-) -> Trip {
+fn plan(blocks: [Block], take name: Text?, from: Int, to: Int, departure: Int, stop: Int?) -> Trip {
   var trip = Trip { name, from, to, due: [departure], stop }
   for k in 1..(to - from).abs() {
     block = from + k * trip.step()

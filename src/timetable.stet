@@ -185,7 +185,7 @@ fn read_leg(row: Row, line: Layout) -> Leg {
       fail row.mistake("no section lies between these places, so leave arrives blank")
     }
 
-    stretch(edit due, arrives)
+    scale_running_times(edit due, arrives)
   }
 
   Leg { line: row.line(), name: row.text("train"), origin, destination, due }
@@ -197,7 +197,7 @@ fn read_place(row: Row, column: Str, line: Layout) -> Size {
 }
 
 // Scales the running times, for a train that's faster or slower than the layout says.
-fn stretch(edit due: [Time], arrives: Time) {
+fn scale_running_times(edit due: [Time], arrives: Time) {
   departs = due[0]
   usual = due[due.size - 1] - departs
   for edit time in due[1..] {

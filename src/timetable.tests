@@ -14,7 +14,7 @@ test "a train is due by the layout's running times, in either direction" {
     == "1 0>4 [100, 340, 400, 640], 2 6>2 [500, 740, 800, 1040]"
 }
 
-test "an arrival stretches or shrinks the running times" {
+test "an arrival lengthens or shortens the running times" {
   expect planned("1 Aby Carr 0 1080") == "1 0>4 [0, 480, 600, 1080]"
   expect planned("1 Aby Carr 0 270") == "1 0>4 [0, 120, 150, 270]"
 }

@@ -61,7 +61,7 @@ type Tracker { occupations: [Occupation], nodes: List<Node> }
 // Puts each occupation in exactly one path. One that no move explains has a path to itself.
 pub fn follow(occupations: [Occupation], line: Layout) -> List<Path> {
   proved require records.are_linked(occupations)
-  claim moves.share_out(result, occupations)
+  claim moves.is_partition(result, occupations)
 
   var possible = moves.possible_moves(occupations)
   possible.sort_by(move => misfit(occupations[move.from], occupations[move.to]))
@@ -230,7 +230,7 @@ fn Tracker.is_turn(self, id: Id) -> Bool {
 // Each occupation joins the path of the one that its train came from, or begins a new one.
 fn paths(occupations: [Occupation], nodes: [Node]) -> List<Path> {
   proved require records.are_linked(occupations)
-  claim moves.share_out(result, occupations)
+  claim moves.is_partition(result, occupations)
 
   var found = List<Path>(), path_of = List<Size>()
   for id, occupation in occupations {
