@@ -11,25 +11,38 @@ import ./timetable { Service }
 import ./traces { Link, Trace }
 import ./wording { part, reason }
 
-pub fn text(findings: Findings, late: Int) -> Text {
-  (line, traffic) = (findings.line, findings.traffic)
-  met = meetings.find(findings.movements, line)
-  late_arrivals = traces.late_arrivals(traffic.journeys, findings.ledgers, late)
+pub fn text(take findings: Findings, late: Int) -> Text {
+  line = findings.line
+  unseen = findings.traffic.unseen.map(each => unseen_row(each, line))
+  unexplained = findings.traffic.unexplained.map(each => unexplained_row(each, line))
+  missing = findings.log.repeats.map(each => repeat_row(each, line))
   parts = [
-    part(
-      "JOURNEYS",
-      List.filled_by(traffic.journeys.size, i => journey_table(i, findings)).join("\n"),
-    ),
-    part("MEETINGS", table_of(met.map(each => meeting_row(each, findings)))),
-    part("LATE ARRIVALS", late_arrivals.map(each => trace_text(each, findings)).join("\n")),
-    part("DEPARTURES NOT SEEN", table_of(traffic.unseen.map(each => unseen_row(each, line)))),
-    part(
-      "UNEXPLAINED OCCUPANCY",
-      table_of(traffic.unexplained.map(each => unexplained_row(each, line))),
-    ),
-    part("MISSING RECORDS", table_of(findings.log.repeats.map(each => repeat_row(each, line)))),
+    journeys_part(findings),
+    meetings_part(findings),
+    late_arrivals_part(findings, late),
+    part("DEPARTURES NOT SEEN", table_of(unseen)),
+    part("UNEXPLAINED OCCUPANCY", table_of(unexplained)),
+    part("MISSING RECORDS", table_of(missing)),
   ]
+
+  _ = take findings  // This frees them before the join, which is when memory is at its peak.
   parts.join("\n")
+}
+
+fn journeys_part(findings: Findings) -> Text {
+  tables = List.filled_by(findings.traffic.journeys.size, i => journey_table(i, findings))
+  part("JOURNEYS", tables.join("\n"))
+}
+
+fn meetings_part(findings: Findings) -> Text {
+  met = meetings.find(findings.movements, findings.line)
+  part("MEETINGS", table_of(met.map(each => meeting_row(each, findings))))
+}
+
+fn late_arrivals_part(findings: Findings, late: Int) -> Text {
+  found = traces.late_arrivals(findings.traffic.journeys, findings.ledgers, late)
+  texts = found.map(each => trace_text(each, findings))
+  part("LATE ARRIVALS", texts.join("\n"))
 }
 
 fn table_of(rows: [List<Text>]) -> Text { unicode.format_table(rows, []) }
