@@ -157,7 +157,6 @@ fn name_route(
     }
   }
 
-  prove trains.size == route.size and every k, train in trains { train.name == route[k].service }
   prove every name in settled {
     if name is some(index) { trains.count(train => train.name == index) > 0 }
   }

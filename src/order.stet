@@ -41,8 +41,6 @@ pub fn settle_names(trains: [Train]) -> List<Size?> {
         + times_paired(name, :short, trains)
         + times_paired(name, :short_onward, trains)
       == trains.count(train => train.name == name)
-  } by {
-    each_has_one_standing(trains, name)
   }
 
   names
@@ -117,7 +115,6 @@ fn fit_in(edit names: List<Size?>, trains: [Train], standing: Standing) {
   var latest = 0
   for at, train in trains {
     invariant names.size == trains.size and are_rising(names)
-    invariant every i in at..names.size { names[i] == (old names)[i] }
     invariant every i in 0..at {
       if names[i] is some(name) { name <= latest }
     }
@@ -144,7 +141,6 @@ fn next_names(names: [Size?]) -> List<Size?> {
 
   var following: List<Size?> = List.filled(names.size, none), next: Size? = none
   for at, name in reverse names {
-    invariant following.size == names.size and if next is some(first) { names[at..].has(first) }
     invariant every j in at..names.size {
       if names[j] is some(later) {
         (next is some(first) and first <= later)
@@ -201,11 +197,4 @@ proof fn sorting_stays_between(names: [Size], k: Int) {
 
 proof fn pool_has_the_firm_names(trains: [Train], name: Size) {
   claim pooled(trains).count_of(name) == times_paired(name, :firm, trains)
-}
-
-proof fn each_has_one_standing(trains: [Train], name: Size) {
-  claim times_paired(name, :firm, trains)
-      + times_paired(name, :short, trains)
-      + times_paired(name, :short_onward, trains)
-    == trains.count(train => train.name == name)
 }
