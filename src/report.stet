@@ -89,7 +89,8 @@ fn lateness(seconds: Int) -> Text {
 }
 
 fn changes(entry: Entry, findings: Findings, is_origin: Bool) -> Text {
-  var parts = waits(entry, findings).map(((seconds, why)) => "{signed(seconds)} {why}")
+  var parts = List<Text>()
+  for_each_wait(entry, findings, (seconds, why) => parts.push("{signed(seconds)} {why}"))
   if entry.own != 0 {
     at = if entry.own < 0 { 0 } else { parts.size }
     parts.insert(at, "{signed(entry.own)} {own_reason(entry.own, is_origin)}")
@@ -98,14 +99,10 @@ fn changes(entry: Entry, findings: Findings, is_origin: Bool) -> Text {
   parts.join(", ")
 }
 
-// The time that a train stood in a stay for its booked time or for others, each with its reason.
-fn waits(entry: Entry, findings: Findings) -> List<(Int, Text)> {
-  var found = entry.delays.map(delay => (delay.seconds, reason(delay.cause, findings)))
-  if entry.early_running > 0 {
-    found.insert(0, (entry.early_running, "using up early running"))
-  }
-
-  found
+// Gives the seconds that a train stood in a stay for its booked time or for others, and why.
+fn for_each_wait(entry: Entry, findings: Findings, handle: fn(Int, Str)) {
+  if entry.early_running > 0 { handle(entry.early_running, "using up early running") }
+  for delay in entry.delays { handle(delay.seconds, reason(delay.cause, findings)) }
 }
 
 table own_reason(seconds: Int, is_origin: Bool) -> Str {
@@ -175,9 +172,9 @@ fn link_text(link: Link, findings: Findings) -> Text {
   var rows = List<List<Text>>()
   for k, entry in entries {
     place = findings.line.place_name(journey.stays[k].section.block)
-    for (seconds, why) in waits(entry, findings) {
+    for_each_wait(entry, findings, (seconds, why) => {
       rows.push([signed(seconds), "at {place}, {why}"])
-    }
+    })
 
     if k == 0 and entry.own != 0 {
       rows.push([signed(entry.own), "at {place}, {own_reason(entry.own, is_origin: true)}"])
